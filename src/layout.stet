@@ -17,3 +17,6 @@ pub fn Layout.server_count(self) -> Int { @is_promotable.size }
 pub data Reign { epoch: Epoch, primary: ServerId }
 
 pub const first_reign = Reign { epoch: 0, primary: 0 }
+
+// How many servers a failover has to bar. The rest are then too few to be a primary and its acks.
+pub fn Layout.bar_quorum(self) -> Int { @server_count() - @acks }

@@ -1,0 +1,84 @@
+// Choosing a successor, by comparing what the barred servers hold.
+import ./layout { Layout, ServerId }
+import ./transactions { Epoch, TransactionSet }
+
+// What a server held once it was barred.
+pub data Report {
+  reign_epoch: Epoch,  // The epoch of the last primary that it followed.
+  held: TransactionSet,
+  local_writes: Int,
+}
+
+// What a server holds that a primary doesn't.
+pub data Strays {
+  local_writes: Int,
+  abandoned: TransactionSet,  // An old primary's unacknowledged writes, which a failover left out.
+}
+
+// Returns none if the server has nothing beyond `history`.
+pub fn Report.strays(self, history: TransactionSet) -> Strays? {
+  claim (result is none) == (@local_writes == 0 and history.has_all(@held))
+
+  if @local_writes == 0 and history.has_all(@held) { return none }
+  Strays { local_writes: @local_writes, abandoned: @held.without(history) }
+}
+
+pub type Standing = unheard | has_strays(Strays) | never_promotable | fit(missing: TransactionSet)
+
+pub data Plan {
+  successor: ServerId,
+  history: TransactionSet,  // What the successor has to hold before it's promoted.
+}
+
+pub type Decision = too_few_barred | nobody_fit | promote(Plan)
+
+// `reports` has an entry for each server, which is none until that server is barred.
+pub fn decide(layout: Layout, reports: [Report?]) -> Decision {
+  require reports.size == layout.server_count()
+
+  if barred_count(reports) < layout.bar_quorum() { return :too_few_barred }
+
+  history = history_of(reports)
+  var best: ServerId? = none, fewest_missing = 0
+  for server, report in reports {
+    :fit(missing) = standing_of(report, layout.is_promotable[server], history) else continue
+    if best is none or missing.count() < fewest_missing {
+      best = server
+      fewest_missing = missing.count()
+    }
+  }
+
+  successor = best else return :nobody_fit
+  :promote(Plan { successor, history })
+}
+
+pub fn barred_count(reports: [Report?]) -> Int { reports.count(report => report is not none) }
+
+// All that the followers of the latest primary hold between them. Each of them joined it with every
+// earlier write that could have been acknowledged, so the other servers can only add writes that a
+// failover has already abandoned. Those may conflict with what was written since.
+pub fn history_of(reports: [Report?]) -> TransactionSet {
+  latest = latest_reign(reports)
+  var history = TransactionSet()
+  for entry in reports {
+    if entry is some(report) and report.reign_epoch == latest { history.add_all(report.held) }
+  }
+
+  history
+}
+
+fn latest_reign(reports: [Report?]) -> Epoch {
+  var latest: Epoch = 0
+  for entry in reports {
+    if entry is some(report) { latest = max(latest, report.reign_epoch) }
+  }
+
+  latest
+}
+
+pub fn standing_of(entry: Report?, is_promotable: Bool, history: TransactionSet) -> Standing {
+  report = entry else return :unheard
+  if report.strays(history) is some(strays) { return :has_strays(strays) }
+  if not is_promotable { return :never_promotable }
+  :fit(history.without(report.held))
+}

@@ -1,0 +1,43 @@
+import ./helpers { layout_of, set_of }
+
+fn holding(numbers: [Int], reign_epoch: Epoch = 0, local_writes: Int = 0) -> Report? {
+  Report { reign_epoch, held: set_of(numbers), local_writes }
+}
+
+fn promotes(successor: ServerId, history: [Int]) -> Decision {
+  :promote(Plan { successor, history: set_of(history) })
+}
+
+test "the replica with the fewest gaps succeeds, and gets what any other holds" {
+  expect decide(layout_of(3), [none, holding([1, 4]), holding([1, 2, 3])])
+    == promotes(2, [1, 2, 3, 4])
+}
+
+test "a tie goes to the first that's listed" {
+  expect decide(layout_of(3), [none, holding([2]), holding([1])]) == promotes(1, [1, 2])
+  expect decide(layout_of(3), [none, holding([]), holding([])]) == promotes(1, [])
+}
+
+test "nobody is chosen while the old primary could reach enough replicas" {
+  reports = [none, holding([1]), holding([1]), holding([1]), none]
+  expect decide(layout_of(5, acks: 1), reports) == :too_few_barred
+  expect decide(layout_of(5, acks: 2), reports) == promotes(1, [1])
+}
+
+test "a never-promotable replica gives its transactions, but is passed over" {
+  layout = Layout { ..layout_of(3), is_promotable: [true, false, true] }
+  expect decide(layout, [none, holding([1, 2, 3]), holding([])]) == promotes(2, [1, 2, 3])
+}
+
+test "so is a replica with local writes" {
+  stray = holding([1, 2], local_writes: 1)
+  expect decide(layout_of(3), [none, stray, holding([1])]) == promotes(2, [1, 2])
+  expect decide(layout_of(3), [none, stray, stray]) == :nobody_fit
+}
+
+test "a write that an earlier failover abandoned stays abandoned" {
+  reports = [holding([1, 2]), none, holding([1], reign_epoch: 1)]
+  expect decide(layout_of(3), reports) == promotes(2, [1])
+  expect standing_of(reports[0], true, set_of([1]))
+    == :has_strays(Strays { local_writes: 0, abandoned: set_of([2]) })
+}
