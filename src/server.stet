@@ -1,13 +1,21 @@
 // The rules that a database server follows. It saves its state before it sends anything.
+import ./events { Event }
 import ./layout { Layout, Reign, ServerId, first_reign }
-import ./messages { Message, ToServer }
-import ./transactions { Transaction, TransactionSet }
+import ./messages { Message, ToMonitor, ToServer }
+import ./succession { Report, Strays }
+import ./transactions { Epoch, Transaction, TransactionSet }
+
+// Why a server couldn't join a reign.
+pub data Exclusion { epoch: Epoch, strays: Strays }
 
 pub type Server {
   pub readonly id: ServerId,
   pub readonly layout: Layout,
   pub readonly reign: Reign = first_reign,  // The last one that it led or joined.
+  pub readonly barrier: Epoch = 0,  // It has promised to ignore any primary from before this epoch.
+  pub readonly exclusion: Exclusion? = none,
   pub readonly held: TransactionSet = TransactionSet(),
+  pub readonly inherited: TransactionSet = TransactionSet(),  // What its reign began with.
   // What it stored while following the primary that wrote it, or wrote itself. Only these count
   // toward an acknowledgment.
   pub readonly firsthand: TransactionSet = TransactionSet(),
@@ -24,7 +32,10 @@ pub fn Server.new(id: ServerId, layout: Layout) -> Server {
   Server { id, layout, receipts: List.filled(layout.server_count(), TransactionSet()) }
 }
 
-pub fn Server.is_primary(self) -> Bool { @reign.primary == @id }
+pub fn Server.is_barred(self) -> Bool { @barrier > @reign.epoch }
+
+// Whether it takes itself for the primary. It may have been replaced without hearing of it.
+pub fn Server.is_primary(self) -> Bool { @reign.primary == @id and not @is_barred() }
 
 pub fn Server.takes_writes(self) -> Bool { @is_primary() and not @has_just_restarted }
 
@@ -61,10 +72,10 @@ pub fn Server.heartbeat(self) -> List<Message> {
     .map(other => :to_server(other, :replicate(@reign.epoch, writes.without(@receipts[other]))))
 }
 
-pub fn Server.receive(edit self, message: ToServer) -> List<Message> {
+pub fn Server.receive(edit self, message: ToServer, edit log: List<Event>) -> List<Message> {
   match message {
     :replicate(epoch, writes) => {
-      if epoch != @reign.epoch { return [] }
+      if epoch != @reign.epoch or @is_barred() { return [] }
       @store(writes)
       [:to_server(@reign.primary, :stored(@id, @firsthand))]
     }
@@ -72,7 +83,72 @@ pub fn Server.receive(edit self, message: ToServer) -> List<Message> {
       if @is_primary() { @note_receipt(replica, firsthand) }
       []
     }
+    :probe(monitor) => [:to_monitor(monitor, @status())]
+    :bar(leader, epoch) => {
+      if epoch < @barrier { return [] }
+      @barrier = epoch
+      [:to_monitor(leader, :barred(@id, epoch, @report()))]
+    }
+    :fetch(leader, wanted) => [:to_monitor(leader, :supplied(@id, @held.shared_with(wanted)))]
+    :promote(reign, history, fill) => {
+      if @accepts_promotion(reign, history, fill) { @enter(reign, history, edit log) }
+      []
+    }
+    :follow(reign) => {
+      if not @is_open_to(reign) { return [] }
+      @barrier = reign.epoch
+      [:to_server(reign.primary, :join(@id))]
+    }
+    :join(replica) => if @is_primary() {
+      [:to_server(replica, :welcome(@reign, @inherited))]
+    } else {
+      []
+    }
+    :welcome(reign, inherited) => {
+      if @is_open_to(reign) and reign.primary != @id { @enter(reign, inherited, edit log) }
+      []
+    }
   }
+}
+
+fn Server.status(self) -> ToMonitor { :status(@id, @reign, @barrier) }
+
+fn Server.report(self) -> Report {
+  Report { reign_epoch: @reign.epoch, held: @held, local_writes: @local_writes }
+}
+
+// Whether this reign is new to it, and no promise rules it out.
+fn Server.is_open_to(self, reign: Reign) -> Bool {
+  reign.epoch > @reign.epoch and reign.epoch >= @barrier and @exclusion?.epoch != reign.epoch
+}
+
+// A server doesn't take the leader's word for what it can check itself.
+fn Server.accepts_promotion(
+  self,
+  reign: Reign,
+  history: TransactionSet,
+  fill: TransactionSet,
+) -> Bool {
+  @is_open_to(reign) and @layout.is_promotable[@id] and fill.has_all(history.without(@held))
+}
+
+// Leads or joins a reign, or else is set aside. Strays are looked for again here, since a local
+// write may have come after the report.
+fn Server.enter(edit self, reign: Reign, inherited: TransactionSet, edit log: List<Event>) {
+  @barrier = reign.epoch
+  if @report().strays(inherited) is some(strays) {
+    @exclusion = Exclusion { epoch: reign.epoch, strays }
+    log.push(:set_aside(strays))
+    return
+  }
+
+  @reign = reign
+  @exclusion = none
+  @held = inherited
+  @inherited = inherited
+  @last_number = 0
+  @has_just_restarted = false
+  log.push(if reign.primary == @id { :promoted(reign, inherited) } else { :rewired(reign) })
 }
 
 fn Server.others(self) -> List<ServerId> {

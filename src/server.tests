@@ -4,11 +4,16 @@ fn servers_of(layout: Layout) -> List<Server> {
   List.filled_by(layout.server_count(), id => Server(id, layout))
 }
 
+fn Server.tell(edit self, message: ToServer) -> ignorable List<Message> {
+  var log = List<Event>()
+  @receive(message, edit log)
+}
+
 // Delivers these and all the answers to them, but only to the servers in `reached`.
 fn deliver(edit servers: List<Server>, messages: [Message], reached: [ServerId]) {
   for message in messages {
     if message is :to_server(to, body) and reached.has(to) {
-      answers = servers[to].receive(body)
+      answers = servers[to].tell(body)
       deliver(edit servers, answers, reached)
     }
   }
@@ -55,4 +60,71 @@ test "a replica refuses clients, and keeps a local write apart" {
   var replica = Server(1, layout_of(2))
   expect replica.write().is_empty() and replica.write_locally().is_empty()
   expect replica.held.is_empty() and replica.local_writes == 1
+}
+
+const second_reign = Reign { epoch: 1, primary: 1 }
+
+test "a barred replica reports what it holds, and takes no more from the old primary" {
+  var servers = servers_of(layout_of(2))
+  write(edit servers, 0, reached: [0, 1])
+  report = Report { reign_epoch: 0, held: set_of([1]), local_writes: 0 }
+  expect servers[1].tell(:bar(2, 1)) == [:to_monitor(2, :barred(1, 1, report))]
+
+  servers[1].restart()
+  write(edit servers, 0, reached: [0, 1])
+  expect servers[1].held == set_of([1]) and servers[0].acknowledged == set_of([1])
+}
+
+test "a barred primary takes no more writes" {
+  var primary = Server(0, layout_of(2))
+  primary.tell(:bar(0, 1))
+  expect primary.write().is_empty() and primary.heartbeat().is_empty()
+}
+
+test "a donor supplies only what it holds" {
+  var servers = servers_of(layout_of(2))
+  write(edit servers, 0, reached: [1])
+  expect servers[1].tell(:fetch(0, set_of([1, 2]))) == [:to_monitor(0, :supplied(1, set_of([1])))]
+}
+
+test "a candidate takes office only with its gaps filled" {
+  var candidate = Server(1, layout_of(2))
+  candidate.tell(:promote(second_reign, set_of([1, 2]), set_of([1])))
+  expect not candidate.is_primary()
+  candidate.tell(:promote(second_reign, set_of([1, 2]), set_of([1, 2])))
+  expect candidate.takes_writes() and candidate.held == set_of([1, 2])
+
+  // Hearing it again doesn't undo the writes since.
+  _ = candidate.write()
+  candidate.tell(:promote(second_reign, set_of([1, 2]), set_of([1, 2])))
+  expect candidate.held.text() == "e0:1-2 e1:1" and candidate.is_primary()
+}
+
+type Obstacle = later_failover | local_write | never_promotable
+
+test "a candidate refuses a promotion that it isn't fit for" {
+  obstacle = each(Obstacle.all)
+  var candidate =
+    Server(1, Layout { ..layout_of(2), is_promotable: [true, obstacle != :never_promotable] })
+  if obstacle == :later_failover { candidate.tell(:bar(0, 2)) }
+  if obstacle == :local_write { _ = candidate.write_locally() }
+  candidate.tell(:promote(second_reign, set_of([]), set_of([])))
+  expect candidate.reign == first_reign
+}
+
+test "a replica joins the successor and catches up, and one with strays is set aside" {
+  var servers = servers_of(layout_of(4))
+  write(edit servers, 0, reached: [0, 1])
+  write(edit servers, 0, reached: [])
+  _ = servers[3].write_locally()
+  servers[1].tell(:promote(second_reign, set_of([1]), set_of([])))
+  everyone: List<ServerId> = [0, 1, 2, 3]
+  deliver(edit servers, everyone.map(id => :to_server(id, :follow(second_reign))), everyone)
+  write(edit servers, 1, everyone)
+
+  expect servers[2].reign == second_reign and servers[2].held.text() == "e0:1 e1:1"
+  expect servers[1].acknowledged == set_of([1], epoch: 1)
+  expect servers[0].exclusion?.strays == Strays { local_writes: 0, abandoned: set_of([2]) }
+  expect servers[0].held == set_of([1, 2]) and not servers[0].is_primary()
+  expect servers[3].exclusion?.strays == Strays { local_writes: 1, abandoned: set_of([]) }
 }
