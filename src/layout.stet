@@ -20,3 +20,5 @@ pub const first_reign = Reign { epoch: 0, primary: 0 }
 
 // How many servers a failover has to bar. The rest are then too few to be a primary and its acks.
 pub fn Layout.bar_quorum(self) -> Int { @server_count() - @acks }
+
+pub fn Layout.is_majority(self, votes: Int) -> Bool { votes > @monitor_count / 2 }

@@ -1,0 +1,61 @@
+// One monitor's view of whether the primary is down, and of how the others vote on that.
+// Times are counted from the start of the run, and monitors never compare their clocks.
+import ./layout { Layout, MonitorId, Reign, ServerId, first_reign }
+import ./transactions { Epoch }
+
+const down_after = 1s
+const vote_lifetime = 500ms
+
+pub table Suspicion   | reason: Str {
+  silent              | "it hasn't answered for {down_after}"
+  unfinished_failover | "a failover has barred servers from it, and hasn't finished"
+}
+
+pub type Watch {
+  layout: Layout,
+  pub readonly reign: Reign = first_reign,  // The latest that it has heard of.
+  highest_barrier: Epoch = 0,
+  last_healthy: Duration = 0s,
+  down_votes: Map<MonitorId, Duration> = Map(),  // When each other monitor last voted.
+}
+
+pub fn Watch.new(layout: Layout) -> Watch { Watch { layout } }
+
+pub fn Watch.start_over(edit self, now: Duration) {
+  @last_healthy = now
+  @down_votes.clear()
+}
+
+pub fn Watch.note_status(edit self, server: ServerId, reign: Reign, barrier: Epoch, now: Duration) {
+  @note_reign(reign, now)
+  @highest_barrier = max(@highest_barrier, barrier)
+
+  // A barred server never goes back to its primary. So if a failover stops halfway, it takes
+  // another to mend the cluster, however well the primary answers.
+  if server == @reign.primary and not @is_unfinished() { @last_healthy = now }
+}
+
+pub fn Watch.note_down_vote(edit self, voter: MonitorId, reign: Reign, now: Duration) {
+  @note_reign(reign, now)
+  if reign == @reign { @down_votes[voter] = now }
+}
+
+pub fn Watch.suspicion(self, now: Duration) -> Suspicion? {
+  if now - @last_healthy < down_after { return none }
+  if @is_unfinished() { :unfinished_failover } else { :silent }
+}
+
+// How many monitors say that the primary is down, if they're a majority and this is one of them.
+pub fn Watch.verdict(self, now: Duration) -> Int? {
+  _ = try @suspicion(now)
+  votes = 1 + @down_votes.count((_, cast_at) => now - cast_at <= vote_lifetime)
+  if @layout.is_majority(votes) { votes } else { none }
+}
+
+fn Watch.is_unfinished(self) -> Bool { @highest_barrier > @reign.epoch }
+
+fn Watch.note_reign(edit self, reign: Reign, now: Duration) {
+  if reign.epoch <= @reign.epoch { return }
+  @reign = reign
+  @start_over(now)
+}

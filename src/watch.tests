@@ -1,0 +1,40 @@
+import ./helpers { layout_of }
+
+test "only the primary's own answer keeps it from suspicion" {
+  var watch = Watch(layout_of(3))
+  watch.note_status(0, first_reign, 0, 200ms)
+  watch.note_status(1, first_reign, 0, 900ms)
+  expect watch.suspicion(1199ms) is none
+  expect watch.suspicion(1200ms) == :silent
+}
+
+test "a verdict takes a majority of different monitors, and their votes expire" {
+  var watch = Watch(layout_of(3, monitors: 4))
+  watch.note_down_vote(1, first_reign, 1s)
+  watch.note_down_vote(1, first_reign, 1s)
+  expect watch.verdict(1s) is none
+  watch.note_down_vote(2, first_reign, 1.2s)
+  expect watch.verdict(1.5s) == 3
+  expect watch.verdict(1.6s) is none
+}
+
+test "a monitor that hears the primary has no verdict" {
+  var watch = Watch(layout_of(3))
+  for voter in 1..3 { watch.note_down_vote(voter, first_reign, 500ms) }
+  expect watch.verdict(500ms) is none
+}
+
+test "a new primary gets a fresh start, and votes on the old one don't count" {
+  var watch = Watch(layout_of(3))
+  watch.note_status(2, Reign { epoch: 1, primary: 1 }, 1, 5s)
+  expect watch.reign.primary == 1 and watch.suspicion(5.9s) is none
+  watch.note_down_vote(1, first_reign, 6s)
+  expect watch.suspicion(6s) == :silent and watch.verdict(6s) is none
+}
+
+test "a primary whose replica is barred is suspected, though it answers" {
+  var watch = Watch(layout_of(3))
+  watch.note_status(1, first_reign, 1, 0s)
+  watch.note_status(0, first_reign, 0, 900ms)
+  expect watch.suspicion(1s) == :unfinished_failover
+}
