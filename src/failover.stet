@@ -1,0 +1,116 @@
+// One elected monitor's attempt at a failover: bar, choose, fill the gaps and promote.
+import ./events { Event, Holdup }
+import ./layout { Layout, MonitorId, Reign, ServerId }
+import ./messages { Message }
+import ./succession { Plan, Report, Standing }
+import ./transactions { Epoch, TransactionSet }
+
+// How long to wait for the rest of the servers. A slow one may be the best successor, or may hold
+// an unacknowledged write for which it would otherwise be set aside.
+const grace = 300ms
+
+pub type Failover {
+  pub readonly leader: MonitorId,
+  pub readonly layout: Layout,
+  pub readonly epoch: Epoch,
+  started: Duration,
+  pub readonly reports: List<Report?>,
+  pub readonly plan: Plan? = none,  // Once it's made it never changes, and nor do the reports.
+  missing: TransactionSet = TransactionSet(),  // The successor's gaps that are still to be fetched.
+  fill: TransactionSet = TransactionSet(),  // Those that have been.
+}
+
+pub fn Failover.new(leader: MonitorId, layout: Layout, epoch: Epoch, now: Duration) -> Failover {
+  Failover {
+    leader,
+    layout,
+    epoch,
+    started: now,
+    reports: List.filled(layout.server_count(), none),
+  }
+}
+
+pub fn Failover.note_report(
+  edit self,
+  server: ServerId,
+  epoch: Epoch,
+  report: Report,
+  edit log: List<Event>,
+) {
+  if epoch != @epoch or @plan is not none or @reports[server] is not none { return }
+  @reports[server] = report
+  log.push(:barred(server, report))
+}
+
+pub fn Failover.note_supply(
+  edit self,
+  donor: ServerId,
+  transactions: TransactionSet,
+  edit log: List<Event>,
+) {
+  useful = transactions.shared_with(@missing)
+  if useful.is_empty() { return }
+  @fill.add_all(useful)
+  @missing = @missing.without(useful)
+  log.push(:fetched(donor, useful))
+}
+
+// Sends whatever the current step still needs, so that a lost message only costs a tick.
+pub fn Failover.tick(edit self, now: Duration, edit log: List<Event>) -> List<Message> {
+  has_waited = now - @started >= grace or @reports.all(report => report is not none)
+  if @plan is none and has_waited { @choose(edit log) }
+
+  plan = @plan else return @bars()
+  if not @missing.is_empty() { return @fetches() }
+  reign = Reign { epoch: @epoch, primary: plan.successor }
+  [:to_server(plan.successor, :promote(reign, plan.history, @fill))]
+}
+
+pub fn Failover.holdup(self) -> Holdup {
+  if @plan is some(plan) {
+    return if @missing.is_empty() {
+      :successor_silent(plan.successor)
+    } else {
+      :gaps_unfilled(@missing)
+    }
+  }
+
+  barred = succession.barred_count(@reports)
+  if barred < @layout.bar_quorum() { :too_few_barred(barred) } else { :nobody_fit(@standings()) }
+}
+
+fn Failover.choose(edit self, edit log: List<Event>) {
+  :promote(plan) = succession.decide(@layout, @reports) else return
+  report = @reports[plan.successor] else panic("a successor has reported")
+  @missing = plan.history.without(report.held)
+  @plan = plan
+  log.push(:chose(plan, @standings()))
+}
+
+fn Failover.standings(self) -> List<Standing> {
+  history = succession.history_of(@reports)
+  List.filled_by(@reports.size, server => {
+    succession.standing_of(@reports[server], @layout.is_promotable[server], history)
+  })
+}
+
+fn Failover.bars(self) -> List<Message> {
+  var messages = List<Message>()
+  for server, report in @reports {
+    if report is none { messages.push(:to_server(server, :bar(@leader, @epoch))) }
+  }
+
+  messages
+}
+
+// Every server that can help is asked, since any of them may have failed since it reported.
+fn Failover.fetches(self) -> List<Message> {
+  var messages = List<Message>()
+  for server, entry in @reports {
+    report = entry else continue
+    wanted = @missing.shared_with(report.held)
+    if not wanted.is_empty() { messages.push(:to_server(server, :fetch(@leader, wanted))) }
+  }
+
+  messages
+}

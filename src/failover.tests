@@ -1,0 +1,47 @@
+import ./helpers { layout_of, set_of }
+
+fn holding(numbers: [Int]) -> Report {
+  Report { reign_epoch: 0, held: set_of(numbers), local_writes: 0 }
+}
+
+test "a failover bars, fills the successor's gaps and only then promotes it" {
+  var failover = Failover(0, layout_of(3), 1, 0s), log = List<Event>()
+  failover.note_report(1, 1, holding([1, 2, 3]), edit log)
+  expect failover.tick(1s, edit log) == [:to_server(0, :bar(0, 1)), :to_server(2, :bar(0, 1))]
+  expect failover.holdup() == :too_few_barred(1)
+
+  failover.note_report(2, 1, holding([1, 4]), edit log)
+  expect failover.tick(1.1s, edit log) == [:to_server(2, :fetch(0, set_of([4])))]
+  expect failover.holdup() == :gaps_unfilled(set_of([4]))
+
+  failover.note_supply(2, set_of([4, 9]), edit log)
+  reign = Reign { epoch: 1, primary: 1 }
+  expect failover.tick(1.2s, edit log)
+    == [:to_server(1, :promote(reign, set_of([1, 2, 3, 4]), set_of([4])))]
+  expect failover.holdup() == :successor_silent(1)
+}
+
+test "a report to another epoch's failover doesn't count" {
+  var failover = Failover(0, layout_of(2), 2, 0s), log = List<Event>()
+  failover.note_report(1, each(1, 3), holding([1]), edit log)
+  _ = failover.tick(1s, edit log)
+  expect failover.holdup() == :too_few_barred(0)
+}
+
+test "it waits a while for slow servers, and then keeps to its choice" {
+  var failover = Failover(0, layout_of(3, acks: 2), 1, 0s), log = List<Event>()
+  failover.note_report(2, 1, holding([1]), edit log)
+  _ = failover.tick(299ms, edit log)
+  expect failover.plan is none
+  _ = failover.tick(300ms, edit log)
+  failover.note_report(1, 1, holding([1, 2]), edit log)
+  _ = failover.tick(400ms, edit log)
+  expect failover.plan == Plan { successor: 2, history: set_of([1]) }
+}
+
+test "it goes on barring while nobody is fit" {
+  var failover = Failover(0, layout_of(3, acks: 2), 1, 0s), log = List<Event>()
+  failover.note_report(1, 1, Report { ..holding([1]), local_writes: 1 }, edit log)
+  expect failover.tick(1s, edit log).size == 2
+  expect failover.holdup() is :nobody_fit(_)
+}
