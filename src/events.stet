@@ -1,13 +1,21 @@
 // What a node did and why. These are only for people to read, and no node acts on one.
 import ./layout { Reign, ServerId }
 import ./succession { Plan, Report, Standing, Strays }
-import ./transactions { TransactionSet }
+import ./transactions { Epoch, TransactionSet }
+import ./watch { Suspicion }
 
 pub type Event =
+  // A monitor's.
+  | suspected(primary: ServerId, suspicion: Suspicion)
+  | reassured(primary: ServerId)
+  | stood(epoch: Epoch, primary: ServerId, down_votes: Int)
+  | elected(epoch: Epoch, votes: Int)
+  | not_elected(epoch: Epoch, votes: Int)
   // A leader's.
   | barred(server: ServerId, report: Report)
   | chose(plan: Plan, standings: List<Standing>)
   | fetched(donor: ServerId, transactions: TransactionSet)
+  | gave_up(epoch: Epoch, holdup: Holdup)
   // A server's.
   | promoted(reign: Reign, history: TransactionSet)
   | rewired(reign: Reign)

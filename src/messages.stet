@@ -26,3 +26,8 @@ pub type ToMonitor =
   | status(server: ServerId, reign: Reign, barrier: Epoch)
   | barred(server: ServerId, epoch: Epoch, report: Report)
   | supplied(donor: ServerId, transactions: TransactionSet)
+  // `latest_epoch` tells the others which epochs are used up.
+  | down_vote(voter: MonitorId, reign: Reign, latest_epoch: Epoch)
+  // Elect me to replace this reign's primary.
+  | canvass(candidate: MonitorId, epoch: Epoch, reign: Reign)
+  | support(voter: MonitorId, epoch: Epoch)

@@ -1,0 +1,171 @@
+// The rules that a monitor follows. It watches the primary, stands for election once a majority
+// says that the primary is down, and runs the failover if it wins.
+import ./election { Election }
+import ./events { Event }
+import ./failover { Failover }
+import ./layout { Layout, MonitorId, Reign, ServerId }
+import ./messages { Message, ToMonitor }
+import ./transactions { Epoch }
+import ./watch { Watch }
+
+// How long each candidate has, for its election and its failover, before another may try.
+const turn_length = 2s
+
+// The gap between monitors' turns to stand, which keeps them from splitting the vote.
+const stagger = 300ms
+
+pub type Task = watching | campaigning | leading(Failover)
+
+pub type Monitor {
+  pub readonly election: Election,
+  pub readonly task: Task = :watching,
+  watch: Watch,
+  latest_epoch: Epoch = 0,   // The latest that it has heard of.
+  turn_ends: Duration = 0s,  // When that epoch's candidate runs out of time.
+  verdict_since: Duration? = none,
+  suspected: Reign? = none,  // What it last voted down, so that the log only shows changes.
+}
+
+pub fn Monitor.new(id: MonitorId, layout: Layout) -> Monitor {
+  Monitor { election: Election(id, layout), watch: Watch(layout) }
+}
+
+fn Monitor.id(self) -> MonitorId { @election.id }
+
+// It remembers its votes and the latest reign, but not a campaign or a failover that it was
+// running.
+pub fn Monitor.restart(edit self, now: Duration) {
+  @task = :watching
+  @watch.start_over(now)
+  @verdict_since = none
+  @suspected = none
+}
+
+pub fn Monitor.tick(edit self, now: Duration, edit log: List<Event>) -> List<Message> {
+  votes = @vote_on_primary(now, edit log)
+  @end_task_if_over(now, edit log)
+  @stand_if_due(now, edit log)
+  @lead_if_elected(now, edit log)
+  @probes() + votes + @work(now, edit log)
+}
+
+pub fn Monitor.receive(
+  edit self,
+  message: ToMonitor,
+  now: Duration,
+  edit log: List<Event>,
+) -> List<Message> {
+  match message {
+    :status(server, reign, barrier) => {
+      @note_epoch(barrier, now)
+      @watch.note_status(server, reign, barrier, now)
+
+      // Any monitor rewires a server that's behind, so that this outlasts the failover's leader.
+      if reign.epoch < @watch.reign.epoch { return [:to_server(server, :follow(@watch.reign))] }
+    }
+    :down_vote(voter, reign, latest_epoch) => {
+      @note_epoch(latest_epoch, now)
+      @watch.note_down_vote(voter, reign, now)
+    }
+    :canvass(candidate, epoch, reign) => {
+      @note_epoch(epoch, now)
+      agrees = reign == @watch.reign and @watch.suspicion(now) is not none
+      if agrees and @election.vote_for(candidate, epoch) {
+        if @task is :campaigning { @task = :watching }
+        return [:to_monitor(candidate, :support(@id(), epoch))]
+      }
+    }
+    :support(voter, epoch) => @election.note_support(voter, epoch)
+    :barred(server, epoch, report) => if edit @task is :leading(failover) {
+      failover.note_report(server, epoch, report, edit log)
+    }
+    :supplied(donor, transactions) => if edit @task is :leading(failover) {
+      failover.note_supply(donor, transactions, edit log)
+    }
+  }
+
+  []
+}
+
+fn Monitor.note_epoch(edit self, epoch: Epoch, now: Duration) {
+  if epoch <= @latest_epoch { return }
+  @latest_epoch = epoch
+  @turn_ends = now + turn_length
+}
+
+fn Monitor.probes(self) -> List<Message> {
+  List.filled_by(@election.layout.server_count(), server => :to_server(server, :probe(@id())))
+}
+
+fn Monitor.tell_others(self, message: ToMonitor) -> List<Message> {
+  var messages = List<Message>()
+  for other in 0..@election.layout.monitor_count {
+    if other != @id() { messages.push(:to_monitor(other, message)) }
+  }
+
+  messages
+}
+
+fn Monitor.vote_on_primary(edit self, now: Duration, edit log: List<Event>) -> List<Message> {
+  reign = @watch.reign
+  suspicion = @watch.suspicion(now) else {
+    if @suspected == reign { log.push(:reassured(reign.primary)) }
+    @suspected = none
+    return []
+  }
+
+  if @suspected != reign { log.push(:suspected(reign.primary, suspicion)) }
+  @suspected = reign
+  @tell_others(:down_vote(@id(), reign, @latest_epoch))
+}
+
+fn Monitor.end_task_if_over(edit self, now: Duration, edit log: List<Event>) {
+  match @task {
+    :watching => return
+    :campaigning => {
+      if now < @turn_ends and @watch.suspicion(now) is not none { return }
+      log.push(:not_elected(@election.epoch, @election.support()))
+    }
+    // A leader goes on even if the old primary comes back, since it may have barred some servers.
+    :leading(failover) => if @watch.reign.epoch < failover.epoch {
+      if now < @turn_ends and @latest_epoch == failover.epoch { return }
+      log.push(:gave_up(failover.epoch, failover.holdup()))
+    }
+  }
+
+  @task = :watching
+}
+
+fn Monitor.stand_if_due(edit self, now: Duration, edit log: List<Event>) {
+  down_votes = @watch.verdict(now) else {
+    @verdict_since = none
+    return
+  }
+
+  verdict_since = @verdict_since else now
+  @verdict_since = verdict_since
+
+  // The order rotates with each epoch, so a monitor that can't reach the servers doesn't always
+  // lead.
+  place = (@id() - @latest_epoch).floor_mod(@election.layout.monitor_count)
+  if @task is not :watching or now < max(verdict_since, @turn_ends) + stagger * place { return }
+
+  @election.stand(@latest_epoch)
+  @note_epoch(@election.epoch, now)
+  @task = :campaigning
+  log.push(:stood(@election.epoch, @watch.reign.primary, down_votes))
+}
+
+fn Monitor.lead_if_elected(edit self, now: Duration, edit log: List<Event>) {
+  if @task is not :campaigning or not @election.is_won() { return }
+  @task = :leading(Failover(@id(), @election.layout, @election.epoch, now))
+  log.push(:elected(@election.epoch, @election.support()))
+}
+
+fn Monitor.work(edit self, now: Duration, edit log: List<Event>) -> List<Message> {
+  match edit @task {
+    :watching => []
+    :campaigning => @tell_others(:canvass(@id(), @election.epoch, @watch.reign))
+    :leading(failover) => failover.tick(now, edit log)
+  }
+}

@@ -1,0 +1,65 @@
+import ./helpers { layout_of }
+import ./layout { first_reign }
+
+fn Monitor.tell(edit self, message: ToMonitor, now: Duration) -> ignorable List<Message> {
+  var log = List<Event>()
+  @receive(message, now, edit log)
+}
+
+fn Monitor.events_at(edit self, now: Duration) -> ignorable List<Event> {
+  var log = List<Event>()
+  _ = @tick(now, edit log)
+  log
+}
+
+fn leader() -> Monitor {
+  var monitor = Monitor(0, layout_of(3))
+  expect monitor.events_at(1s) == [:suspected(0, :silent)]
+  monitor.tell(:down_vote(1, first_reign, 0), 1s)
+  expect monitor.events_at(1.1s) == [:stood(1, 0, 2)]
+  expect monitor.events_at(1.2s).is_empty()
+  monitor.tell(:support(2, 1), 1.2s)
+  expect monitor.events_at(1.3s) == [:elected(1, 2)]
+  monitor
+}
+
+test "a leader gives up when its turn ends" {
+  var monitor = leader()
+  expect monitor.events_at(3s).is_empty()
+  expect monitor.events_at(3.1s) == [:gave_up(1, :too_few_barred(0))]
+}
+
+test "a leader makes way for a later epoch" {
+  var monitor = leader()
+  monitor.tell(:canvass(1, 2, first_reign), 1.3s)
+  expect monitor.events_at(1.4s) == [:gave_up(1, :too_few_barred(0))]
+}
+
+test "a restart ends a failover, but doesn't free the vote" {
+  var monitor = leader()
+  monitor.restart(2s)
+  expect monitor.task is :watching
+  expect monitor.tell(:canvass(1, 1, first_reign), 3s).is_empty()
+  expect monitor.tell(:canvass(1, 2, first_reign), 3s) == [:to_monitor(1, :support(0, 2))]
+}
+
+test "a monitor on its own never stands, and takes its vote back if the primary answers" {
+  var monitor = Monitor(0, layout_of(3))
+  monitor.events_at(1s)
+  expect monitor.events_at(1h).is_empty()
+  monitor.tell(:status(0, first_reign, 0), 1h)
+  expect monitor.events_at(1h) == [:reassured(0)]
+}
+
+test "a monitor that hears the primary supports nobody" {
+  var monitor = Monitor(0, layout_of(3))
+  monitor.tell(:status(0, first_reign, 0), 5s)
+  expect monitor.tell(:canvass(1, 1, first_reign), 5.5s).is_empty()
+}
+
+test "any monitor rewires a server that's behind" {
+  var monitor = Monitor(2, layout_of(3))
+  reign = Reign { epoch: 1, primary: 1 }
+  expect monitor.tell(:status(1, reign, 1), 2s).is_empty()
+  expect monitor.tell(:status(0, first_reign, 0), 2s) == [:to_server(0, :follow(reign))]
+}
