@@ -17,7 +17,6 @@ pub type Step =
   | tick(MonitorId)
   | restart_monitor(MonitorId)
   | deliver(Ticket)  // The message stays in flight, so it may arrive again.
-  | discard(Ticket)
 
 pub type Cluster {
   pub readonly layout: Layout,
@@ -47,9 +46,10 @@ pub fn Cluster.apply(edit self, step: Step, now: Duration, edit log: List<Event>
       :to_server(id, message) => @send(@servers[id].receive(message, edit log))
       :to_monitor(id, message) => @send(@monitors[id].receive(message, now, edit log))
     }
-    :discard(ticket) => _ = @in_flight.swap_remove(ticket)
   }
 }
+
+pub fn Cluster.discard(edit self, ticket: Ticket) { @in_flight.swap_remove(ticket) }
 
 pub fn Cluster.message(self, ticket: Ticket) -> Message {
   @in_flight.get(ticket) else panic("a message isn't used after it's discarded")

@@ -11,7 +11,7 @@ fn Cluster.step(edit self, step: Step, now: Duration = 0s) {
 fn Cluster.flush(edit self, now: Duration, is_held: fn(Message) -> Bool) {
   while @in_flight.keys().sorted().first_where(t => not is_held(@message(t))) is some(ticket) {
     @step(:deliver(ticket), now)
-    @step(:discard(ticket))
+    @discard(ticket)
   }
 }
 
@@ -64,12 +64,12 @@ fn run_hostile(seed: Int) -> Int {
         }
 
         if is_cut_off[node] or rng.chance(0.2) {
-          if rng.chance(0.05) { cluster.step(:discard(ticket)) }
+          if rng.chance(0.05) { cluster.discard(ticket) }
           continue
         }
 
         cluster.step(:deliver(ticket), time)
-        if rng.chance(0.8) { cluster.step(:discard(ticket)) }
+        if rng.chance(0.8) { cluster.discard(ticket) }
       }
 
       audit.check(cluster)

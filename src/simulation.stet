@@ -1,0 +1,122 @@
+// Plays a scenario: runs the nodes' timers, a client that keeps writing, the network and the
+// faults.
+import ./cluster { Cluster, Step }
+import ./events { Event }
+import ./network { Network }
+import ./scenario { Action, Node, Scenario }
+
+const write_interval = 50ms
+const monitor_interval = 100ms
+const heartbeat_interval = 500ms
+
+pub type Happening = action(Action) | event(Node, Event)
+pub data Entry { at: Duration, happening: Happening }
+
+pub type Simulation {
+  pub readonly scenario: Scenario,
+  pub readonly cluster: Cluster,
+  pub readonly down: Set<Node> = Set(),
+  pub readonly network: Network,
+  pub readonly timeline: List<Entry> = [],
+  pub readonly now: Duration = 0s,
+  next_cue: Int = 0,
+  next_timers: Duration = write_interval,
+}
+
+pub fn Simulation.new(scenario: Scenario, seed: Int) -> Simulation {
+  Simulation { scenario, cluster: Cluster(scenario.layout), network: Network(seed) }
+}
+
+pub fn run(scenario: Scenario, seed: Int) -> Simulation {
+  var simulation = Simulation(scenario, seed)
+  simulation.run_until(scenario.end)
+  simulation
+}
+
+// Of the things that are due at one time, messages come first, then actions, and then timers.
+pub fn Simulation.run_until(edit self, end: Duration) {
+  loop {
+    cue = @scenario.cues.get(@next_cue)
+    due = min(cue?.at else @next_timers, @next_timers)
+    @deliver_until(min(due, end))
+    if due > end { return }
+
+    if cue is some(next) and next.at == due {
+      @act(next.action)
+      @next_cue += 1
+    } else {
+      @fire_timers()
+      @next_timers += write_interval
+    }
+  }
+}
+
+fn Simulation.deliver_until(edit self, deadline: Duration) {
+  while @network.next_arrival(deadline) is some(arrival) {
+    @now = arrival.at
+    if @network.connects(arrival.from, arrival.to) { @step(arrival.to, :deliver(arrival.ticket)) }
+    if not arrival.is_repeated { @cluster.discard(arrival.ticket) }
+  }
+
+  @now = deadline
+}
+
+fn Simulation.fire_timers(edit self) {
+  // The client tries every server, so a primary that's been replaced keeps getting writes too.
+  for id in 0..@cluster.servers.size {
+    @step(:server(id), :client_write(id))
+    if @now % heartbeat_interval == 0s { @step(:server(id), :heartbeat(id)) }
+  }
+
+  if @now % monitor_interval != 0s { return }
+  for id in 0..@cluster.monitors.size { @step(:monitor(id), :tick(id)) }
+}
+
+fn Simulation.act(edit self, action: Action) {
+  @timeline.push(Entry { at: @now, happening: :action(action) })
+  match action {
+    :crash(node) => @down.add(node)
+    :restart(node) => {
+      @down.swap_remove(node)
+      @step(node, match node {
+        :server(id) => :restart_server(id)
+        :monitor(id) => :restart_monitor(id)
+      })
+    }
+    :cut(a, b) => @network.cut(a, b)
+    :mend(a, b) => @network.mend(a, b)
+    :isolate(group) => for outsider in @scenario.names.nodes() {
+      if group.has(outsider) { continue }
+      for insider in group { @network.cut(insider, outsider) }
+    }
+    :heal => @network.heal()
+    :stray(id) => @step(:server(id), :local_write(id))
+    :lose(share) => @network.loss = share
+    :repeat(share) => @network.repeats = share
+    :delay(least, most) => {
+      @network.least_delay = least
+      @network.most_delay = most
+    }
+  }
+}
+
+// Has a node take a step, unless it's down, and hands what it sends to the network.
+fn Simulation.step(edit self, node: Node, step: Step) {
+  if @down.has(node) { return }
+
+  first_ticket = @cluster.next_ticket
+  var log = List<Event>()
+  @cluster.apply(step, @now, edit log)
+  for event in log {
+    @timeline.push(Entry { at: @now, happening: :event(node, event) })
+  }
+
+  for ticket in first_ticket..@cluster.next_ticket {
+    to: Node = match @cluster.message(ticket) {
+      :to_server(id, _) => :server(id)
+      :to_monitor(id, _) => :monitor(id)
+    }
+
+    if not @network.send(ticket, node, to, @now) { @cluster.discard(ticket) }
+  }
+}

@@ -1,0 +1,110 @@
+import ./audit { Audit }
+
+const three = "servers db1 db2 db3\nmonitors m1 m2 m3\n"
+const five = "servers db1 db2 db3 db4 db5\nmonitors m1 m2 m3\nacks 2\n"
+
+// Each of these is played with several seeds, and audited as it goes.
+fn play(text: Str) -> Simulation {
+  var simulation = Simulation(scenario.parse(text), each(1..=3)), audit = Audit(simulation.cluster)
+  while simulation.now < simulation.scenario.end {
+    simulation.run_until(simulation.now + 50ms)
+    audit.check(simulation.cluster)
+  }
+
+  simulation
+}
+
+// Which primary each server is under, counting from 1, or else why it's under none.
+fn Simulation.shape(self) -> Text {
+  @cluster.servers
+    .map(server => {
+      if @down.has(:server(server.id)) { return Text("down") }
+      if server.exclusion is not none { return "aside" }
+      if server.is_barred() { "barred" } else { "{server.reign.primary + 1}" }
+    })
+    .join(" ")
+}
+
+fn Simulation.acknowledged_by(self, name: Int) -> Text {
+  @cluster.servers[name - 1].acknowledged.text()
+}
+
+fn Simulation.has_event(self, matches: fn(Event) -> Bool) -> Bool {
+  @timeline.any(entry => entry.happening is :event(_, event) and matches(event))
+}
+
+test "a healthy cluster is left alone" {
+  run = play("{three}end 5s")
+  expect run.shape() == "1 1 1" and run.timeline.is_empty()
+  expect run.acknowledged_by(1) == "e0:1-99"
+}
+
+test "a crashed primary is replaced, and rejoins as a replica" {
+  expect play("{three}at 1s crash db1").shape() == "down 2 2"
+  expect play("{three}at 1s crash db1\nat 5s restart db1").shape() == "2 2 2"
+}
+
+test "a short outage is no reason for a failover" {
+  expect play("{three}at 1s crash db1\nat 1.5s restart db1").shape() == "1 1 1"
+}
+
+test "a minority of the monitors can't depose the primary" {
+  expect play("{three}at 1s cut db1 m1").shape() == "1 1 1"
+  expect play("{three}at 1s crash db1\nat 1s crash m2\nat 1s crash m3").shape() == "down 1 1"
+}
+
+test "a cut-off primary gets nothing acknowledged, and is set aside when it returns" {
+  run = play("{three}at 1s isolate db1 m1\nat 5s heal")
+  expect run.shape() == "aside 2 2" and run.acknowledged_by(1) == "e0:1-19"
+}
+
+test "a primary that keeps too few replicas is replaced" {
+  run = play("{five}at 1s isolate db1 db2")
+  expect run.shape() == "1 1 3 3 3" and run.acknowledged_by(1) == "e0:1-19"
+}
+
+test "promotion waits while the old primary keeps enough replicas" {
+  run = play("{five}at 1s isolate db1 db2 db3\nend 10s")
+  expect run.shape() == "1 1 1 barred barred" and run.acknowledged_by(1) == "e0:1-199"
+  expect run.has_event(event => event == :gave_up(1, :too_few_barred(2)))
+
+  // The old primary is the most current, so it takes over from itself.
+  healed = play("{five}at 1s isolate db1 db2 db3\nat 10s heal")
+  expect healed.shape() == "1 1 1 1 1" and healed.cluster.servers[0].reign.epoch > 0
+}
+
+test "the successor's gaps are filled from a replica that can't be promoted" {
+  obstacle = each("never-promote db2", "at 0s stray db2")
+  run = play("{three}{obstacle}\nat 1s cut db1 db3\nat 2s crash db1")
+  expect run.cluster.latest_primary() == 2
+  expect run.cluster.servers[2].inherited.text() == "e0:1-39"
+}
+
+test "with nobody fit, nobody is promoted" {
+  run = play("{three}never-promote db2\nat 0s stray db3\nat 1s crash db1")
+  expect run.shape() == "down barred barred"
+}
+
+test "another monitor finishes the job, whenever the leader dies" {
+  at = 2s + 50ms * each(0..16)
+  expect play("{three}at 1s crash db1\nat {at} crash m1\nend 7s").shape() == "down 2 2"
+}
+
+test "a successor that dies at any point is replaced in turn" {
+  at = 2s + 50ms * each(0..16)
+  run = play("{five}at 1s crash db1\nat {at} crash db2\nend 7s")
+
+  // Which survivor is the most current depends on what db2's last messages reached.
+  next = run.cluster.latest_primary() + 1
+  expect next >= 3 and run.shape() == "down down {next} {next} {next}"
+}
+
+test "a leader that can't reach the servers doesn't block the others" {
+  expect play("{three}at 1s crash db1\nat 1s cut m1 db2\nat 1s cut m1 db3").shape() == "down 2 2"
+}
+
+test "a second failover doesn't bring back what the first abandoned" {
+  run = play("{five}at 1s isolate db1 db2\nat 5s crash db3\nat 5s heal")
+  expect run.shape() == "aside aside down 4 4"
+  expect run.cluster.servers[3].held.of_epoch(0).text() == "e0:1-19"
+}
