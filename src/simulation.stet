@@ -36,7 +36,7 @@ pub fn run(scenario: Scenario, seed: Int) -> Simulation {
 // Of the things that are due at one time, messages come first, then actions, and then timers.
 pub fn Simulation.run_until(edit self, end: Duration) {
   loop {
-    cue = @scenario.cues.get(@next_cue)
+    cue = copy @scenario.cues.get(@next_cue)
     due = min(cue?.at else @next_timers, @next_timers)
     @deliver_until(min(due, end))
     if due > end { return }

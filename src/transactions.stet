@@ -67,7 +67,7 @@ fn TransactionSet.add_run(edit self, added: Run) {
 pub fn TransactionSet.without(self, other: TransactionSet) -> TransactionSet {
   claim every t: Transaction { result.has(t) == (@has(t) and not other.has(t)) }
 
-  var left = self
+  var left = copy self
   for run in other.runs { left.remove_run(run) }
   left
 }
