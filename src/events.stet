@@ -24,6 +24,7 @@ pub type Event =
 // What a failover is waiting for.
 pub type Holdup =
   | too_few_barred(barred: Int)
+  | still_collecting
   | nobody_fit(standings: List<Standing>)
   | gaps_unfilled(missing: TransactionSet)
   | successor_silent(successor: ServerId)

@@ -75,8 +75,11 @@ pub fn Failover.holdup(self) -> Holdup {
     }
   }
 
-  barred = succession.barred_count(@reports)
-  if barred < @layout.bar_quorum() { :too_few_barred(barred) } else { :nobody_fit(@standings()) }
+  match succession.decide(@layout, @reports) {
+    :too_few_barred => :too_few_barred(succession.barred_count(@reports))
+    :nobody_fit => :nobody_fit(@standings())
+    :promote(_) => :still_collecting
+  }
 }
 
 fn Failover.choose(edit self, edit log: List<Event>) {

@@ -32,7 +32,7 @@ test "it waits a while for slow servers, and then keeps to its choice" {
   var failover = Failover(0, layout_of(3, acks: 2), 1, 0s), log = List<Event>()
   failover.note_report(2, 1, holding([1]), edit log)
   _ = failover.tick(299ms, edit log)
-  expect failover.plan is none
+  expect failover.holdup() == :still_collecting and failover.plan is none
   _ = failover.tick(300ms, edit log)
   failover.note_report(1, 1, holding([1, 2]), edit log)
   _ = failover.tick(400ms, edit log)
