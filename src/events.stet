@@ -1,6 +1,6 @@
 // What a node did and why. These are only for people to read, and no node acts on one.
 import ./layout { Reign, ServerId }
-import ./succession { Plan, Report, Standing, Strays }
+import ./succession { Report, Standing, Strays }
 import ./transactions { Epoch, TransactionSet }
 import ./watch { Suspicion }
 
@@ -13,7 +13,7 @@ pub type Event =
   | not_elected(epoch: Epoch, votes: Int)
   // A leader's.
   | barred(server: ServerId, report: Report)
-  | chose(plan: Plan, standings: List<Standing>)
+  | chose(reign: Reign, standings: List<Standing>)
   | fetched(donor: ServerId, transactions: TransactionSet)
   | gave_up(epoch: Epoch, holdup: Holdup)
   // A server's.

@@ -87,7 +87,7 @@ fn Failover.choose(edit self, edit log: List<Event>) {
   report = @reports[plan.successor] else panic("a successor has reported")
   @missing = plan.history.without(report.held)
   @plan = plan
-  log.push(:chose(plan, @standings()))
+  log.push(:chose(Reign { epoch: @epoch, primary: plan.successor }, @standings()))
 }
 
 fn Failover.standings(self) -> List<Standing> {

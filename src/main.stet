@@ -4,6 +4,7 @@ import system
 import ./narration
 import ./scenario
 import ./simulation
+import ./topology
 
 // Simulates monitors that fail over a database primary.
 data Options { command: Command }
@@ -25,7 +26,8 @@ fn play(file: cli.FileOrDash, seed: Int) -> Text {
   text = bytes.utf8()
     else fail scenario.Mistake { line_number: none, problem: "the scenario isn't UTF-8" }
   run = simulation.run(scenario.parse(text), seed)
-  narration.timeline(run.timeline, run.scenario)
+  timeline = narration.timeline(run.timeline, run.scenario)
+  if timeline.is_empty() { topology.describe(run) } else { "{timeline}\n{topology.describe(run)}" }
 }
 
 fn main() -> u8 {

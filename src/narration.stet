@@ -54,21 +54,14 @@ fn describe_event(event: Event, scenario: Scenario) -> List<Text> {
       local = if report.local_writes > 0 { " and {local_writes(report.local_writes)}" } else { "" }
       ["has barred {servers[server]}, which holds {report.held.text()}{local}"]
     }
-    :chose(plan, standings) => {
+    :chose(reign, standings) => {
       barred = standings.count(standing => standing is not :unheard)
-      heading = "chooses {servers[plan.successor]}, with {barred} barred and {scenario.layout.bar_quorum()} needed"
+      heading = "chooses {servers[reign.primary]}, with {barred} barred and {scenario.layout.bar_quorum()} needed"
       [heading] + describe_standings(standings, servers)
     }
     :fetched(donor, transactions) => ["fetches {transactions.text()} from {servers[donor]}"]
-    :gave_up(epoch, holdup) => {
-      reasons = if holdup is :nobody_fit(standings) {
-        describe_standings(standings, servers)
-      } else {
-        []
-      }
-
-      ["gives up epoch {epoch}: {describe_holdup(holdup, scenario)}"] + reasons
-    }
+    :gave_up(epoch, holdup) => ["gives up epoch {epoch}: {describe_holdup(holdup, scenario)}"]
+      + holdup_details(holdup, servers)
     :promoted(reign, history) => ["is promoted in epoch {reign.epoch}, holding {history.text()}"]
     :rewired(reign) => ["is rewired beneath {servers[reign.primary]}"]
     :set_aside(strays) => ["is set aside: {describe_strays(strays)}"]
@@ -85,11 +78,15 @@ pub fn describe_holdup(holdup: Holdup, scenario: Scenario) -> Text {
   }
 }
 
-fn describe_standings(standings: [Standing], servers: [Text]) -> List<Text> {
+pub fn holdup_details(holdup: Holdup, servers: [Text]) -> List<Text> {
+  if holdup is :nobody_fit(standings) { describe_standings(standings, servers) } else { [] }
+}
+
+pub fn describe_standings(standings: [Standing], servers: [Text]) -> List<Text> {
   List.filled_by(standings.size, id => "{servers[id]}: {describe_standing(standings[id])}")
 }
 
-pub fn describe_standing(standing: Standing) -> Text {
+fn describe_standing(standing: Standing) -> Text {
   match standing {
     :unheard => "didn't answer in time"
     :has_strays(strays) => "passed over, as {describe_strays(strays)}"

@@ -19,6 +19,9 @@ pub type Simulation {
   pub readonly network: Network,
   pub readonly timeline: List<Entry> = [],
   pub readonly now: Duration = 0s,
+  pub readonly last_acknowledgment: Duration? = none,
+  // The longest wait for an acknowledgment that did come.
+  pub readonly longest_pause: Duration = 0s,
   next_cue: Int = 0,
   next_timers: Duration = write_interval,
 }
@@ -33,20 +36,21 @@ pub fn run(scenario: Scenario, seed: Int) -> Simulation {
   simulation
 }
 
-// Of the things that are due at one time, messages come first, then actions, and then timers.
+// Of the things that are due at one time, messages come first, then actions, and then timers. No
+// timer fires at `end` itself, so that a run doesn't stop on a write that's just been made.
 pub fn Simulation.run_until(edit self, end: Duration) {
   loop {
     cue = copy @scenario.cues.get(@next_cue)
     due = min(cue?.at else @next_timers, @next_timers)
     @deliver_until(min(due, end))
-    if due > end { return }
-
-    if cue is some(next) and next.at == due {
+    if cue is some(next) and next.at == due and due <= end {
       @act(next.action)
       @next_cue += 1
-    } else {
+    } else if due < end {
       @fire_timers()
       @next_timers += write_interval
+    } else {
+      return
     }
   }
 }
@@ -106,7 +110,13 @@ fn Simulation.step(edit self, node: Node, step: Step) {
 
   first_ticket = @cluster.next_ticket
   var log = List<Event>()
+  acknowledged = @acknowledged_at(node)
   @cluster.apply(step, @now, edit log)
+  if @acknowledged_at(node) > acknowledged {
+    @longest_pause = max(@longest_pause, @now - (@last_acknowledgment else 0s))
+    @last_acknowledgment = @now
+  }
+
   for event in log {
     @timeline.push(Entry { at: @now, happening: :event(node, event) })
   }
@@ -119,4 +129,8 @@ fn Simulation.step(edit self, node: Node, step: Step) {
 
     if not @network.send(ticket, node, to, @now) { @cluster.discard(ticket) }
   }
+}
+
+fn Simulation.acknowledged_at(self, node: Node) -> Int {
+  if node is :server(id) { @cluster.servers[id].acknowledged.count() } else { 0 }
 }

@@ -1,0 +1,154 @@
+// Describes the cluster as a run left it, with the reasons.
+import unicode
+import ./events { Holdup }
+import ./narration { seconds }
+import ./server { Server }
+import ./simulation { Simulation }
+import ./transactions { Epoch, TransactionSet }
+
+pub fn describe(run: Simulation) -> Text {
+  primary = run.cluster.servers[run.cluster.latest_primary()]
+  "Topology at {seconds(run.now)}\n{tree(run, primary)}\n"
+    + choice(run, primary)
+    + unfinished_failover(run, primary)
+    + "\n"
+    + writes(run, primary)
+    + stall(run, primary)
+}
+
+fn name(run: Simulation, server: Server) -> Text { run.scenario.names.servers[server.id] }
+
+fn is_down(run: Simulation, server: Server) -> Bool { run.down.has(:server(server.id)) }
+
+fn is_linked(run: Simulation, a: Server, b: Server) -> Bool {
+  run.network.connects(:server(a.id), :server(b.id))
+}
+
+fn tree(run: Simulation, primary: Server) -> Text {
+  others = run.cluster.servers.filter(server => server.id != primary.id)
+  replicas = others.filter(server => is_beneath(server, primary))
+  var rows: List<List<Text>> = [row(run, "", primary, primary)]
+  for at, replica in replicas {
+    rows.push(row(run, if at == replicas.size - 1 { "└─ " } else { "├─ " }, replica, primary))
+  }
+
+  for server in others {
+    if not is_beneath(server, primary) { rows.push(row(run, "", server, primary)) }
+  }
+
+  unicode.format_table(rows, [])
+}
+
+fn is_beneath(server: Server, primary: Server) -> Bool {
+  server.reign == primary.reign and not server.is_barred()
+}
+
+fn row(run: Simulation, branch: Str, server: Server, primary: Server) -> List<Text> {
+  var remarks: List<Text> = [role(run, server, primary)]
+  if is_down(run, server) { remarks.push("down") }
+  if not run.scenario.layout.is_promotable[server.id] { remarks.push("never promotable") }
+  if server.local_writes > 0 and set_aside_reason(server) is none {
+    remarks.push("has {narration.local_writes(server.local_writes)}")
+  }
+
+  if is_beneath(server, primary) and not is_linked(run, server, primary) {
+    remarks.push("cut off from the primary")
+  }
+
+  ["{branch}{name(run, server)}", server.held.text(), remarks.join("; ")]
+}
+
+fn role(run: Simulation, server: Server, primary: Server) -> Text {
+  if set_aside_reason(server) is some(reason) { return "set aside, as {reason}" }
+  if server.id == primary.id {
+    if server.is_barred() { return "the last primary, barred in epoch {server.barrier}" }
+    return "primary in epoch {server.reign.epoch}"
+  }
+
+  if server.is_barred() {
+    return "barred in epoch {server.barrier}, and not yet rewired"
+  }
+
+  if is_beneath(server, primary) { return "replica" }
+  if server.is_primary() { return "former primary, which hasn't heard of the failover" }
+  "still follows {run.scenario.names.servers[server.reign.primary]}, as it hasn't heard of the failover"
+}
+
+fn set_aside_reason(server: Server) -> Text? {
+  narration.describe_strays((try server.exclusion).strays)
+}
+
+fn choice(run: Simulation, primary: Server) -> Text {
+  epoch = primary.reign.epoch
+  if epoch == 0 { return "Nobody was promoted.\n" }
+
+  for entry in run.timeline {
+    :event(leader, :chose(chosen, standings)) = entry.happening else continue
+    if chosen != primary.reign { continue }
+    return "{run.scenario.names.of(leader)} chose {name(run, primary)} in epoch {epoch}, as the "
+      + "first fit server with the fewest gaps:\n"
+      + indented(narration.describe_standings(standings, run.scenario.names.servers))
+  }
+
+  panic("a promoted server was chosen")
+}
+
+fn unfinished_failover(run: Simulation, primary: Server) -> Text {
+  if latest_holdup(run) is some((epoch, holdup)) and epoch > primary.reign.epoch {
+    return "The failover of epoch {epoch} is unfinished: {narration.describe_holdup(holdup, run.scenario)}.\n"
+      + indented(narration.holdup_details(holdup, run.scenario.names.servers))
+  }
+
+  if not is_down(run, primary) { return "" }
+  running = run.cluster.monitors.count(monitor => not run.down.has(:monitor(monitor.election.id)))
+  total = run.cluster.monitors.size
+  "{name(run, primary)} is down, and no monitor is leading a failover. That takes the votes of a "
+    + "majority, and {running} of {total} are running.\n"
+}
+
+// What stopped the latest failover that was given up, or holds up one that's still running.
+fn latest_holdup(run: Simulation) -> (Epoch, Holdup)? {
+  var holdups = List<(Epoch, Holdup)>()
+  for entry in run.timeline {
+    if entry.happening is :event(_, :gave_up(epoch, holdup)) { holdups.push((epoch, holdup)) }
+  }
+
+  for id, monitor in run.cluster.monitors {
+    if monitor.task is :leading(failover) and not run.down.has(:monitor(id)) {
+      holdups.push((failover.epoch, failover.holdup()))
+    }
+  }
+
+  holdups.max_by(((epoch, _)) => epoch)
+}
+
+// The loss is counted and not assumed, though the rules leave none.
+fn writes(run: Simulation, primary: Server) -> Text {
+  last = run.last_acknowledgment else return "No write was acknowledged.\n"
+  var acknowledged = TransactionSet()
+  for server in run.cluster.servers { acknowledged.add_all(server.acknowledged) }
+
+  lost = acknowledged.without(primary.held)
+  "Acknowledged: {acknowledged.count().with_noun("write", "writes")} ({acknowledged.text()}). "
+    + "{name(run, primary)} {if lost.is_empty() { "holds them all" } else { "has lost {lost.text()}" }}.\n"
+    + "The last was at {seconds(last)}, and the longest pause before then was "
+    + "{seconds(run.longest_pause)}.\n"
+}
+
+fn stall(run: Simulation, primary: Server) -> Text {
+  if primary.is_barred() or is_down(run, primary) { return "" }
+
+  acks = run.scenario.layout.acks
+  replicas = run.cluster.servers.count(server => {
+    server.id != primary.id
+      and is_beneath(server, primary)
+      and not is_down(run, server)
+      and is_linked(run, server, primary)
+  })
+
+  if replicas >= acks { return "" }
+  "Writes are stalled: each needs {acks.with_noun("replica", "replicas")}, "
+    + "and {name(run, primary)} can reach {replicas}.\n"
+}
+
+fn indented(lines: [Text]) -> Text { lines.map(line => "  {line}\n").join("") }

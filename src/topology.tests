@@ -1,0 +1,49 @@
+import ./scenario
+
+fn after(faults: Str) -> Text {
+  describe(simulation.run(scenario.parse("servers a b c\nmonitors m\n{faults}"), 1))
+}
+
+test "a failover's result is shown with its reasons" {
+  expect after("never-promote b\nat 1s cut a c\nat 1.2s crash a\nend 4s") == """
+    Topology at 4.000s
+    c     e0:1-23 e1:1-27  primary in epoch 1
+    └─ b  e0:1-23 e1:1-27  replica; never promotable
+    a     e0:1-23          former primary, which hasn't heard of the failover; down
+
+    m chose c in epoch 1, as the first fit server with the fewest gaps:
+      a: didn't answer in time
+      b: passed over, as it's marked never promotable
+      c: fit, lacking e0:20-23
+
+    Acknowledged: 50 writes (e0:1-23 e1:1-27). c holds them all.
+    The last was at 3.960s, and the longest pause before then was 1.607s.
+
+    """
+}
+
+test "a run in which nothing happens" {
+  expect after("end 0s").ends_with("\nNobody was promoted.\n\nNo write was acknowledged.\n")
+}
+
+test "it says why there's no new primary" {
+  expect after("at 1s crash a\nat 1s crash m").contains("a majority, and 0 of 1 are running.\n")
+  expect after("at 1s isolate a b").contains("is unfinished: with 1 barred and 2 needed,")
+  expect after("never-promote b c\nat 1s crash a").contains(
+    "is unfinished: no barred server is fit to be promoted.\n  a: didn't answer in time\n"
+  )
+}
+
+test "it says why a server isn't beneath the primary" {
+  expect after("at 0s stray c\nat 1s crash a")
+    .contains("set aside, as it holds 1 stray local write\n")
+  expect after("at 1s isolate a\nat 4s heal").contains("were left behind (e0:20-80)\n")
+  expect after("acks 2\nat 1s isolate a c").contains("still follows a, as it hasn't heard")
+  expect after("at 1s crash a\nat 1s cut b c").contains("barred in epoch 1, and not yet rewired\n")
+}
+
+test "it says when a primary has too few replicas" {
+  text = after("at 1s cut a b\nat 1s crash c")
+  expect text.contains("replica; cut off from the primary\n") and text.contains("replica; down\n")
+  expect text.ends_with("Writes are stalled: each needs 1 replica, and a can reach 0.\n")
+}
