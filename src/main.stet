@@ -1,6 +1,7 @@
 import cli
 import io
 import system
+import ./chaos
 import ./narration
 import ./scenario
 import ./simulation
@@ -12,6 +13,7 @@ data Options { command: Command }
 type Command =
   // play a scenario, or with - standard input, and say what happened
   | run(file: cli.FileOrDash, Seed)
+  | chaos(Seed)  // print a scenario with random faults
 
 data Seed {
   seed: Int = 1,  // the same seed makes the same random choices
@@ -33,6 +35,7 @@ fn play(file: cli.FileOrDash, seed: Int) -> Text {
 fn main() -> u8 {
   options = cli.read<Options>("jury") catch e { return cli.report(e) }
   output = match options.command {
+    :chaos(given) => chaos.write_scenario(given.seed)
     :run(file, given) => play(file, given.seed) catch e {
       return match e {
         scenario.Mistake(mistake) => report_mistake(mistake)

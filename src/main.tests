@@ -28,3 +28,11 @@ test "each way to be refused" with scenarios {
     expect run_command("run crash --seed x").exit_code == 2
   })
 }
+
+test "chaos prints a scenario that run can play" with scenarios {
+  with_tool(() => {
+    made_up = run_command("chaos --seed 7").stdout
+    expect made_up.starts_with("# Made up from seed 7.\n")
+    expect run_command("run -", input: made_up).stdout.contains("holds them all.\n")
+  })
+}
