@@ -17,7 +17,7 @@ pub data Strays {
 
 // Returns none if the server has nothing beyond `history`.
 pub fn Report.strays(self, history: TransactionSet) -> Strays? {
-  claim (result is none) == (@local_writes == 0 and history.has_all(@held))
+  claim (result is none) == (@local_writes == 0 and history.includes(@held))
 
   if @local_writes == 0 and history.has_all(@held) { return none }
   Strays { local_writes: @local_writes, abandoned: @held.without(history) }
@@ -36,11 +36,43 @@ pub type Decision = too_few_barred | nobody_fit | promote(Plan)
 pub fn decide(layout: Layout, reports: [Report?]) -> Decision {
   require reports.size == layout.server_count()
 
+  // It waits exactly as long as the servers that aren't barred could be a primary and its acks.
+  claim (result is :too_few_barred) == (reports.count(report => report is none) >= 1 + layout.acks)
+  claim if result is :promote(plan) { is_sound(plan, layout, reports) }
+
+  // The successor is fit, and no other fit server has fewer gaps.
+  claim if result is :promote(plan) {
+    plan.successor < reports.size
+      and is_fit(layout, reports, plan.successor, plan.history)
+      and every other in 0..reports.size {
+        if is_fit(layout, reports, other, plan.history) {
+          gap_count(reports[plan.successor], plan.history)
+            <= gap_count(reports[other], plan.history)
+        }
+      }
+  }
+
+  claim if result is :nobody_fit {
+    every server in 0..reports.size { not is_fit(layout, reports, server, history_of(reports)) }
+  }
+
   if barred_count(reports) < layout.bar_quorum() { return :too_few_barred }
 
   history = history_of(reports)
   var best: ServerId? = none, fewest_missing = 0
   for server, report in reports {
+    invariant if best is some(chosen) {
+      chosen < server
+        and is_fit(layout, reports, chosen, history)
+        and fewest_missing == gap_count(reports[chosen], history)
+    }
+
+    invariant every other in 0..server {
+      if is_fit(layout, reports, other, history) {
+        best is not none and fewest_missing <= gap_count(reports[other], history)
+      }
+    }
+
     :fit(missing) = standing_of(report, layout.is_promotable[server], history) else continue
     if best is none or missing.count() < fewest_missing {
       best = server
@@ -52,12 +84,39 @@ pub fn decide(layout: Layout, reports: [Report?]) -> Decision {
   :promote(Plan { successor, history })
 }
 
+// Enough servers are barred, and the plan keeps all that the latest primary's followers hold.
+pub spec fn is_sound(plan: Plan, layout: Layout, reports: [Report?]) -> Bool {
+  reports.count(report => report is not none) >= layout.bar_quorum()
+    and keeps_latest(plan.history, reports)
+}
+
+pub spec fn keeps_latest(history: TransactionSet, reports: [Report?]) -> Bool {
+  every entry in reports {
+    if entry is some(report) and report.reign_epoch == latest_reign(reports) {
+      history.includes(report.held)
+    }
+  }
+}
+
+spec fn is_fit(layout: Layout, reports: [Report?], server: Int, history: TransactionSet) -> Bool {
+  layout.is_promotable.get(server) == true
+    and reports.get(server) is some(some(report))
+    and report.local_writes == 0
+    and history.includes(report.held)
+}
+
+fn gap_count(entry: Report?, history: TransactionSet) -> Int {
+  if entry is some(report) { history.without(report.held).count() } else { history.count() }
+}
+
 pub fn barred_count(reports: [Report?]) -> Int { reports.count(report => report is not none) }
 
 // All that the followers of the latest primary hold between them. Each of them joined it with every
 // earlier write that could have been acknowledged, so the other servers can only add writes that a
 // failover has already abandoned. Those may conflict with what was written since.
 pub fn history_of(reports: [Report?]) -> TransactionSet {
+  claim keeps_latest(result, reports)
+
   latest = latest_reign(reports)
   var history = TransactionSet()
   for entry in reports {
@@ -67,7 +126,14 @@ pub fn history_of(reports: [Report?]) -> TransactionSet {
   history
 }
 
-fn latest_reign(reports: [Report?]) -> Epoch {
+pub fn latest_reign(reports: [Report?]) -> Epoch {
+  claim every entry in reports {
+    if entry is some(report) { report.reign_epoch <= result }
+  }
+
+  claim result == 0
+    or any entry in reports { entry is some(report) and report.reign_epoch == result }
+
   var latest: Epoch = 0
   for entry in reports {
     if entry is some(report) { latest = max(latest, report.reign_epoch) }

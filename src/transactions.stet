@@ -106,10 +106,14 @@ pub fn TransactionSet.of_epoch(self, epoch: Epoch) -> TransactionSet {
   TransactionSet { runs: @runs.filter(run => run.epoch == epoch) }
 }
 
-pub fn TransactionSet.has_all(self, other: TransactionSet) -> Bool {
-  claim result == every t: Transaction {
+pub spec fn TransactionSet.includes(self, other: TransactionSet) -> Bool {
+  every t: Transaction {
     if other.has(t) { @has(t) }
   }
+}
+
+pub fn TransactionSet.has_all(self, other: TransactionSet) -> Bool {
+  claim result == @includes(other)
 
   missing = other.without(self)
   prove every run in missing.runs {
