@@ -27,8 +27,92 @@ pub type Server {
   last_number: Int = 0,
   has_just_restarted: Bool = false,
 }
+  claim @id < @receipts.size == @layout.server_count() and @reign.epoch <= @barrier
+  claim @held.includes(@inherited) and @held.includes(@firsthand)
+  claim every t: Transaction {
+    if @firsthand.has(t) { t.epoch <= @reign.epoch }
+  }
+
+  // A server that's marked as never promotable is never the primary.
+  claim if @reign.primary == @id { @layout.is_promotable[@id] }
+
+  // A write is only acknowledged with a receipt from the primary and from each of its acks.
+  claim every t: Transaction {
+    if @acknowledged.has(t) { receipt_count(@receipts, t) > @layout.acks }
+  }
+
+pub spec fn receipt_count(receipts: [TransactionSet], t: Transaction) -> Int {
+  receipts.count(receipt => receipt.has(t))
+}
+
+// What no step of a server can undo.
+pub spec fn Server.follows_from(self, before: Server) -> Bool {
+  @id == before.id
+    and @layout == before.layout
+    // Nothing is ever erased.
+    and @held.includes(before.held)
+    and @firsthand.includes(before.firsthand)
+    and @local_writes >= before.local_writes
+    // A server with a local write is never promoted or rewired.
+    and (before.local_writes == 0 or @reign == before.reign)
+    // It keeps its promise, and stores nothing more for a primary that it's barred from.
+    and @barrier >= before.barrier
+    and every t: Transaction {
+      if @firsthand.has(t) { before.firsthand.has(t) or t.epoch >= before.barrier }
+    }
+}
+
+// Its reign is the same as before, or the one that this message told it of.
+pub spec fn Server.has_reign_from(self, before: Server, message: ToServer?) -> Bool {
+  (@reign == before.reign and @inherited == before.inherited)
+    or (message is some(:promote(reign, history, _)) and @reign == reign and @inherited == history)
+    or (message is some(:welcome(reign, history)) and @reign == reign and @inherited == history)
+}
+
+// Each of its receipts is an old one, its own, or the one in this message.
+pub spec fn Server.has_receipts_from(self, before: Server, message: ToServer?) -> Bool {
+  every server in 0..min(@receipts.size, before.receipts.size) {
+    every t: Transaction {
+      if @receipts[server].has(t) {
+        before.receipts[server].has(t)
+          or (server == @id and @firsthand.has(t))
+          or (message is some(:stored(sender, stored)) and sender == server and stored.has(t))
+      }
+    }
+  }
+}
+
+// It speaks only for itself, and only says what's so.
+pub spec fn Server.may_send(self, message: Message) -> Bool {
+  match message {
+    :to_server(_, :stored(sender, stored)) => sender == @id and stored == @firsthand
+    :to_server(_, :welcome(reign, history)) => reign == @reign and history == @inherited
+    :to_server(_, :promote(_, _, _)) | :to_monitor(_, :support(_, _)) => false
+    :to_monitor(_, :barred(sender, epoch, report)) => {
+      sender == @id
+        and epoch <= @barrier
+        and report.held == @held
+        and report.reign_epoch == @reign.epoch
+    }
+    else => true
+  }
+}
+
+// All that the cluster's proof needs of one step, which may have been set off by a message.
+pub spec fn Server.is_step_from(self, before: Server, cause: ToServer?, sent: [Message]) -> Bool {
+  @follows_from(before)
+    and @has_reign_from(before, cause)
+    and @has_receipts_from(before, cause)
+    and every message in sent { @may_send(message) }
+}
 
 pub fn Server.new(id: ServerId, layout: Layout) -> Server {
+  require id < layout.server_count()
+  claim result.id == id and result.layout == layout and result.reign == first_reign
+  claim every receipt in result.receipts {
+    every t: Transaction { not receipt.has(t) }
+  }
+
   Server { id, layout, receipts: List.filled(layout.server_count(), TransactionSet()) }
 }
 
@@ -41,22 +125,30 @@ pub fn Server.takes_writes(self) -> Bool { @is_primary() and not @has_just_resta
 
 // A primary may have been replaced while it was down, and any write would then be a stray. So it
 // takes none until a replica answers it.
-pub fn Server.restart(edit self) { @has_just_restarted = true }
+pub fn Server.restart(edit self) {
+  claim @is_step_from(old self, none, [])
+
+  @has_just_restarted = true
+}
 
 // A client's write.
 pub fn Server.write(edit self) -> List<Message> {
+  claim @is_step_from(old self, none, result)
+
   if not @takes_writes() { return [] }
 
   @last_number += 1
   var writes = TransactionSet()
   writes.add(Transaction { epoch: @reign.epoch, number: @last_number })
   @store(writes)
-  @receipts[@id].add_all(writes)
+  add_receipt(edit @receipts, @id, writes)
   @others().map(other => :to_server(other, :replicate(@reign.epoch, writes)))
 }
 
 // Someone writes straight to this server. On a primary, that's just an ordinary write.
 pub fn Server.write_locally(edit self) -> List<Message> {
+  claim @is_step_from(old self, none, result)
+
   if @is_primary() { return @write() }
 
   @local_writes += 1
@@ -65,6 +157,8 @@ pub fn Server.write_locally(edit self) -> List<Message> {
 
 // A primary sends each replica whatever it has no receipt for.
 pub fn Server.heartbeat(self) -> List<Message> {
+  claim every message in result { @may_send(message) }
+
   if not @is_primary() { return [] }
 
   writes = @firsthand.of_epoch(@reign.epoch)
@@ -73,6 +167,8 @@ pub fn Server.heartbeat(self) -> List<Message> {
 }
 
 pub fn Server.receive(edit self, message: ToServer, edit log: List<Event>) -> List<Message> {
+  claim @is_step_from(old self, message, result)
+
   match message {
     :replicate(epoch, writes) => {
       if epoch != @reign.epoch or @is_barred() { return [] }
@@ -135,6 +231,8 @@ fn Server.accepts_promotion(
 // Leads or joins a reign, or else is set aside. Strays are looked for again here, since a local
 // write may have come after the report.
 fn Server.enter(edit self, reign: Reign, inherited: TransactionSet, edit log: List<Event>) {
+  require @is_open_to(reign) and (reign.primary != @id or @layout.is_promotable[@id])
+
   @barrier = reign.epoch
   if @report().strays(inherited) is some(strays) {
     @exclusion = Exclusion { epoch: reign.epoch, strays }
@@ -156,15 +254,19 @@ fn Server.others(self) -> List<ServerId> {
 }
 
 fn Server.store(edit self, writes: TransactionSet) {
+  require not @is_barred()
+
   current = writes.of_epoch(@reign.epoch)
   @held.add_all(current)
   @firsthand.add_all(current)
 }
 
 fn Server.note_receipt(edit self, replica: ServerId, firsthand: TransactionSet) {
+  claim @is_step_from(old self, :stored(replica, firsthand), [])
+
   @has_just_restarted = false
   news = firsthand.of_epoch(@reign.epoch).without(@receipts[replica])
-  @receipts[replica].add_all(news)
+  add_receipt(edit @receipts, replica, news)
   for run in news.runs {
     for number in run.first..=run.last {
       write = Transaction { epoch: run.epoch, number }
@@ -173,4 +275,16 @@ fn Server.note_receipt(edit self, replica: ServerId, firsthand: TransactionSet) 
       if @receipts.count(receipt => receipt.has(write)) > @layout.acks { @acknowledged.add(write) }
     }
   }
+}
+
+fn add_receipt(edit receipts: List<TransactionSet>, server: ServerId, writes: TransactionSet) {
+  claim receipts.size == (old receipts).size
+  claim every t: Transaction { receipt_count(receipts, t) >= receipt_count(old receipts, t) }
+  claim every at in 0..receipts.size {
+    every t: Transaction {
+      receipts[at].has(t) == ((old receipts)[at].has(t) or (at == server and writes.has(t)))
+    }
+  }
+
+  receipts[server].add_all(writes)
 }
