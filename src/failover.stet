@@ -19,8 +19,26 @@ pub type Failover {
   missing: TransactionSet = TransactionSet(),  // The successor's gaps that are still to be fetched.
   fill: TransactionSet = TransactionSet(),  // Those that have been.
 }
+  claim @reports.size == @layout.server_count()
+  claim if @plan is some(plan) { succession.is_sound(plan, @layout, @reports) }
+
+// It promotes only by its plan, and says nothing in another node's name.
+pub spec fn Failover.may_send(self, message: Message) -> Bool {
+  match message {
+    :to_server(_, :promote(reign, history, _)) => {
+      @plan is some(plan)
+        and reign.epoch == @epoch
+        and reign.primary == plan.successor
+        and history == plan.history
+    }
+    else => message is :to_server(_, :bar(_, _) | :fetch(_, _))
+  }
+}
 
 pub fn Failover.new(leader: MonitorId, layout: Layout, epoch: Epoch, now: Duration) -> Failover {
+  claim result.epoch == epoch and result.layout == layout and result.plan is none
+  claim every report in result.reports { report is none }
+
   Failover {
     leader,
     layout,
@@ -57,6 +75,8 @@ pub fn Failover.note_supply(
 
 // Sends whatever the current step still needs, so that a lost message only costs a tick.
 pub fn Failover.tick(edit self, now: Duration, edit log: List<Event>) -> List<Message> {
+  claim every message in result { @may_send(message) }
+
   has_waited = now - @started >= grace or @reports.all(report => report is not none)
   if @plan is none and has_waited { @choose(edit log) }
 
@@ -98,6 +118,8 @@ fn Failover.standings(self) -> List<Standing> {
 }
 
 fn Failover.bars(self) -> List<Message> {
+  claim every message in result { message is :to_server(_, :bar(_, _)) }
+
   var messages = List<Message>()
   for server, report in @reports {
     if report is none { messages.push(:to_server(server, :bar(@leader, @epoch))) }
@@ -108,6 +130,8 @@ fn Failover.bars(self) -> List<Message> {
 
 // Every server that can help is asked, since any of them may have failed since it reported.
 fn Failover.fetches(self) -> List<Message> {
+  claim every message in result { message is :to_server(_, :fetch(_, _)) }
+
   var messages = List<Message>()
   for server, entry in @reports {
     report = entry else continue

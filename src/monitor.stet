@@ -25,8 +25,49 @@ pub type Monitor {
   verdict_since: Duration? = none,
   suspected: Reign? = none,  // What it last voted down, so that the log only shows changes.
 }
+  claim if @task is :leading(failover) { failover.layout == @election.layout }
+
+// Each report that it has is one that it had for the same epoch, or the one in this message.
+pub spec fn Monitor.has_reports_from(self, before: Monitor, cause: ToMonitor?) -> Bool {
+  :leading(failover) = @task else return true
+  every server, entry in failover.reports {
+    if entry is some(report) {
+      (before.task is :leading(earlier)
+          and earlier.epoch == failover.epoch
+          and earlier.reports.get(server) is some(kept)
+          and kept == entry)
+        or (cause is some(:barred(sender, epoch, sent))
+          and sender == server
+          and epoch == failover.epoch
+          and sent == report)
+    }
+  }
+}
+
+pub spec fn Monitor.may_send(self, message: Message) -> Bool {
+  match message {
+    :to_server(_, :promote(_, _, _)) => @task is :leading(failover) and failover.may_send(message)
+    :to_server(_, :stored(_, _) | :welcome(_, _)) | :to_monitor(_, :barred(_, _, _)) => false
+    else => true
+  }
+}
+
+// All that the cluster's proof needs of one step, which may have been set off by a message.
+pub spec fn Monitor.is_step_from(
+  self,
+  before: Monitor,
+  cause: ToMonitor?,
+  sent: [Message],
+) -> Bool {
+  @election.id == before.election.id
+    and @election.layout == before.election.layout
+    and @has_reports_from(before, cause)
+    and every message in sent { @may_send(message) }
+}
 
 pub fn Monitor.new(id: MonitorId, layout: Layout) -> Monitor {
+  claim result.election.id == id and result.election.layout == layout and result.task is :watching
+
   Monitor { election: Election(id, layout), watch: Watch(layout) }
 }
 
@@ -35,6 +76,8 @@ fn Monitor.id(self) -> MonitorId { @election.id }
 // It remembers its votes and the latest reign, but not a campaign or a failover that it was
 // running.
 pub fn Monitor.restart(edit self, now: Duration) {
+  claim @is_step_from(old self, none, [])
+
   @task = :watching
   @watch.start_over(now)
   @verdict_since = none
@@ -42,6 +85,8 @@ pub fn Monitor.restart(edit self, now: Duration) {
 }
 
 pub fn Monitor.tick(edit self, now: Duration, edit log: List<Event>) -> List<Message> {
+  claim @is_step_from(old self, none, result)
+
   votes = @vote_on_primary(now, edit log)
   @end_task_if_over(now, edit log)
   @stand_if_due(now, edit log)
@@ -55,6 +100,8 @@ pub fn Monitor.receive(
   now: Duration,
   edit log: List<Event>,
 ) -> List<Message> {
+  claim @is_step_from(old self, message, result)
+
   match message {
     :status(server, reign, barrier) => {
       @note_epoch(barrier, now)
@@ -98,6 +145,8 @@ fn Monitor.probes(self) -> List<Message> {
 }
 
 fn Monitor.tell_others(self, message: ToMonitor) -> List<Message> {
+  claim every sent in result { sent is :to_monitor(_, body) and body == message }
+
   var messages = List<Message>()
   for other in 0..@election.layout.monitor_count {
     if other != @id() { messages.push(:to_monitor(other, message)) }
