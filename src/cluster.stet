@@ -1,10 +1,15 @@
 // Every node, and the messages between them. Nodes can take steps in any order, and a message can
 // be delivered at any time, any number of times, or never. The simulation only chooses that order.
+part proofs/durability
+
 import ./events { Event }
+import ./failover { Failover }
 import ./layout { Layout, MonitorId, ServerId }
-import ./messages { Message }
+import ./messages { Message, ToMonitor, ToServer }
 import ./monitor { Monitor }
 import ./server { Server }
+import ./succession { Plan, Report }
+import ./transactions { Epoch, Transaction, TransactionSet }
 
 // Messages are numbered in the order that they're sent.
 pub type Ticket = Int
@@ -25,6 +30,37 @@ pub type Cluster {
   pub readonly in_flight: Map<Ticket, Message> = Map(),
   pub readonly next_ticket: Ticket = 0,
 }
+  claim @servers.size == @layout.server_count() and @monitors.size == @layout.monitor_count
+  claim every id, server in @servers { server.id == id and server.layout == @layout }
+  claim every id, monitor in @monitors {
+    monitor.election.id == id and monitor.election.layout == @layout
+  }
+  claim every server in @servers { is_safe_server(server, @layout, @servers) }
+  claim every monitor in @monitors { is_safe_monitor(monitor, @layout, @servers) }
+  claim every _, message in @in_flight { is_safe_message(message, @layout, @servers) }
+
+// A successor, and any replica that has joined it, holds every write that an earlier primary has
+// acknowledged, even if the acknowledgment came after the promotion.
+pub proof fn no_acknowledged_write_is_lost(
+  cluster: Cluster,
+  primary: Server,
+  later: Server,
+  t: Transaction,
+) {
+  require cluster.servers.has(primary), cluster.servers.has(later)
+  require primary.acknowledged.has(t), later.reign.epoch > t.epoch
+  claim later.inherited.has(t) and later.held.has(t)
+
+  acknowledged_is_not_doomed(primary, t, cluster.layout, cluster.servers)
+}
+
+// Once a server is promoted, those that would still listen to an earlier primary are too few to be
+// that primary and its acks.
+pub proof fn promotion_waits_for_barring(cluster: Cluster, successor: Server) {
+  require cluster.servers.has(successor)
+  claim cluster.servers.count(server => server.barrier < successor.reign.epoch)
+    < 1 + cluster.layout.acks
+}
 
 pub fn Cluster.new(layout: Layout) -> Cluster {
   Cluster {
@@ -35,18 +71,28 @@ pub fn Cluster.new(layout: Layout) -> Cluster {
 }
 
 pub fn Cluster.apply(edit self, step: Step, now: Duration, edit log: List<Event>) {
-  match step {
-    :client_write(id) => @send(@servers[id].write())
-    :local_write(id) => @send(@servers[id].write_locally())
-    :heartbeat(id) => @send(@servers[id].heartbeat())
-    :restart_server(id) => @servers[id].restart()
-    :tick(id) => @send(@monitors[id].tick(now, edit log))
-    :restart_monitor(id) => @monitors[id].restart(now)
+  spec before = self
+  sent: List<Message> = match step {
+    :client_write(id) => @servers[id].write()
+    :local_write(id) => @servers[id].write_locally()
+    :heartbeat(id) => @servers[id].heartbeat()
+    :restart_server(id) => {
+      @servers[id].restart()
+      []
+    }
+    :tick(id) => @monitors[id].tick(now, edit log)
+    :restart_monitor(id) => {
+      @monitors[id].restart(now)
+      []
+    }
     :deliver(ticket) => match @message(ticket) {
-      :to_server(id, message) => @send(@servers[id].receive(message, edit log))
-      :to_monitor(id, message) => @send(@monitors[id].receive(message, now, edit log))
+      :to_server(id, message) => @servers[id].receive(message, edit log)
+      :to_monitor(id, message) => @monitors[id].receive(message, now, edit log)
     }
   }
+
+  proof step_is_safe(before, step, @servers, @monitors, sent)
+  @send(sent)
 }
 
 pub fn Cluster.discard(edit self, ticket: Ticket) { @in_flight.swap_remove(ticket) }
@@ -62,6 +108,8 @@ pub fn Cluster.latest_primary(self) -> ServerId {
 }
 
 fn Cluster.send(edit self, messages: [Message]) {
+  proved require every message in messages { is_safe_message(message, @layout, @servers) }
+
   for message in messages {
     @in_flight[@next_ticket] = message
     @next_ticket += 1

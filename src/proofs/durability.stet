@@ -1,0 +1,299 @@
+// Why no acknowledged write is lost.
+//
+// A write is *doomed* once a bar quorum has been barred from its primary without storing it. That
+// can't be undone, and it leaves too few servers to acknowledge the write. Every history that a
+// successor is given holds each earlier write that isn't doomed.
+part of cluster
+
+spec fn is_doomed(t: Transaction, layout: Layout, servers: [Server]) -> Bool {
+  servers.count(server => server.barrier > t.epoch and not server.firsthand.has(t))
+    >= layout.bar_quorum()
+}
+
+spec fn is_fenced(epoch: Epoch, layout: Layout, servers: [Server]) -> Bool {
+  epoch == 0 or servers.count(server => server.barrier >= epoch) >= layout.bar_quorum()
+}
+
+// It's safe for this epoch's primary to begin with this history.
+spec fn is_complete(
+  history: TransactionSet,
+  epoch: Epoch,
+  layout: Layout,
+  servers: [Server],
+) -> Bool {
+  is_fenced(epoch, layout, servers) and every t: Transaction {
+    if t.epoch < epoch { history.has(t) or is_doomed(t, layout, servers) }
+  }
+}
+
+spec fn is_true_receipt(sender: Int, receipt: TransactionSet, servers: [Server]) -> Bool {
+  0 <= sender < servers.size and servers[sender].firsthand.includes(receipt)
+}
+
+// The report still has all that its sender ever stored for a primary from before this epoch.
+spec fn is_true_report(
+  sender: Int,
+  epoch: Epoch,
+  report: Report,
+  layout: Layout,
+  servers: [Server],
+) -> Bool {
+  0 <= sender < servers.size
+    and servers[sender].barrier >= epoch
+    and is_complete(report.held, report.reign_epoch, layout, servers)
+    and every t: Transaction {
+      if t.epoch < epoch and servers[sender].firsthand.has(t) {
+        report.held.has(t) and t.epoch <= report.reign_epoch
+      }
+    }
+}
+
+spec fn is_safe_message(message: Message, layout: Layout, servers: [Server]) -> Bool {
+  match message {
+    :to_server(_, :stored(sender, receipt)) => is_true_receipt(sender, receipt, servers)
+    :to_server(_, :promote(reign, history, _)) => is_complete(history, reign.epoch, layout, servers)
+    :to_server(_, :welcome(reign, history)) => is_complete(history, reign.epoch, layout, servers)
+    :to_monitor(_, :barred(sender, epoch, report)) =>
+      is_true_report(sender, epoch, report, layout, servers)
+    else => true
+  }
+}
+
+spec fn is_safe_server(server: Server, layout: Layout, servers: [Server]) -> Bool {
+  is_complete(server.inherited, server.reign.epoch, layout, servers)
+    and every sender, receipt in server.receipts { is_true_receipt(sender, receipt, servers) }
+}
+
+spec fn is_safe_monitor(monitor: Monitor, layout: Layout, servers: [Server]) -> Bool {
+  :leading(failover) = monitor.task else return true
+  every sender, entry in failover.reports {
+    if entry is some(report) {
+      is_true_report(sender, failover.epoch, report, layout, servers)
+    }
+  }
+}
+
+spec fn servers_follow(before: [Server], after: [Server]) -> Bool {
+  after.size == before.size and every id in 0..after.size { after[id].follows_from(before[id]) }
+}
+
+proof fn stays_complete(
+  history: TransactionSet,
+  epoch: Epoch,
+  layout: Layout,
+  before: [Server],
+  after: [Server],
+) {
+  require servers_follow(before, after), is_complete(history, epoch, layout, before)
+  claim is_complete(history, epoch, layout, after)
+}
+
+proof fn report_stays_true(
+  sender: Int,
+  epoch: Epoch,
+  report: Report,
+  layout: Layout,
+  before: [Server],
+  after: [Server],
+) {
+  require servers_follow(before, after), is_true_report(sender, epoch, report, layout, before)
+  claim is_true_report(sender, epoch, report, layout, after)
+
+  stays_complete(report.held, report.reign_epoch, layout, before, after)
+}
+
+proof fn message_stays_safe(message: Message, layout: Layout, before: [Server], after: [Server]) {
+  require servers_follow(before, after), is_safe_message(message, layout, before)
+  claim is_safe_message(message, layout, after)
+
+  match message {
+    :to_server(_, :promote(reign, history, _)) =>
+      stays_complete(history, reign.epoch, layout, before, after)
+    :to_server(_, :welcome(reign, history)) =>
+      stays_complete(history, reign.epoch, layout, before, after)
+    :to_monitor(_, :barred(sender, epoch, report)) =>
+      report_stays_true(sender, epoch, report, layout, before, after)
+    else => {}
+  }
+}
+
+// The heart of it. Take a write that the plan leaves out. If it's from before the latest reign that
+// was reported, that reign's history left it out too, so it's already doomed. Otherwise none of the
+// barred servers stored it, and they're a quorum.
+proof fn plan_is_complete(failover: Failover, plan: Plan, servers: [Server]) {
+  require failover.plan == plan, servers.size == failover.reports.size
+  require every sender, entry in failover.reports {
+    if entry is some(report) {
+      is_true_report(sender, failover.epoch, report, failover.layout, servers)
+    }
+  }
+
+  claim is_complete(plan.history, failover.epoch, failover.layout, servers)
+}
+
+proof fn server_stays_safe(
+  before: Server,
+  after: Server,
+  cause: ToServer?,
+  layout: Layout,
+  servers_before: [Server],
+  servers: [Server],
+) {
+  require servers_follow(servers_before, servers),
+    after.id < servers.size,
+    servers[after.id] == after
+  require is_safe_server(before, layout, servers_before), after.is_step_from(before, cause, [])
+  require if cause is some(body) { is_safe_message(:to_server(after.id, body), layout, servers) }
+  claim is_safe_server(after, layout, servers)
+
+  stays_complete(before.inherited, before.reign.epoch, layout, servers_before, servers)
+}
+
+proof fn monitor_stays_safe(
+  before: Monitor,
+  after: Monitor,
+  cause: ToMonitor?,
+  layout: Layout,
+  servers_before: [Server],
+  servers: [Server],
+) {
+  require servers_follow(servers_before, servers)
+  require is_safe_monitor(before, layout, servers_before), after.is_step_from(before, cause, [])
+  require if cause is some(body) {
+    is_safe_message(:to_monitor(after.election.id, body), layout, servers)
+  }
+
+  claim is_safe_monitor(after, layout, servers)
+
+  if before.task is :leading(failover) {
+    prove every sender, entry in failover.reports {
+      if entry is some(report) {
+        is_true_report(sender, failover.epoch, report, layout, servers)
+      }
+    } by {
+      if entry is some(report) {
+        report_stays_true(sender, failover.epoch, report, layout, servers_before, servers)
+      }
+    }
+  }
+}
+
+proof fn server_sends_safely(server: Server, message: Message, layout: Layout, servers: [Server]) {
+  require server.id < servers.size, servers[server.id] == server
+  require is_safe_server(server, layout, servers), server.may_send(message)
+  claim is_safe_message(message, layout, servers)
+}
+
+proof fn monitor_sends_safely(
+  monitor: Monitor,
+  message: Message,
+  layout: Layout,
+  servers: [Server],
+) {
+  require monitor.election.layout == layout, servers.size == layout.server_count()
+  require is_safe_monitor(monitor, layout, servers), monitor.may_send(message)
+  claim is_safe_message(message, layout, servers)
+
+  if monitor.task is :leading(failover) and failover.plan is some(plan) {
+    plan_is_complete(failover, plan, servers)
+  }
+}
+
+proof fn acknowledged_is_not_doomed(
+  server: Server,
+  t: Transaction,
+  layout: Layout,
+  servers: [Server],
+) {
+  require server.layout == layout, servers.size == layout.server_count()
+  require is_safe_server(server, layout, servers), server.acknowledged.has(t)
+  claim not is_doomed(t, layout, servers)
+
+  prove servers.count(other => other.firsthand.has(t)) > layout.acks
+}
+
+spec fn heard_by_server(cluster: Cluster, step: Step, id: Int) -> ToServer? {
+  :deliver(ticket) = step else return none
+  if cluster.in_flight.get(ticket) is some(:to_server(to, body)) and to == id { body } else { none }
+}
+
+spec fn heard_by_monitor(cluster: Cluster, step: Step, id: Int) -> ToMonitor? {
+  :deliver(ticket) = step else return none
+  if cluster.in_flight.get(ticket) is some(:to_monitor(to, body)) and to == id {
+    body
+  } else {
+    none
+  }
+}
+
+// Each node has kept to its rules, and one of them sent the messages.
+spec fn is_step(
+  before: Cluster,
+  step: Step,
+  servers: [Server],
+  monitors: [Monitor],
+  sent: [Message],
+) -> Bool {
+  servers.size == before.servers.size
+    and monitors.size == before.monitors.size
+    and every id, server in servers {
+      server.is_step_from(before.servers[id], heard_by_server(before, step, id), [])
+    }
+    and every id, monitor in monitors {
+      monitor.is_step_from(before.monitors[id], heard_by_monitor(before, step, id), [])
+    }
+    and every message in sent {
+      any server in servers { server.may_send(message) }
+        or any monitor in monitors { monitor.may_send(message) }
+    }
+}
+
+proof fn step_is_safe(
+  before: Cluster,
+  step: Step,
+  servers: [Server],
+  monitors: [Monitor],
+  sent: [Message],
+) {
+  require is_step(before, step, servers, monitors, sent)
+  claim every _, message in before.in_flight { is_safe_message(message, before.layout, servers) }
+  claim every server in servers { is_safe_server(server, before.layout, servers) }
+  claim every monitor in monitors { is_safe_monitor(monitor, before.layout, servers) }
+  claim every message in sent { is_safe_message(message, before.layout, servers) }
+
+  layout = before.layout
+  prove servers_follow(before.servers, servers)
+  prove every _, message in before.in_flight { is_safe_message(message, layout, servers) } by {
+    message_stays_safe(message, layout, before.servers, servers)
+  }
+
+  prove every id, server in servers { is_safe_server(server, layout, servers) } by {
+    server_stays_safe(
+      before.servers[id],
+      server,
+      heard_by_server(before, step, id),
+      layout,
+      before.servers,
+      servers,
+    )
+  }
+
+  prove every id, monitor in monitors { is_safe_monitor(monitor, layout, servers) } by {
+    monitor_stays_safe(
+      before.monitors[id],
+      monitor,
+      heard_by_monitor(before, step, id),
+      layout,
+      before.servers,
+      servers,
+    )
+  }
+
+  prove every message in sent { is_safe_message(message, layout, servers) } by {
+    if servers.first_where(server => server.may_send(message)) is some(server) {
+      server_sends_safely(server, message, layout, servers)
+    } else if monitors.first_where(monitor => monitor.may_send(message)) is some(monitor) {
+      monitor_sends_safely(monitor, message, layout, servers)
+    }
+  }
+}
