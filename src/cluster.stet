@@ -1,10 +1,10 @@
 // Every node, and the messages between them. Nodes can take steps in any order, and a message can
 // be delivered at any time, any number of times, or never. The simulation only chooses that order.
-part proofs/durability
+part proofs/durability, proofs/leadership, proofs/steps
 
 import ./events { Event }
 import ./failover { Failover }
-import ./layout { Layout, MonitorId, ServerId }
+import ./layout { Layout, MonitorId, Reign, ServerId, first_reign }
 import ./messages { Message, ToMonitor, ToServer }
 import ./monitor { Monitor }
 import ./server { Server }
@@ -38,6 +38,9 @@ pub type Cluster {
   claim every server in @servers { is_safe_server(server, @layout, @servers) }
   claim every monitor in @monitors { is_safe_monitor(monitor, @layout, @servers) }
   claim every _, message in @in_flight { is_safe_message(message, @layout, @servers) }
+  claim every server in @servers { is_appointed(server.reign, @monitors) }
+  claim every monitor in @monitors { is_lawful_monitor(monitor, @monitors) }
+  claim every _, message in @in_flight { is_lawful_message(message, @monitors) }
 
 // A successor, and any replica that has joined it, holds every write that an earlier primary has
 // acknowledged, even if the acknowledgment came after the promotion.
@@ -60,6 +63,21 @@ pub proof fn promotion_waits_for_barring(cluster: Cluster, successor: Server) {
   require cluster.servers.has(successor)
   claim cluster.servers.count(server => server.barrier < successor.reign.epoch)
     < 1 + cluster.layout.acks
+}
+
+// Only a leader bars or promotes, and more than half of the monitors voted for it in that epoch.
+pub proof fn failover_needs_a_majority(cluster: Cluster, leader: Monitor, epoch: Epoch) {
+  require cluster.monitors.has(leader), leader.has_led(epoch)
+  claim 2 * cluster.monitors.count(voter => voter.election.votes.get(epoch) == leader.election.id)
+    > cluster.monitors.size
+}
+
+// Any two servers in one epoch have the same primary, so they can't both be it.
+pub proof fn no_epoch_has_two_primaries(cluster: Cluster, a: Server, b: Server) {
+  require cluster.servers.has(a), cluster.servers.has(b), a.reign.epoch == b.reign.epoch
+  claim a.reign.primary == b.reign.primary
+
+  one_appointment(cluster, a.reign, b.reign)
 }
 
 pub fn Cluster.new(layout: Layout) -> Cluster {
@@ -92,6 +110,7 @@ pub fn Cluster.apply(edit self, step: Step, now: Duration, edit log: List<Event>
   }
 
   proof step_is_safe(before, step, @servers, @monitors, sent)
+  proof step_is_lawful(before, step, @servers, @monitors, sent)
   @send(sent)
 }
 
@@ -109,6 +128,7 @@ pub fn Cluster.latest_primary(self) -> ServerId {
 
 fn Cluster.send(edit self, messages: [Message]) {
   proved require every message in messages { is_safe_message(message, @layout, @servers) }
+  proved require every message in messages { is_lawful_message(message, @monitors) }
 
   for message in messages {
     @in_flight[@next_ticket] = message

@@ -8,7 +8,14 @@ pub type Election {
   pub readonly epoch: Epoch = 0,        // The latest that it has voted in.
   choice: MonitorId? = none,            // Its vote in that epoch.
   pub readonly supporters: List<Bool>,  // Which monitors have voted for it in that epoch.
+  // All it has cast.
+  pub readonly votes: ProofOnly<SpecMap<Epoch, MonitorId>> = proof_only(SpecMap()),
 }
+  claim @supporters.size == @layout.monitor_count
+  claim every epoch: Epoch {
+    if @votes.has(epoch) { 0 < epoch <= @epoch }
+  }
+  claim if @choice is some(choice) { @votes.get(@epoch) == choice }
 
 pub fn Election.new(id: MonitorId, layout: Layout) -> Election {
   Election { id, layout, supporters: List.filled(layout.monitor_count, false) }
@@ -19,6 +26,7 @@ pub fn Election.vote_for(edit self, candidate: MonitorId, epoch: Epoch) -> Bool 
   if epoch > @epoch {
     @epoch = epoch
     @choice = candidate
+    @votes = proof_only(@votes.with_entry(epoch, candidate))
     @supporters = List.filled(@layout.monitor_count, false)
   }
 

@@ -31,7 +31,8 @@ pub spec fn Failover.may_send(self, message: Message) -> Bool {
         and reign.primary == plan.successor
         and history == plan.history
     }
-    else => message is :to_server(_, :bar(_, _) | :fetch(_, _))
+    :to_server(_, :bar(_, epoch)) => epoch == @epoch
+    else => message is :to_server(_, :fetch(_, _))
   }
 }
 
@@ -118,7 +119,7 @@ fn Failover.standings(self) -> List<Standing> {
 }
 
 fn Failover.bars(self) -> List<Message> {
-  claim every message in result { message is :to_server(_, :bar(_, _)) }
+  claim every message in result { message is :to_server(_, :bar(_, epoch)) and epoch == @epoch }
 
   var messages = List<Message>()
   for server, report in @reports {

@@ -24,8 +24,51 @@ pub type Monitor {
   turn_ends: Duration = 0s,  // When that epoch's candidate runs out of time.
   verdict_since: Duration? = none,
   suspected: Reign? = none,  // What it last voted down, so that the log only shows changes.
+  // The successor that it chose in each epoch.
+  pub readonly appointed: ProofOnly<SpecMap<Epoch, ServerId>> = proof_only(SpecMap()),
 }
-  claim if @task is :leading(failover) { failover.layout == @election.layout }
+  claim every epoch: Epoch {
+    if @appointed.has(epoch) { epoch <= @election.epoch }
+  }
+  claim if @task is :campaigning { not @appointed.has(@election.epoch) }
+  claim if @task is :leading(failover) {
+    failover.layout == @election.layout
+      and failover.epoch <= @election.epoch
+      and @appointed.get(failover.epoch) == failover.plan?.successor
+  }
+
+// It leads this epoch's failover, or chose a successor while it did.
+pub spec fn Monitor.has_led(self, epoch: Epoch) -> Bool {
+  @appointed.has(epoch) or (@task is :leading(failover) and failover.epoch == epoch)
+}
+
+// It never changes a vote or a choice of successor, and only takes the lead by winning.
+pub spec fn Monitor.follows_from(self, before: Monitor) -> Bool {
+  @election.id == before.election.id
+    and @election.layout == before.election.layout
+    and every epoch: Epoch {
+      if before.election.votes.get(epoch) is some(vote) { @election.votes.get(epoch) == vote }
+    }
+    and every epoch: Epoch {
+      if before.appointed.get(epoch) is some(chosen) { @appointed.get(epoch) == chosen }
+    }
+    and every epoch: Epoch {
+      if @has_led(epoch) {
+        before.has_led(epoch) or (epoch == @election.epoch and @election.is_won())
+      }
+    }
+}
+
+// Each of its supporters is one that it had for the same epoch, itself, or this message's sender.
+pub spec fn Monitor.has_support_from(self, before: Monitor, cause: ToMonitor?) -> Bool {
+  every voter, supports in @election.supporters {
+    if supports {
+      (before.election.epoch == @election.epoch and before.election.supporters.get(voter) == true)
+        or (voter == @election.id and @election.votes.get(@election.epoch) == @election.id)
+        or (cause is some(:support(sender, epoch)) and sender == voter and epoch == @election.epoch)
+    }
+  }
+}
 
 // Each report that it has is one that it had for the same epoch, or the one in this message.
 pub spec fn Monitor.has_reports_from(self, before: Monitor, cause: ToMonitor?) -> Bool {
@@ -46,7 +89,10 @@ pub spec fn Monitor.has_reports_from(self, before: Monitor, cause: ToMonitor?) -
 
 pub spec fn Monitor.may_send(self, message: Message) -> Bool {
   match message {
-    :to_server(_, :promote(_, _, _)) => @task is :leading(failover) and failover.may_send(message)
+    :to_server(_, :bar(_, _) | :promote(_, _, _)) =>
+      @task is :leading(failover) and failover.may_send(message)
+    :to_monitor(candidate, :support(voter, epoch)) =>
+      voter == @election.id and @election.votes.get(epoch) == candidate
     :to_server(_, :stored(_, _) | :welcome(_, _)) | :to_monitor(_, :barred(_, _, _)) => false
     else => true
   }
@@ -59,14 +105,16 @@ pub spec fn Monitor.is_step_from(
   cause: ToMonitor?,
   sent: [Message],
 ) -> Bool {
-  @election.id == before.election.id
-    and @election.layout == before.election.layout
+  @follows_from(before)
+    and @has_support_from(before, cause)
     and @has_reports_from(before, cause)
     and every message in sent { @may_send(message) }
 }
 
 pub fn Monitor.new(id: MonitorId, layout: Layout) -> Monitor {
   claim result.election.id == id and result.election.layout == layout and result.task is :watching
+  claim every epoch: Epoch { not result.has_led(epoch) }
+  claim every supports in result.election.supporters { not supports }
 
   Monitor { election: Election(id, layout), watch: Watch(layout) }
 }
@@ -87,6 +135,9 @@ pub fn Monitor.restart(edit self, now: Duration) {
 pub fn Monitor.tick(edit self, now: Duration, edit log: List<Event>) -> List<Message> {
   claim @is_step_from(old self, none, result)
 
+  // It only stands while it holds that the primary is down, and has heard a majority say so.
+  claim if @election.epoch != old @election.epoch { @watch.verdict(now) is not none }
+
   votes = @vote_on_primary(now, edit log)
   @end_task_if_over(now, edit log)
   @stand_if_due(now, edit log)
@@ -101,6 +152,9 @@ pub fn Monitor.receive(
   edit log: List<Event>,
 ) -> List<Message> {
   claim @is_step_from(old self, message, result)
+
+  // It only votes while it holds that the primary is down.
+  claim if @election.epoch != old @election.epoch { @watch.suspicion(now) is not none }
 
   match message {
     :status(server, reign, barrier) => {
@@ -215,6 +269,13 @@ fn Monitor.work(edit self, now: Duration, edit log: List<Event>) -> List<Message
   match edit @task {
     :watching => []
     :campaigning => @tell_others(:canvass(@id(), @election.epoch, @watch.reign))
-    :leading(failover) => failover.tick(now, edit log)
+    :leading(failover) => {
+      messages = failover.tick(now, edit log)
+      if failover.plan is some(plan) {
+        @appointed = proof_only(@appointed.with_entry(failover.epoch, plan.successor))
+      }
+
+      messages
+    }
   }
 }
