@@ -89,6 +89,9 @@ pub fn Cluster.new(layout: Layout) -> Cluster {
 }
 
 pub fn Cluster.apply(edit self, step: Step, now: Duration, edit log: List<Event>) {
+  claim every id, server in @servers { server.follows_from((old @servers)[id]) }
+  claim every id, monitor in @monitors { monitor.follows_from((old @monitors)[id]) }
+
   spec before = self
   sent: List<Message> = match step {
     :client_write(id) => @servers[id].write()
