@@ -94,7 +94,7 @@ fn choice(run: Simulation, primary: Server) -> Text {
 }
 
 fn unfinished_failover(run: Simulation, primary: Server) -> Text {
-  if latest_holdup(run) is some((epoch, holdup)) and epoch > primary.reign.epoch {
+  if latest_holdup(run, primary) is some((epoch, holdup)) and epoch > primary.reign.epoch {
     return "The failover of epoch {epoch} is unfinished: {narration.describe_holdup(holdup, run.scenario)}.\n"
       + indented(narration.holdup_details(holdup, run.scenario.names.servers))
   }
@@ -107,10 +107,15 @@ fn unfinished_failover(run: Simulation, primary: Server) -> Text {
 }
 
 // What stopped the latest failover that was given up, or holds up one that's still running.
-fn latest_holdup(run: Simulation) -> (Epoch, Holdup)? {
+fn latest_holdup(run: Simulation, primary: Server) -> (Epoch, Holdup)? {
   var holdups = List<(Epoch, Holdup)>()
-  for entry in run.timeline {
-    if entry.happening is :event(_, :gave_up(epoch, holdup)) { holdups.push((epoch, holdup)) }
+
+  // One that was given up before it barred anyone has left nothing to mend.
+  if is_down(run, primary)
+      or run.cluster.servers.any(server => server.barrier > primary.reign.epoch) {
+    for entry in run.timeline {
+      if entry.happening is :event(_, :gave_up(epoch, holdup)) { holdups.push((epoch, holdup)) }
+    }
   }
 
   for id, monitor in run.cluster.monitors {

@@ -47,3 +47,10 @@ test "it says when a primary has too few replicas" {
   expect text.contains("replica; cut off from the primary\n") and text.contains("replica; down\n")
   expect text.ends_with("Writes are stalled: each needs 1 replica, and a can reach 0.\n")
 }
+
+test "a failover that barred nobody is forgotten once the primary is back" {
+  text = after("at 1s isolate m\nat 3.95s crash m\nat 5s heal\nat 5s restart m")
+  expect text.contains("Nobody was promoted.\n\n")
+  expect after("at 1s isolate m\nat 4.01s crash m\nat 5s heal\nat 5s restart m")
+    .contains("Nobody was promoted.\n\n")
+}
