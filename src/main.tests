@@ -36,3 +36,47 @@ test "chaos prints a scenario that run can play" with scenarios {
     expect run_command("run -", input: made_up).stdout.contains("holds them all.\n")
   })
 }
+
+const three_in_the_morning: [u8] = embed "../scenarios/three-in-the-morning.txt"
+const split_brain: [u8] = embed "../scenarios/split-brain.txt"
+const too_few_barred: [u8] = embed "../scenarios/too-few-barred.txt"
+
+fn output_for(scenario_text: [u8]) -> Text {
+  run_command("run -", input: scenario_text.utf8_lossy()).stdout
+}
+
+test "the sample scenarios show what they say" with scenarios {
+  with_tool(() => {
+    expect output_for(three_in_the_morning).starts_with("""
+      0.500s  *    someone tries a write straight on db4
+      1.000s  *    the link between db1 and db2 is cut
+      1.100s  *    the link between db1 and db3 is cut
+      1.200s  *    the link between db1 and db3 is mended
+      1.400s  *    db1 crashes
+      2.400s  m1   votes that db1 is down: it hasn't answered for 1s
+      2.400s  m2   votes that db1 is down: it hasn't answered for 1s
+      2.400s  m3   votes that db1 is down: it hasn't answered for 1s
+      2.500s  m1   stands for epoch 1: 3 of 3 monitors say db1 is down
+      2.600s  m1   is elected to lead epoch 1, by 3 of 3
+      2.609s  m1   has barred db2, which holds e0:1-19
+      2.610s  m1   has barred db5, which holds e0:1-27
+      2.613s  m1   has barred db4, which holds e0:1-27 and 1 stray local write
+      2.613s  m1   has barred db3, which holds e0:1-21,24-27
+      2.900s  m1   chooses db3, with 4 barred and 4 needed
+                     db1: didn't answer in time
+                     db2: fit, lacking e0:20-27
+                     db3: fit, lacking e0:22-23
+                     db4: passed over, as it holds 1 stray local write
+                     db5: passed over, as it's marked never promotable
+      2.906s  m1   fetches e0:22-23 from db5
+      3.009s  db3  is promoted in epoch 1, holding e0:1-27
+      3.125s  db4  is set aside: it holds 1 stray local write
+      3.133s  db2  is rewired beneath db3
+      3.134s  db5  is rewired beneath db3
+
+      Topology at 5.000s
+      """)
+    expect output_for(split_brain).contains("82 writes (e0:1-19 e1:1-63). db3 holds them all.\n")
+    expect output_for(too_few_barred).contains("Nobody was promoted.\nThe failover of epoch 3 is")
+  })
+}

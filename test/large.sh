@@ -1,0 +1,17 @@
+#!/bin/sh
+# Runs the built program, $PROGRAM, on a wide cluster and on a long night.
+set -eu
+
+{
+  echo "servers $(seq -f 'db%g' -s ' ' 500)"
+  echo "monitors $(seq -f 'm%g' -s ' ' 25)"
+  printf 'acks 250\nat 1s crash db1\nend 5s\n'
+} > wide
+"$PROGRAM" run wide > out
+[ "$(grep -c 'is rewired beneath db2$' out)" = 498 ]
+grep -q 'db2 holds them all' out
+
+printf 'servers a b c\nmonitors m n o\nat 3h crash a\nend 4h\n' > long
+"$PROGRAM" run long > out
+grep -q 'b  is promoted in epoch 1, holding e0:1-215999$' out
+grep -q 'b holds them all' out
