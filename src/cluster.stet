@@ -54,6 +54,7 @@ pub proof fn no_acknowledged_write_is_lost(
   require primary.acknowledged.has(t), later.reign.epoch > t.epoch
   claim later.inherited.has(t) and later.held.has(t)
 
+  // A history only leaves out doomed writes.
   acknowledged_is_not_doomed(primary, t, cluster.layout, cluster.servers)
 }
 

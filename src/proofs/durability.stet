@@ -98,22 +98,14 @@ proof fn report_stays_true(
 ) {
   require servers_follow(before, after), is_true_report(sender, epoch, report, layout, before)
   claim is_true_report(sender, epoch, report, layout, after)
-
-  stays_complete(report.held, report.reign_epoch, layout, before, after)
 }
 
 proof fn message_stays_safe(message: Message, layout: Layout, before: [Server], after: [Server]) {
   require servers_follow(before, after), is_safe_message(message, layout, before)
   claim is_safe_message(message, layout, after)
 
-  match message {
-    :to_server(_, :promote(reign, history, _)) =>
-      stays_complete(history, reign.epoch, layout, before, after)
-    :to_server(_, :welcome(reign, history)) =>
-      stays_complete(history, reign.epoch, layout, before, after)
-    :to_monitor(_, :barred(sender, epoch, report)) =>
-      report_stays_true(sender, epoch, report, layout, before, after)
-    else => {}
+  if message is :to_server(_, :promote(reign, history, _)) {
+    stays_complete(history, reign.epoch, layout, before, after)
   }
 }
 
@@ -178,12 +170,6 @@ proof fn monitor_stays_safe(
   }
 }
 
-proof fn server_sends_safely(server: Server, message: Message, layout: Layout, servers: [Server]) {
-  require server.id < servers.size, servers[server.id] == server
-  require is_safe_server(server, layout, servers), server.may_send(message)
-  claim is_safe_message(message, layout, servers)
-}
-
 proof fn monitor_sends_safely(
   monitor: Monitor,
   message: Message,
@@ -195,6 +181,7 @@ proof fn monitor_sends_safely(
   claim is_safe_message(message, layout, servers)
 
   if monitor.task is :leading(failover) and failover.plan is some(plan) {
+    // A promotion is the only message of a monitor's that could lose a write.
     plan_is_complete(failover, plan, servers)
   }
 }
@@ -209,6 +196,7 @@ proof fn acknowledged_is_not_doomed(
   require is_safe_server(server, layout, servers), server.acknowledged.has(t)
   claim not is_doomed(t, layout, servers)
 
+  // More servers stored it than a bar quorum leaves over.
   prove servers.count(other => other.firsthand.has(t)) > layout.acks
 }
 
@@ -254,9 +242,7 @@ proof fn step_is_safe(
   }
 
   prove every message in sent { is_safe_message(message, layout, servers) } by {
-    if servers.first_where(server => server.may_send(message)) is some(server) {
-      server_sends_safely(server, message, layout, servers)
-    } else if monitors.first_where(monitor => monitor.may_send(message)) is some(monitor) {
+    if monitors.first_where(monitor => monitor.may_send(message)) is some(monitor) {
       monitor_sends_safely(monitor, message, layout, servers)
     }
   }

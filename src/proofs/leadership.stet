@@ -48,10 +48,6 @@ proof fn stays_appointed(reign: Reign, before: [Monitor], after: [Monitor]) {
 proof fn message_stays_lawful(message: Message, before: [Monitor], after: [Monitor]) {
   require monitors_follow(before, after), is_lawful_message(message, before)
   claim is_lawful_message(message, after)
-
-  if message is :to_server(_, :promote(reign, _, _) | :welcome(reign, _)) {
-    stays_appointed(reign, before, after)
-  }
 }
 
 proof fn monitor_stays_lawful(
@@ -67,9 +63,6 @@ proof fn monitor_stays_lawful(
   claim is_lawful_monitor(after[id], after)
 
   election = after[id].election
-  prove every voter, supports in election.supporters {
-    if supports { has_voted(voter, id, election.epoch, after) }
-  }
 
   prove if election.is_won() { has_won(id, election.epoch, after) } by {
     count_by_position(
@@ -123,7 +116,6 @@ proof fn step_is_lawful(
   claim every monitor in monitors { is_lawful_monitor(monitor, monitors) }
   claim every message in sent { is_lawful_message(message, monitors) }
 
-  prove monitors_follow(before.monitors, monitors)
   prove every _, message in before.in_flight { is_lawful_message(message, monitors) } by {
     message_stays_lawful(message, before.monitors, monitors)
   }
@@ -141,6 +133,7 @@ proof fn one_winner(a: MonitorId, b: MonitorId, epoch: Epoch, monitors: [Monitor
   require has_won(a, epoch, monitors), has_won(b, epoch, monitors)
   claim a == b and epoch > 0
 
+  // Some monitor is in both majorities, and it has only one vote.
   counts_overlap(
     monitors,
     voter => voter.election.votes.get(epoch) == a,
@@ -159,6 +152,7 @@ proof fn one_appointment(cluster: Cluster, a: Reign, b: Reign) {
       }
     }
   } by {
+    // Both leaders won this epoch.
     one_winner(first.election.id, second.election.id, a.epoch, cluster.monitors)
   }
 }
