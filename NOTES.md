@@ -21,3 +21,26 @@ SPEC.md is a short brief, so these were decided here.
 4. A replica with stray writes is never promoted or rewired, and nothing is erased from it.
 5. No failover starts unless a majority of the monitors vote for it, and no epoch has two primaries.
 6. Once the faults end, the cluster gets a primary again, if any server is fit to be one.
+
+## Other rules
+- A client writes every 50ms to each server that takes itself for the primary. Writes are independent,
+  so they may be stored and acknowledged out of order. A primary resends missing ones every 500ms.
+- Monitors probe every 100ms, and vote a primary down after 1s of silence. A vote lasts 500ms.
+- A barred server never returns to its old reign. So monitors also vote down a primary that answers, if
+  a failover has barred some server and hasn't finished.
+- Monitors stand for election 300ms apart, in an order that rotates with each epoch.
+- A candidate has 2s for its election and its failover, and then another may try. So a failover may not finish
+  while messages take over 250ms each way, and none does at 500ms.
+- A leader waits up to 300ms for every server's report, and longer if too few are barred or none is fit.
+- The old primary counts as barred if it answers, and may be chosen again. A tie goes to the server that's
+  listed first.
+- A server that's never promotable or has local writes still acknowledges writes while it's a replica,
+  counts as barred, and supplies the successor's gaps. Local writes are never copied.
+- A replica with local writes keeps following its primary until the next failover.
+- `stray` on a primary is an ordinary write, and on a server that's down it does nothing.
+- A restarted primary takes no writes until a replica answers it.
+- A restarted monitor drops any campaign or failover that it was running. `restart` works on a running
+  node too.
+- A successor is promoted even if too few replicas are left to acknowledge its writes, and the report
+  says that writes are stalled.
+- A message is lost if its link is cut when it's sent or when it arrives, or if its receiver is down.
