@@ -22,6 +22,7 @@ pub fn Audit.check(edit self, cluster: Cluster) {
     before = @previous[id]
     expect members(server.held).has_all(members(before.held))
     expect server.local_writes >= before.local_writes
+    expect members(server.acknowledged).has_all(members(before.acknowledged))
 
     // Whoever has moved on to a later primary holds all that this server ever acknowledged before
     // it.

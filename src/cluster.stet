@@ -43,7 +43,8 @@ pub type Cluster {
   claim every _, message in @in_flight { is_lawful_message(message, @monitors) }
 
 // A successor, and any replica that has joined it, holds every write that an earlier primary has
-// acknowledged, even if the acknowledgment came after the promotion.
+// acknowledged, even if the acknowledgment came after the promotion. No step shrinks
+// `acknowledged`, so that's every write that a client was ever told of.
 pub proof fn no_acknowledged_write_is_lost(
   cluster: Cluster,
   primary: Server,

@@ -53,6 +53,8 @@ pub spec fn Server.follows_from(self, before: Server) -> Bool {
     and @held.includes(before.held)
     and @firsthand.includes(before.firsthand)
     and @local_writes >= before.local_writes
+    // What it has told a client can't be taken back.
+    and @acknowledged.includes(before.acknowledged)
     // A server with strays is never promoted or rewired.
     and (@reign == before.reign or (before.local_writes == 0 and @inherited.includes(before.held)))
     // It keeps its promise, and stores nothing more for a primary that it's barred from.

@@ -56,6 +56,15 @@ test "a restarted primary takes no writes until a replica answers" {
   expect servers[0].takes_writes()
 }
 
+test "a primary remembers what it acknowledged through a restart, a bar and a new reign" {
+  var servers = servers_of(layout_of(2))
+  write(edit servers, 0, reached: [0, 1])
+  servers[0].restart()
+  servers[0].tell(:bar(0, 1))
+  servers[0].tell(:welcome(second_reign, set_of([1])))
+  expect servers[0].reign == second_reign and servers[0].acknowledged == set_of([1])
+}
+
 test "a replica refuses clients, and keeps a local write apart" {
   var replica = Server(1, layout_of(2))
   expect replica.write().is_empty() and replica.write_locally().is_empty()

@@ -22,6 +22,12 @@ test "a failover's result is shown with its reasons" {
     """
 }
 
+test "the count includes what a primary acknowledged before it was restarted" {
+  text = "servers a b c\nmonitors x y z\nat 1s crash a\nat 5s restart a\nend 6s"
+  expect describe(simulation.run(scenario.parse(text), 1))
+    .contains("Acknowledged: 88 writes (e0:1-19 e1:1-69). b holds them all.\n")
+}
+
 test "a run in which nothing happens" {
   expect after("end 0s").ends_with("\nNobody was promoted.\n\nNo write was acknowledged.\n")
 }
