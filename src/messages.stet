@@ -1,7 +1,7 @@
 // All that nodes say to each other. Any message may be lost, late or repeated.
 import ./layout { MonitorId, Reign, ServerId }
 import ./succession { Report }
-import ./transactions { Epoch, TransactionSet }
+import ./transactions { Epoch, Transaction, TransactionSet }
 
 pub type Message = to_server(ServerId, ToServer) | to_monitor(MonitorId, ToMonitor)
 
@@ -31,3 +31,25 @@ pub type ToMonitor =
   // Elect me to replace this reign's primary.
   | canvass(candidate: MonitorId, epoch: Epoch, reign: Reign)
   | support(voter: MonitorId, epoch: Epoch)
+
+// Whether the write itself travels in this message. Every other set in a message only names writes,
+// so nobody can come to hold one from it.
+pub spec fn Message.carries(self, t: Transaction) -> Bool {
+  match self {
+    :to_server(_, body) => body.carries(t)
+    :to_monitor(_, body) => body.carries(t)
+  }
+}
+
+pub spec fn ToServer.carries(self, t: Transaction) -> Bool {
+  match self {
+    :replicate(_, writes) => writes.has(t)
+    :promote(_, _, fill) => fill.has(t)
+    :welcome(_, inherited) => inherited.has(t)
+    else => false
+  }
+}
+
+pub spec fn ToMonitor.carries(self, t: Transaction) -> Bool {
+  self is :supplied(_, transactions) and transactions.has(t)
+}

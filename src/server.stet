@@ -71,6 +71,20 @@ pub spec fn Server.has_reign_from(self, before: Server, message: ToServer?) -> B
     or (message is some(:welcome(reign, history)) and @reign == reign and @inherited == history)
 }
 
+// Each write that it holds is an old one, one that this message carried, or a client's new one.
+pub spec fn Server.has_writes_from(self, before: Server, message: ToServer?) -> Bool {
+  every t: Transaction {
+    if @held.has(t) and not before.held.has(t) {
+      if message is some(body) { body.carries(t) } else { before.would_write(t) }
+    }
+  }
+}
+
+// It's the primary, and this is the id of the next write that it takes from a client.
+pub spec fn Server.would_write(self, t: Transaction) -> Bool {
+  @is_primary() and t.epoch == @reign.epoch and t.number == @last_number + 1
+}
+
 // Each of its receipts is an old one, its own, or the one in this message.
 pub spec fn Server.has_receipts_from(self, before: Server, message: ToServer?) -> Bool {
   every server in 0..min(@receipts.size, before.receipts.size) {
@@ -84,8 +98,14 @@ pub spec fn Server.has_receipts_from(self, before: Server, message: ToServer?) -
   }
 }
 
-// It speaks only for itself, and only says what's so.
 pub spec fn Server.may_send(self, message: Message) -> Bool {
+  @may_say(message) and every t: Transaction {
+    if message.carries(t) { @held.has(t) }
+  }
+}
+
+// It speaks only for itself, and only says what's so.
+spec fn Server.may_say(self, message: Message) -> Bool {
   match message {
     :to_server(_, :stored(sender, stored)) => sender == @id and stored == @firsthand
     :to_server(_, :welcome(reign, history)) => reign == @reign and history == @inherited
@@ -104,6 +124,7 @@ pub spec fn Server.may_send(self, message: Message) -> Bool {
 pub spec fn Server.is_step_from(self, before: Server, cause: ToServer?, sent: [Message]) -> Bool {
   @follows_from(before)
     and @has_reign_from(before, cause)
+    and @has_writes_from(before, cause)
     and @has_receipts_from(before, cause)
     and every message in sent { @may_send(message) }
 }
@@ -189,7 +210,7 @@ pub fn Server.receive(edit self, message: ToServer, edit log: List<Event>) -> Li
     }
     :fetch(leader, wanted) => [:to_monitor(leader, :supplied(@id, @held.shared_with(wanted)))]
     :promote(reign, history, fill) => {
-      if @accepts_promotion(reign, history, fill) { @enter(reign, history, edit log) }
+      if @accepts_promotion(reign, history, fill) { @enter(reign, history, fill, edit log) }
       []
     }
     :follow(reign) => {
@@ -203,7 +224,10 @@ pub fn Server.receive(edit self, message: ToServer, edit log: List<Event>) -> Li
       []
     }
     :welcome(reign, inherited) => {
-      if @is_open_to(reign) and reign.primary != @id { @enter(reign, inherited, edit log) }
+      if @is_open_to(reign) and reign.primary != @id {
+        @enter(reign, inherited, inherited, edit log)
+      }
+
       []
     }
   }
@@ -231,9 +255,18 @@ fn Server.accepts_promotion(
 }
 
 // Leads or joins a reign, or else is set aside. Strays are looked for again here, since a local
-// write may have come after the report.
-fn Server.enter(edit self, reign: Reign, inherited: TransactionSet, edit log: List<Event>) {
+// write may have come after the report. `inherited` only names writes, and `fill` carries them.
+fn Server.enter(
+  edit self,
+  reign: Reign,
+  inherited: TransactionSet,
+  fill: TransactionSet,
+  edit log: List<Event>,
+) {
   require @is_open_to(reign) and (reign.primary != @id or @layout.is_promotable[@id])
+  proved require every t: Transaction {
+    if inherited.has(t) { @held.has(t) or fill.has(t) }
+  }
 
   @barrier = reign.epoch
   if @report().strays(inherited) is some(strays) {
@@ -244,7 +277,7 @@ fn Server.enter(edit self, reign: Reign, inherited: TransactionSet, edit log: Li
 
   @reign = reign
   @exclusion = none
-  @held = inherited
+  @held.add_all(fill.shared_with(inherited))
   @inherited = inherited
   @last_number = 0
   @has_just_restarted = false

@@ -98,8 +98,10 @@ test "a donor supplies only what it holds" {
 
 test "a candidate takes office only with its gaps filled" {
   var candidate = Server(1, layout_of(2))
+  is_barred = each(false, true)
+  if is_barred { candidate.tell(:bar(0, 1)) }
   candidate.tell(:promote(second_reign, set_of([1, 2]), set_of([1])))
-  expect not candidate.is_primary()
+  expect not candidate.is_primary() and candidate.held.is_empty()
   candidate.tell(:promote(second_reign, set_of([1, 2]), set_of([1, 2])))
   expect candidate.takes_writes() and candidate.held == set_of([1, 2])
 
@@ -107,6 +109,12 @@ test "a candidate takes office only with its gaps filled" {
   _ = candidate.write()
   candidate.tell(:promote(second_reign, set_of([1, 2]), set_of([1, 2])))
   expect candidate.held.text() == "e0:1-2 e1:1" and candidate.is_primary()
+}
+
+test "a candidate takes nothing from a fill that's outside its history" {
+  var candidate = Server(1, layout_of(2))
+  candidate.tell(:promote(second_reign, set_of([1]), set_of([1, 2])))
+  expect candidate.is_primary() and candidate.held == set_of([1])
 }
 
 type Obstacle = later_failover | local_write | never_promotable
