@@ -94,6 +94,20 @@ pub fn Cluster.apply(edit self, step: Step, now: Duration, edit log: List<Event>
   claim every id, server in @servers { server.follows_from((old @servers)[id]) }
   claim every id, monitor in @monitors { monitor.follows_from((old @monitors)[id]) }
 
+  // A write starts at a primary, and only spreads in messages, from a node that holds it.
+  claim every id, server in @servers {
+    server.has_writes_from((old @servers)[id], heard_by_server(old self, step, id))
+  }
+
+  claim every id, monitor in @monitors {
+    monitor.has_writes_from((old @monitors)[id], heard_by_monitor(old self, step, id))
+  }
+
+  claim every ticket, message in @in_flight {
+    (old @in_flight).get(ticket) == message
+      or may_come_from(old self, step, message, @servers, @monitors)
+  }
+
   spec before = self
   sent: List<Message> = match step {
     :client_write(id) => @servers[id].write()
@@ -134,6 +148,9 @@ pub fn Cluster.latest_primary(self) -> ServerId {
 fn Cluster.send(edit self, messages: [Message]) {
   proved require every message in messages { is_safe_message(message, @layout, @servers) }
   proved require every message in messages { is_lawful_message(message, @monitors) }
+  claim every ticket, message in @in_flight {
+    (old @in_flight).get(ticket) == message or messages.has(message)
+  }
 
   for message in messages {
     @in_flight[@next_ticket] = message

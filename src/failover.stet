@@ -3,7 +3,7 @@ import ./events { Event, Holdup }
 import ./layout { Layout, MonitorId, Reign, ServerId }
 import ./messages { Message }
 import ./succession { Plan, Report, Standing }
-import ./transactions { Epoch, TransactionSet }
+import ./transactions { Epoch, Transaction, TransactionSet }
 
 // How long to wait for the rest of the servers. A slow one may be the best successor, or may hold
 // an unacknowledged write for which it would otherwise be set aside.
@@ -17,19 +17,38 @@ pub type Failover {
   pub readonly reports: List<Report?>,
   pub readonly plan: Plan? = none,  // Once it's made it never changes, and nor do the reports.
   missing: TransactionSet = TransactionSet(),  // The successor's gaps that are still to be fetched.
-  fill: TransactionSet = TransactionSet(),  // Those that have been.
+  pub readonly fill: TransactionSet = TransactionSet(),  // Those that have been.
 }
   claim @reports.size == @layout.server_count()
   claim if @plan is some(plan) { succession.is_sound(plan, @layout, @reports) }
 
-// It promotes only by its plan, and says nothing in another node's name.
+  // None of the successor's gaps is overlooked.
+  claim if @plan is some(plan) {
+    every t: Transaction {
+      if is_gap(t, plan, @reports) { @missing.has(t) or @fill.has(t) }
+    }
+  }
+
+// The plan calls for this write, and the successor didn't report it.
+pub spec fn is_gap(t: Transaction, plan: Plan, reports: [Report?]) -> Bool {
+  plan.history.has(t)
+    and not (reports.get(plan.successor) is some(some(report)) and report.held.has(t))
+}
+
+// It promotes only by its plan, once it has fetched every gap, and says nothing in another node's
+// name.
 pub spec fn Failover.may_send(self, message: Message) -> Bool {
   match message {
-    :to_server(_, :promote(reign, history, _)) => {
+    :to_server(to, :promote(reign, history, fill)) => {
       @plan is some(plan)
+        and to == plan.successor
         and reign.epoch == @epoch
         and reign.primary == plan.successor
         and history == plan.history
+        and fill == @fill
+        and every t: Transaction {
+          if is_gap(t, plan, @reports) { fill.has(t) }
+        }
     }
     :to_server(_, :bar(_, epoch)) => epoch == @epoch
     else => message is :to_server(_, :fetch(_, _))
@@ -39,6 +58,7 @@ pub spec fn Failover.may_send(self, message: Message) -> Bool {
 pub fn Failover.new(leader: MonitorId, layout: Layout, epoch: Epoch, now: Duration) -> Failover {
   claim result.epoch == epoch and result.layout == layout and result.plan is none
   claim every report in result.reports { report is none }
+  claim every t: Transaction { not result.fill.has(t) }
 
   Failover {
     leader,

@@ -45,3 +45,15 @@ test "it goes on barring while nobody is fit" {
   expect failover.tick(1s, edit log).size == 2
   expect failover.holdup() is :nobody_fit(_)
 }
+
+test "it asks every donor for the gaps, for as long as any is missing" {
+  var failover = Failover(0, layout_of(3), 1, 0s), log = List<Event>()
+  failover.note_report(0, 1, holding([1, 2]), edit log)
+  failover.note_report(1, 1, holding([3]), edit log)
+  failover.note_report(2, 1, holding([3, 4]), edit log)
+  expect failover.tick(0s, edit log)
+    == [:to_server(1, :fetch(0, set_of([3]))), :to_server(2, :fetch(0, set_of([3, 4])))]
+
+  failover.note_supply(1, set_of([3]), edit log)
+  expect failover.tick(each(1s, 1h), edit log) == [:to_server(2, :fetch(0, set_of([4])))]
+}

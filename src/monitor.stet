@@ -5,7 +5,7 @@ import ./events { Event }
 import ./failover { Failover }
 import ./layout { Layout, MonitorId, Reign, ServerId }
 import ./messages { Message, ToMonitor }
-import ./transactions { Epoch }
+import ./transactions { Epoch, Transaction }
 import ./watch { Watch }
 
 // How long each candidate has, for its election and its failover, before another may try.
@@ -87,7 +87,25 @@ pub spec fn Monitor.has_reports_from(self, before: Monitor, cause: ToMonitor?) -
   }
 }
 
+// It has fetched this write, to pass on to the successor.
+pub spec fn Monitor.holds(self, t: Transaction) -> Bool {
+  @task is :leading(failover) and failover.fill.has(t)
+}
+
+// Each write that it holds is an old one, or one that this message carried.
+pub spec fn Monitor.has_writes_from(self, before: Monitor, cause: ToMonitor?) -> Bool {
+  every t: Transaction {
+    if @holds(t) { before.holds(t) or (cause is some(body) and body.carries(t)) }
+  }
+}
+
 pub spec fn Monitor.may_send(self, message: Message) -> Bool {
+  @may_say(message) and every t: Transaction {
+    if message.carries(t) { @holds(t) }
+  }
+}
+
+spec fn Monitor.may_say(self, message: Message) -> Bool {
   match message {
     :to_server(_, :bar(_, _) | :promote(_, _, _)) =>
       @task is :leading(failover) and failover.may_send(message)
@@ -108,6 +126,7 @@ pub spec fn Monitor.is_step_from(
   @follows_from(before)
     and @has_support_from(before, cause)
     and @has_reports_from(before, cause)
+    and @has_writes_from(before, cause)
     and every message in sent { @may_send(message) }
 }
 

@@ -80,6 +80,18 @@ test "the successor's gaps are filled from a replica that can't be promoted" {
   expect run.cluster.servers[2].inherited.text() == "e0:1-39"
 }
 
+test "nobody is promoted while the only servers that hold the gaps are down" {
+  faults = "{three}never-promote db2\nat 1s cut db1 db3\nat 2s crash db1\nat 3.45s crash db2\n"
+  run = play("{faults}end 8s")
+  expect run.shape() == "down down barred" and run.cluster.servers[2].held.text() == "e0:1-19"
+  expect run.has_event(event => {
+    event is :gave_up(1, :gaps_unfilled(missing)) and missing.text() == "e0:20-39"
+  })
+
+  mended = play("{faults}at 8s restart db2\nend 13s")
+  expect mended.shape() == "down 3 3" and mended.cluster.servers[2].inherited.text() == "e0:1-39"
+}
+
 test "with nobody fit, nobody is promoted" {
   run = play("{three}never-promote db2\nat 0s stray db3\nat 1s crash db1")
   expect run.shape() == "down barred barred"

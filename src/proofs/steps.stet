@@ -15,6 +15,27 @@ spec fn heard_by_monitor(cluster: Cluster, step: Step, id: Int) -> ToMonitor? {
   }
 }
 
+// The node that took this step may send this message.
+spec fn may_come_from(
+  before: Cluster,
+  step: Step,
+  message: Message,
+  servers: [Server],
+  monitors: [Monitor],
+) -> Bool {
+  match step {
+    :client_write(id) | :local_write(id) | :heartbeat(id) =>
+      id < servers.size and servers[id].may_send(message)
+    :tick(id) => id < monitors.size and monitors[id].may_send(message)
+    :restart_server(_) | :restart_monitor(_) => false
+    :deliver(ticket) => match before.in_flight.get(ticket) {
+      some(:to_server(id, _)) => id < servers.size and servers[id].may_send(message)
+      some(:to_monitor(id, _)) => id < monitors.size and monitors[id].may_send(message)
+      none => false
+    }
+  }
+}
+
 // Each node has kept to its rules, and one of them sent the messages.
 spec fn is_step(
   before: Cluster,
