@@ -108,6 +108,14 @@ pub fn Cluster.apply(edit self, step: Step, now: Duration, edit log: List<Event>
       or may_come_from(old self, step, message, @servers, @monitors)
   }
 
+  // A monitor only votes while it suspects the primary.
+  claim every ticket, message in @in_flight {
+    if (old @in_flight).get(ticket) != message
+        and message is :to_monitor(_, :down_vote(voter, _, _) | :support(voter, _)) {
+      voter < @monitors.size and @monitors[voter].watch.suspicion(now) is not none
+    }
+  }
+
   spec before = self
   sent: List<Message> = match step {
     :client_write(id) => @servers[id].write()

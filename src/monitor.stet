@@ -19,7 +19,7 @@ pub type Task = watching | campaigning | leading(Failover)
 pub type Monitor {
   pub readonly election: Election,
   pub readonly task: Task = :watching,
-  watch: Watch,
+  pub readonly watch: Watch,
   latest_epoch: Epoch = 0,   // The latest that it has heard of.
   turn_ends: Duration = 0s,  // When that epoch's candidate runs out of time.
   verdict_since: Duration? = none,
@@ -27,6 +27,7 @@ pub type Monitor {
   // The successor that it chose in each epoch.
   pub readonly appointed: ProofOnly<SpecMap<Epoch, ServerId>> = proof_only(SpecMap()),
 }
+  claim @watch.layout == @election.layout
   claim every epoch: Epoch {
     if @appointed.has(epoch) { epoch <= @election.epoch }
   }
@@ -87,6 +88,22 @@ pub spec fn Monitor.has_reports_from(self, before: Monitor, cause: ToMonitor?) -
   }
 }
 
+// Each vote that it counts against the primary is one that it had against the same reign, or the
+// one in this message.
+pub spec fn Monitor.has_down_votes_from(self, before: Monitor, cause: ToMonitor?) -> Bool {
+  every voter, cast_at in @watch.down_votes {
+    (before.watch.reign == @watch.reign and before.watch.down_votes.get(voter) == cast_at)
+      or (cause is some(:down_vote(sender, reign, _)) and sender == voter and reign == @watch.reign)
+  }
+}
+
+// If this is a vote, that the primary is down or in an election, it suspects the primary.
+pub spec fn Monitor.may_vote(self, message: Message, now: Duration) -> Bool {
+  if message is :to_monitor(_, :down_vote(_, _, _) | :support(_, _)) {
+    @watch.suspicion(now) is not none
+  }
+}
+
 // It has fetched this write, to pass on to the successor.
 pub spec fn Monitor.holds(self, t: Transaction) -> Bool {
   @task is :leading(failover) and failover.fill.has(t)
@@ -111,6 +128,8 @@ spec fn Monitor.may_say(self, message: Message) -> Bool {
       @task is :leading(failover) and failover.may_send(message)
     :to_monitor(candidate, :support(voter, epoch)) =>
       voter == @election.id and @election.votes.get(epoch) == candidate
+    :to_monitor(to, :down_vote(voter, reign, _)) =>
+      voter == @election.id and to != voter and reign == @watch.reign
     :to_server(_, :stored(_, _) | :welcome(_, _)) | :to_monitor(_, :barred(_, _, _)) => false
     else => true
   }
@@ -125,6 +144,7 @@ pub spec fn Monitor.is_step_from(
 ) -> Bool {
   @follows_from(before)
     and @has_support_from(before, cause)
+    and @has_down_votes_from(before, cause)
     and @has_reports_from(before, cause)
     and @has_writes_from(before, cause)
     and every message in sent { @may_send(message) }
@@ -134,6 +154,7 @@ pub fn Monitor.new(id: MonitorId, layout: Layout) -> Monitor {
   claim result.election.id == id and result.election.layout == layout and result.task is :watching
   claim every epoch: Epoch { not result.has_led(epoch) }
   claim every supports in result.election.supporters { not supports }
+  claim result.watch.down_votes.is_empty()
 
   Monitor { election: Election(id, layout), watch: Watch(layout) }
 }
@@ -153,6 +174,10 @@ pub fn Monitor.restart(edit self, now: Duration) {
 
 pub fn Monitor.tick(edit self, now: Duration, edit log: List<Event>) -> List<Message> {
   claim @is_step_from(old self, none, result)
+  claim every message in result { @may_vote(message, now) }
+
+  // Only what it hears changes its view of the primary.
+  claim identical(@watch, old @watch)
 
   // It only stands while it holds that the primary is down, and has heard a majority say so.
   claim if @election.epoch != old @election.epoch { @watch.verdict(now) is not none }
@@ -171,9 +196,12 @@ pub fn Monitor.receive(
   edit log: List<Event>,
 ) -> List<Message> {
   claim @is_step_from(old self, message, result)
+  claim every sent in result { @may_vote(sent, now) }
 
-  // It only votes while it holds that the primary is down.
-  claim if @election.epoch != old @election.epoch { @watch.suspicion(now) is not none }
+  // It only votes in an election while it holds that the primary to be replaced is down.
+  claim if @election.epoch != old @election.epoch {
+    @watch.suspicion(now) is not none and message is :canvass(_, _, reign) and reign == @watch.reign
+  }
 
   match message {
     :status(server, reign, barrier) => {
@@ -218,7 +246,9 @@ fn Monitor.probes(self) -> List<Message> {
 }
 
 fn Monitor.tell_others(self, message: ToMonitor) -> List<Message> {
-  claim every sent in result { sent is :to_monitor(_, body) and body == message }
+  claim every sent in result {
+    sent is :to_monitor(to, body) and to != @id() and body == message
+  }
 
   var messages = List<Message>()
   for other in 0..@election.layout.monitor_count {

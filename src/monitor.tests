@@ -51,6 +51,44 @@ test "a monitor on its own never stands, and takes its vote back if the primary 
   expect monitor.events_at(1h) == [:reassured(0)]
 }
 
+fn Monitor.down_votes_at(edit self, now: Duration) -> List<Message> {
+  var log = List<Event>()
+  @tick(now, edit log).filter(message => message is :to_monitor(_, :down_vote(_, _, _)))
+}
+
+test "a monitor votes the primary down from 1s after its last answer, until its next" {
+  var monitor = Monitor(1, layout_of(3))
+  monitor.tell(:status(0, first_reign, 0), 5s)
+  expect monitor.down_votes_at(5.999s).is_empty()
+
+  // It says so on every tick, since a vote may be lost, and expires.
+  vote = ToMonitor.down_vote(1, first_reign, 0)
+  for now in [6s, 6.1s] {
+    expect monitor.down_votes_at(now) == [:to_monitor(0, vote), :to_monitor(2, vote)]
+  }
+
+  monitor.tell(:status(0, first_reign, 0), 6.15s)
+  expect monitor.down_votes_at(6.2s).is_empty()
+}
+
+test "the others' votes don't make a monitor vote down a primary that it hears" {
+  var monitor = Monitor(0, layout_of(3))
+  monitor.tell(:status(0, first_reign, 0), 5s)
+  for voter in 1..3 {
+    expect monitor.tell(:down_vote(voter, first_reign, 0), 5.1s).is_empty()
+  }
+
+  expect monitor.down_votes_at(5.2s).is_empty() and monitor.task is :watching
+}
+
+test "a monitor doesn't support a bid to replace a primary that's already been replaced" {
+  var monitor = Monitor(2, layout_of(3))
+  reign = Reign { epoch: 1, primary: 1 }
+  monitor.tell(:status(1, reign, 1), 2s)
+  expect monitor.tell(:canvass(0, 2, first_reign), 5s).is_empty()
+  expect monitor.tell(:canvass(0, 2, reign), 5s) == [:to_monitor(0, :support(2, 2))]
+}
+
 test "a monitor that hears the primary supports nobody" {
   var monitor = Monitor(0, layout_of(3))
   monitor.tell(:status(0, first_reign, 0), 5s)

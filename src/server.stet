@@ -109,7 +109,8 @@ spec fn Server.may_say(self, message: Message) -> Bool {
   match message {
     :to_server(_, :stored(sender, stored)) => sender == @id and stored == @firsthand
     :to_server(_, :welcome(reign, history)) => reign == @reign and history == @inherited
-    :to_server(_, :bar(_, _) | :promote(_, _, _)) | :to_monitor(_, :support(_, _)) => false
+    :to_server(_, :bar(_, _) | :promote(_, _, _)) => false
+    :to_monitor(_, :down_vote(_, _, _) | :support(_, _)) => false
     :to_monitor(_, :barred(sender, epoch, report)) => {
       sender == @id
         and epoch <= @barrier

@@ -12,11 +12,12 @@ pub table Suspicion   | reason: Str {
 }
 
 pub type Watch {
-  layout: Layout,
+  pub readonly layout: Layout,
   pub readonly reign: Reign = first_reign,  // The latest that it has heard of.
   highest_barrier: Epoch = 0,
   last_healthy: Duration = 0s,
-  down_votes: Map<MonitorId, Duration> = Map(),  // When each other monitor last voted.
+  // When each other monitor last voted.
+  pub readonly down_votes: Map<MonitorId, Duration> = Map(),
 }
 
 pub fn Watch.new(layout: Layout) -> Watch { Watch { layout } }
@@ -47,6 +48,12 @@ pub fn Watch.suspicion(self, now: Duration) -> Suspicion? {
 
 // How many monitors say that the primary is down, if they're a majority and this is one of them.
 pub fn Watch.verdict(self, now: Duration) -> Int? {
+  claim if result is not none {
+    @suspicion(now) is not none
+      and 2 * (1 + @down_votes.count((_, cast_at) => now - cast_at <= vote_lifetime))
+        > @layout.monitor_count
+  }
+
   _ = try @suspicion(now)
   votes = 1 + @down_votes.count((_, cast_at) => now - cast_at <= vote_lifetime)
   if @layout.is_majority(votes) { votes } else { none }

@@ -21,6 +21,8 @@ spec fn is_lawful_monitor(monitor: Monitor, monitors: [Monitor]) -> Bool {
   every epoch: Epoch {
     if monitor.has_led(epoch) { has_won(monitor.election.id, epoch, monitors) }
   }
+    // Its own vote against the primary isn't counted a second time.
+    and not monitor.watch.down_votes.has(monitor.election.id)
     and every voter, supports in monitor.election.supporters {
       if supports {
         has_voted(voter, monitor.election.id, monitor.election.epoch, monitors)
@@ -31,6 +33,7 @@ spec fn is_lawful_monitor(monitor: Monitor, monitors: [Monitor]) -> Bool {
 spec fn is_lawful_message(message: Message, monitors: [Monitor]) -> Bool {
   match message {
     :to_monitor(candidate, :support(voter, epoch)) => has_voted(voter, candidate, epoch, monitors)
+    :to_monitor(to, :down_vote(voter, _, _)) => to != voter
     :to_server(_, :promote(reign, _, _) | :welcome(reign, _)) => is_appointed(reign, monitors)
     else => true
   }
@@ -58,7 +61,7 @@ proof fn monitor_stays_lawful(
 ) {
   require monitors_follow(before, after), id < after.size, after[id].election.id == id
   require after[id].election.layout.monitor_count == after.size
-  require is_lawful_monitor(before[id], before), after[id].has_support_from(before[id], cause)
+  require is_lawful_monitor(before[id], before), after[id].is_step_from(before[id], cause, [])
   require if cause is some(body) { is_lawful_message(:to_monitor(id, body), after) }
   claim is_lawful_monitor(after[id], after)
 
