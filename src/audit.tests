@@ -33,6 +33,9 @@ pub fn Audit.check(edit self, cluster: Cluster) {
       }
     }
 
+    voters = cluster.monitors.count(monitor => monitor.election.epoch >= server.barrier)
+    expect voters > cluster.monitors.size - voters
+
     if server.reign == before.reign { continue }
     expect before.local_writes == 0
     expect cluster.layout.is_promotable[server.reign.primary]
@@ -42,8 +45,7 @@ pub fn Audit.check(edit self, cluster: Cluster) {
     // An old primary needs itself and `acks` replicas.
     expect cluster.servers.count(other => other.barrier < server.reign.epoch)
       < 1 + cluster.layout.acks
-    voters = cluster.monitors.count(monitor => monitor.election.epoch >= server.reign.epoch)
-    expect voters > cluster.monitors.size - voters
+    expect server.reign.epoch <= server.barrier
   }
 
   @previous = cluster.servers

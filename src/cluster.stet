@@ -38,7 +38,7 @@ pub type Cluster {
   claim every server in @servers { is_safe_server(server, @layout, @servers) }
   claim every monitor in @monitors { is_safe_monitor(monitor, @layout, @servers) }
   claim every _, message in @in_flight { is_safe_message(message, @layout, @servers) }
-  claim every server in @servers { is_appointed(server.reign, @monitors) }
+  claim every server in @servers { is_lawful_server(server, @monitors) }
   claim every monitor in @monitors { is_lawful_monitor(monitor, @monitors) }
   claim every _, message in @in_flight { is_lawful_message(message, @monitors) }
 
@@ -72,6 +72,22 @@ pub proof fn failover_needs_a_majority(cluster: Cluster, leader: Monitor, epoch:
   require cluster.monitors.has(leader), leader.has_led(epoch)
   claim 2 * cluster.monitors.count(voter => voter.election.votes.get(epoch) == leader.election.id)
     > cluster.monitors.size
+}
+
+// The same, as a server sees it: it's never barred, promoted or rewired in an epoch unless more
+// than half of the monitors voted for one candidate in that epoch.
+pub proof fn no_server_is_disturbed_without_a_majority(
+  cluster: Cluster,
+  server: Server,
+  epoch: Epoch,
+) {
+  require cluster.servers.has(server),
+    epoch > 0,
+    epoch == server.barrier or epoch == server.reign.epoch
+  claim any leader in cluster.monitors {
+    2 * cluster.monitors.count(voter => voter.election.votes.get(epoch) == leader.election.id)
+      > cluster.monitors.size
+  }
 }
 
 // Any two servers in one epoch have the same primary, so they can't both be it.

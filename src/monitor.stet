@@ -3,7 +3,7 @@
 import ./election { Election }
 import ./events { Event }
 import ./failover { Failover }
-import ./layout { Layout, MonitorId, Reign, ServerId }
+import ./layout { Layout, MonitorId, Reign, ServerId, first_reign }
 import ./messages { Message, ToMonitor }
 import ./transactions { Epoch, Transaction }
 import ./watch { Watch }
@@ -88,6 +88,12 @@ pub spec fn Monitor.has_reports_from(self, before: Monitor, cause: ToMonitor?) -
   }
 }
 
+// The reign that it watches is the same as before, or the one that this message told it of.
+pub spec fn Monitor.has_reign_from(self, before: Monitor, cause: ToMonitor?) -> Bool {
+  @watch.reign == before.watch.reign
+    or (cause is some(:status(_, reign, _) | :down_vote(_, reign, _)) and @watch.reign == reign)
+}
+
 // Each vote that it counts against the primary is one that it had against the same reign, or the
 // one in this message.
 pub spec fn Monitor.has_down_votes_from(self, before: Monitor, cause: ToMonitor?) -> Bool {
@@ -130,7 +136,9 @@ spec fn Monitor.may_say(self, message: Message) -> Bool {
       voter == @election.id and @election.votes.get(epoch) == candidate
     :to_monitor(to, :down_vote(voter, reign, _)) =>
       voter == @election.id and to != voter and reign == @watch.reign
-    :to_server(_, :stored(_, _) | :welcome(_, _)) | :to_monitor(_, :barred(_, _, _)) => false
+    :to_server(_, :follow(reign)) => reign == @watch.reign
+    :to_server(_, :stored(_, _) | :welcome(_, _)) => false
+    :to_monitor(_, :status(_, _, _) | :barred(_, _, _)) => false
     else => true
   }
 }
@@ -144,6 +152,7 @@ pub spec fn Monitor.is_step_from(
 ) -> Bool {
   @follows_from(before)
     and @has_support_from(before, cause)
+    and @has_reign_from(before, cause)
     and @has_down_votes_from(before, cause)
     and @has_reports_from(before, cause)
     and @has_writes_from(before, cause)
@@ -154,7 +163,7 @@ pub fn Monitor.new(id: MonitorId, layout: Layout) -> Monitor {
   claim result.election.id == id and result.election.layout == layout and result.task is :watching
   claim every epoch: Epoch { not result.has_led(epoch) }
   claim every supports in result.election.supporters { not supports }
-  claim result.watch.down_votes.is_empty()
+  claim result.watch.reign == first_reign and result.watch.down_votes.is_empty()
 
   Monitor { election: Election(id, layout), watch: Watch(layout) }
 }

@@ -1,5 +1,4 @@
 import ./helpers { layout_of }
-import ./layout { first_reign }
 
 fn Monitor.tell(edit self, message: ToMonitor, now: Duration) -> ignorable List<Message> {
   var log = List<Event>()

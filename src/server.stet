@@ -71,6 +71,15 @@ pub spec fn Server.has_reign_from(self, before: Server, message: ToServer?) -> B
     or (message is some(:welcome(reign, history)) and @reign == reign and @inherited == history)
 }
 
+// Its promise is the same as before, or the one that this message asked for.
+pub spec fn Server.has_barrier_from(self, before: Server, message: ToServer?) -> Bool {
+  @barrier == before.barrier or match message {
+    some(:bar(_, epoch)) => @barrier == epoch
+    some(:follow(reign) | :promote(reign, _, _) | :welcome(reign, _)) => @barrier == reign.epoch
+    else => false
+  }
+}
+
 // Each write that it holds is an old one, one that this message carried, or a client's new one.
 pub spec fn Server.has_writes_from(self, before: Server, message: ToServer?) -> Bool {
   every t: Transaction {
@@ -109,7 +118,8 @@ spec fn Server.may_say(self, message: Message) -> Bool {
   match message {
     :to_server(_, :stored(sender, stored)) => sender == @id and stored == @firsthand
     :to_server(_, :welcome(reign, history)) => reign == @reign and history == @inherited
-    :to_server(_, :bar(_, _) | :promote(_, _, _)) => false
+    :to_server(_, :bar(_, _) | :promote(_, _, _) | :follow(_)) => false
+    :to_monitor(_, :status(_, reign, _)) => reign == @reign
     :to_monitor(_, :down_vote(_, _, _) | :support(_, _)) => false
     :to_monitor(_, :barred(sender, epoch, report)) => {
       sender == @id
@@ -125,6 +135,7 @@ spec fn Server.may_say(self, message: Message) -> Bool {
 pub spec fn Server.is_step_from(self, before: Server, cause: ToServer?, sent: [Message]) -> Bool {
   @follows_from(before)
     and @has_reign_from(before, cause)
+    and @has_barrier_from(before, cause)
     and @has_writes_from(before, cause)
     and @has_receipts_from(before, cause)
     and every message in sent { @may_send(message) }
@@ -133,6 +144,7 @@ pub spec fn Server.is_step_from(self, before: Server, cause: ToServer?, sent: [M
 pub fn Server.new(id: ServerId, layout: Layout) -> Server {
   require id < layout.server_count()
   claim result.id == id and result.layout == layout and result.reign == first_reign
+  claim result.barrier == 0
   claim every receipt in result.receipts {
     every t: Transaction { not receipt.has(t) }
   }

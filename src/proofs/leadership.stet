@@ -8,6 +8,10 @@ spec fn has_won(candidate: MonitorId, epoch: Epoch, monitors: [Monitor]) -> Bool
   2 * monitors.count(voter => voter.election.votes.get(epoch) == candidate) > monitors.size
 }
 
+spec fn has_leader(epoch: Epoch, monitors: [Monitor]) -> Bool {
+  epoch == 0 or any leader in monitors { has_won(leader.election.id, epoch, monitors) }
+}
+
 spec fn has_voted(voter: Int, candidate: MonitorId, epoch: Epoch, monitors: [Monitor]) -> Bool {
   0 <= voter < monitors.size and monitors[voter].election.votes.get(epoch) == candidate
 }
@@ -17,10 +21,15 @@ spec fn is_appointed(reign: Reign, monitors: [Monitor]) -> Bool {
     or any leader in monitors { leader.appointed.get(reign.epoch) == reign.primary }
 }
 
+spec fn is_lawful_server(server: Server, monitors: [Monitor]) -> Bool {
+  is_appointed(server.reign, monitors) and has_leader(server.barrier, monitors)
+}
+
 spec fn is_lawful_monitor(monitor: Monitor, monitors: [Monitor]) -> Bool {
   every epoch: Epoch {
     if monitor.has_led(epoch) { has_won(monitor.election.id, epoch, monitors) }
   }
+    and is_appointed(monitor.watch.reign, monitors)
     // Its own vote against the primary isn't counted a second time.
     and not monitor.watch.down_votes.has(monitor.election.id)
     and every voter, supports in monitor.election.supporters {
@@ -33,8 +42,11 @@ spec fn is_lawful_monitor(monitor: Monitor, monitors: [Monitor]) -> Bool {
 spec fn is_lawful_message(message: Message, monitors: [Monitor]) -> Bool {
   match message {
     :to_monitor(candidate, :support(voter, epoch)) => has_voted(voter, candidate, epoch, monitors)
-    :to_monitor(to, :down_vote(voter, _, _)) => to != voter
-    :to_server(_, :promote(reign, _, _) | :welcome(reign, _)) => is_appointed(reign, monitors)
+    :to_monitor(to, :down_vote(voter, reign, _)) => to != voter and is_appointed(reign, monitors)
+    :to_monitor(_, :status(_, reign, _)) => is_appointed(reign, monitors)
+    :to_server(_, :bar(_, epoch)) => has_leader(epoch, monitors)
+    :to_server(_, :promote(reign, _, _) | :follow(reign) | :welcome(reign, _)) =>
+      is_appointed(reign, monitors)
     else => true
   }
 }
@@ -48,9 +60,50 @@ proof fn stays_appointed(reign: Reign, before: [Monitor], after: [Monitor]) {
   claim is_appointed(reign, after)
 }
 
+proof fn stays_won(candidate: MonitorId, epoch: Epoch, before: [Monitor], after: [Monitor]) {
+  require monitors_follow(before, after), has_won(candidate, epoch, before)
+  claim has_won(candidate, epoch, after)
+
+  count_by_position(
+    before,
+    voter => voter.election.votes.get(epoch) == candidate,
+    after,
+    voter => voter.election.votes.get(epoch) == candidate,
+  )
+}
+
+proof fn keeps_leader(epoch: Epoch, before: [Monitor], after: [Monitor]) {
+  require monitors_follow(before, after), has_leader(epoch, before)
+  claim has_leader(epoch, after)
+
+  if before.find_where(leader => has_won(leader.election.id, epoch, before)) is some(id) {
+    stays_won(before[id].election.id, epoch, before, after)
+    prove has_won(after[id].election.id, epoch, after)
+  }
+}
+
+proof fn server_stays_lawful(
+  before: Server,
+  after: Server,
+  cause: ToServer?,
+  monitors_before: [Monitor],
+  monitors: [Monitor],
+) {
+  require monitors_follow(monitors_before, monitors)
+  require every monitor in monitors { is_lawful_monitor(monitor, monitors) }
+  require is_lawful_server(before, monitors_before), after.is_step_from(before, cause, [])
+  require if cause is some(body) { is_lawful_message(:to_server(after.id, body), monitors) }
+  claim is_lawful_server(after, monitors)
+
+  stays_appointed(before.reign, monitors_before, monitors)
+  keeps_leader(before.barrier, monitors_before, monitors)
+}
+
 proof fn message_stays_lawful(message: Message, before: [Monitor], after: [Monitor]) {
   require monitors_follow(before, after), is_lawful_message(message, before)
   claim is_lawful_message(message, after)
+
+  if message is :to_server(_, :bar(_, epoch)) { keeps_leader(epoch, before, after) }
 }
 
 proof fn monitor_stays_lawful(
@@ -79,13 +132,10 @@ proof fn monitor_stays_lawful(
   prove every epoch: Epoch {
     if has_won(id, epoch, before) { has_won(id, epoch, after) }
   } by {
-    count_by_position(
-      before,
-      voter => voter.election.votes.get(epoch) == id,
-      after,
-      voter => voter.election.votes.get(epoch) == id,
-    )
+    stays_won(id, epoch, before, after)
   }
+
+  stays_appointed(before[id].watch.reign, before, after)
 }
 
 proof fn count_by_position<A: Exact, B: Exact>(
@@ -115,7 +165,7 @@ proof fn step_is_lawful(
 ) {
   require is_step(before, step, servers, monitors, sent)
   claim every _, message in before.in_flight { is_lawful_message(message, monitors) }
-  claim every server in servers { is_appointed(server.reign, monitors) }
+  claim every server in servers { is_lawful_server(server, monitors) }
   claim every monitor in monitors { is_lawful_monitor(monitor, monitors) }
   claim every message in sent { is_lawful_message(message, monitors) }
 
@@ -123,12 +173,18 @@ proof fn step_is_lawful(
     message_stays_lawful(message, before.monitors, monitors)
   }
 
-  prove every id, server in servers { is_appointed(server.reign, monitors) } by {
-    stays_appointed(before.servers[id].reign, before.monitors, monitors)
-  }
-
   prove every id, monitor in monitors { is_lawful_monitor(monitor, monitors) } by {
     monitor_stays_lawful(id, heard_by_monitor(before, step, id), before.monitors, monitors)
+  }
+
+  prove every id, server in servers { is_lawful_server(server, monitors) } by {
+    server_stays_lawful(
+      before.servers[id],
+      server,
+      heard_by_server(before, step, id),
+      before.monitors,
+      monitors,
+    )
   }
 }
 
