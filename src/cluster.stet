@@ -1,6 +1,6 @@
 // Every node, and the messages between them. Nodes can take steps in any order, and a message can
 // be delivered at any time, any number of times, or never. The simulation only chooses that order.
-part proofs/durability, proofs/leadership, proofs/steps
+part proofs/authorship, proofs/durability, proofs/leadership, proofs/steps
 
 import ./events { Event }
 import ./failover { Failover }
@@ -41,6 +41,9 @@ pub type Cluster {
   claim every server in @servers { is_lawful_server(server, @monitors) }
   claim every monitor in @monitors { is_lawful_monitor(monitor, @monitors) }
   claim every _, message in @in_flight { is_lawful_message(message, @monitors) }
+  claim every t: Transaction {
+    if is_anywhere(t, @servers, @monitors, @in_flight) { has_author(t, @servers, @monitors) }
+  }
 
 // A successor, and any replica that has joined it, holds every write that an earlier primary has
 // acknowledged, even if the acknowledgment came after the promotion. No step shrinks
@@ -57,6 +60,17 @@ pub proof fn no_acknowledged_write_is_lost(
 
   // A history only leaves out doomed writes.
   acknowledged_is_not_doomed(primary, t, cluster.layout, cluster.servers)
+}
+
+// Nobody holds a write with the id that a primary will use next. So an id stands for one write, and
+// a server that holds the id of an acknowledged write holds that very write.
+pub proof fn no_id_is_used_twice(cluster: Cluster, primary: Server, t: Transaction) {
+  require cluster.servers.has(primary), primary.would_write(t)
+  claim not is_anywhere(t, cluster.servers, cluster.monitors, cluster.in_flight)
+
+  if cluster.servers.first_where(server => is_author(server, t, cluster.monitors)) is some(author) {
+    one_appointment(cluster, primary.reign, Reign { epoch: t.epoch, primary: author.id })
+  }
 }
 
 // Once a server is promoted, those that would still listen to an earlier primary are too few to be
@@ -154,6 +168,7 @@ pub fn Cluster.apply(edit self, step: Step, now: Duration, edit log: List<Event>
 
   proof step_is_safe(before, step, @servers, @monitors, sent)
   proof step_is_lawful(before, step, @servers, @monitors, sent)
+  proof step_keeps_authors(before, step, @servers, @monitors, sent)
   @send(sent)
 }
 
@@ -172,6 +187,12 @@ pub fn Cluster.latest_primary(self) -> ServerId {
 fn Cluster.send(edit self, messages: [Message]) {
   proved require every message in messages { is_safe_message(message, @layout, @servers) }
   proved require every message in messages { is_lawful_message(message, @monitors) }
+  proved require every message in messages {
+    every t: Transaction {
+      if message.carries(t) { has_author(t, @servers, @monitors) }
+    }
+  }
+
   claim every ticket, message in @in_flight {
     (old @in_flight).get(ticket) == message or messages.has(message)
   }

@@ -57,6 +57,9 @@ pub spec fn Server.follows_from(self, before: Server) -> Bool {
     and @acknowledged.includes(before.acknowledged)
     // A server with strays is never promoted or rewired.
     and (@reign == before.reign or (before.local_writes == 0 and @inherited.includes(before.held)))
+    // It never goes back to an earlier reign, or to an id that it has used.
+    and (@reign.epoch > before.reign.epoch
+      or (@reign == before.reign and @last_number >= before.last_number))
     // It keeps its promise, and stores nothing more for a primary that it's barred from.
     and @barrier >= before.barrier
     and every t: Transaction {
@@ -84,7 +87,7 @@ pub spec fn Server.has_barrier_from(self, before: Server, message: ToServer?) ->
 pub spec fn Server.has_writes_from(self, before: Server, message: ToServer?) -> Bool {
   every t: Transaction {
     if @held.has(t) and not before.held.has(t) {
-      if message is some(body) { body.carries(t) } else { before.would_write(t) }
+      if message is some(body) { body.carries(t) } else { before.would_write(t) and @has_used(t) }
     }
   }
 }
@@ -92,6 +95,11 @@ pub spec fn Server.has_writes_from(self, before: Server, message: ToServer?) -> 
 // It's the primary, and this is the id of the next write that it takes from a client.
 pub spec fn Server.would_write(self, t: Transaction) -> Bool {
   @is_primary() and t.epoch == @reign.epoch and t.number == @last_number + 1
+}
+
+// It's past the point where it could give a write this id.
+pub spec fn Server.has_used(self, t: Transaction) -> Bool {
+  t.epoch < @reign.epoch or (t.epoch == @reign.epoch and t.number <= @last_number)
 }
 
 // Each of its receipts is an old one, its own, or the one in this message.
@@ -145,6 +153,7 @@ pub fn Server.new(id: ServerId, layout: Layout) -> Server {
   require id < layout.server_count()
   claim result.id == id and result.layout == layout and result.reign == first_reign
   claim result.barrier == 0
+  claim every t: Transaction { not result.held.has(t) }
   claim every receipt in result.receipts {
     every t: Transaction { not receipt.has(t) }
   }
@@ -170,6 +179,15 @@ pub fn Server.restart(edit self) {
 // A client's write.
 pub fn Server.write(edit self) -> List<Message> {
   claim @is_step_from(old self, none, result)
+
+  // A primary that takes writes stores this one under its next id, and sends no other.
+  claim every t: Transaction {
+    if (old self).takes_writes() and (old self).would_write(t) { @held.has(t) }
+  }
+
+  claim every message in result {
+    every t: Transaction { message.carries(t) == (old self).would_write(t) }
+  }
 
   if not @takes_writes() { return [] }
 

@@ -56,6 +56,14 @@ test "a restarted primary takes no writes until a replica answers" {
   expect servers[0].takes_writes()
 }
 
+test "a restarted primary goes on numbering its writes from where it stopped" {
+  var servers = servers_of(layout_of(2))
+  write(edit servers, 0, reached: [0, 1])
+  servers[0].restart()
+  deliver(edit servers, servers[0].heartbeat(), reached: [0, 1])
+  expect servers[0].write() == [:to_server(1, :replicate(0, set_of([2])))]
+}
+
 test "a primary remembers what it acknowledged through a restart, a bar and a new reign" {
   var servers = servers_of(layout_of(2))
   write(edit servers, 0, reached: [0, 1])
