@@ -18,6 +18,7 @@ pub type Audit { previous: List<Server>, primaries: Map<Epoch, ServerId> = Map()
 pub fn Audit.new(cluster: Cluster) -> Audit { Audit { previous: cluster.servers } }
 
 pub fn Audit.check(edit self, cluster: Cluster) {
+  latest_primary = cluster.servers[cluster.latest_primary()]
   for id, server in cluster.servers {
     before = @previous[id]
     expect members(server.held).has_all(members(before.held))
@@ -28,6 +29,7 @@ pub fn Audit.check(edit self, cluster: Cluster) {
     // it.
     for (epoch, number) in members(server.acknowledged) {
       expect members_have(server.held, epoch, number)
+      expect members_have(latest_primary.held, epoch, number)
       for other in cluster.servers {
         if other.reign.epoch > epoch { expect members_have(other.held, epoch, number) }
       }

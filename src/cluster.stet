@@ -180,7 +180,22 @@ pub fn Cluster.message(self, ticket: Ticket) -> Message {
 
 // The server that was promoted last, or the first primary. It may since have been barred.
 pub fn Cluster.latest_primary(self) -> ServerId {
+  claim result < @servers.size and @layout.is_promotable[result]
+  claim every server in @servers { server.reign.epoch <= @servers[result].reign.epoch }
+
+  // It holds every write that any primary has acknowledged, including itself.
+  claim every server in @servers { @servers[result].held.includes(server.acknowledged) }
+
   newest = @servers.max_by(server => server.reign.epoch) else panic("a layout has servers")
+  proof one_appointment(self, newest.reign, @servers[newest.reign.primary].reign)
+  prove every server in @servers {
+    every t: Transaction {
+      if server.acknowledged.has(t) { @servers[newest.reign.primary].held.has(t) }
+    }
+  } by {
+    newest_primary_holds(self, newest, server, t)
+  }
+
   newest.reign.primary
 }
 

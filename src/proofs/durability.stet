@@ -26,6 +26,11 @@ spec fn is_complete(
   }
 }
 
+// This reign's primary has taken office, in it or in a later one.
+spec fn has_begun(reign: Reign, servers: [Server]) -> Bool {
+  reign.primary < servers.size and servers[reign.primary].reign.epoch >= reign.epoch
+}
+
 spec fn is_true_receipt(sender: Int, receipt: TransactionSet, servers: [Server]) -> Bool {
   0 <= sender < servers.size and servers[sender].firsthand.includes(receipt)
 }
@@ -51,8 +56,10 @@ spec fn is_true_report(
 spec fn is_safe_message(message: Message, layout: Layout, servers: [Server]) -> Bool {
   match message {
     :to_server(_, :stored(sender, receipt)) => is_true_receipt(sender, receipt, servers)
-    :to_server(_, :promote(reign, history, _)) => is_complete(history, reign.epoch, layout, servers)
-    :to_server(_, :welcome(reign, history)) => is_complete(history, reign.epoch, layout, servers)
+    :to_server(to, :promote(reign, history, _)) =>
+      to == reign.primary and is_complete(history, reign.epoch, layout, servers)
+    :to_server(_, :welcome(reign, history)) =>
+      has_begun(reign, servers) and is_complete(history, reign.epoch, layout, servers)
     :to_monitor(_, :barred(sender, epoch, report)) =>
       is_true_report(sender, epoch, report, layout, servers)
     else => true
@@ -61,6 +68,7 @@ spec fn is_safe_message(message: Message, layout: Layout, servers: [Server]) -> 
 
 spec fn is_safe_server(server: Server, layout: Layout, servers: [Server]) -> Bool {
   is_complete(server.inherited, server.reign.epoch, layout, servers)
+    and has_begun(server.reign, servers)
     and every sender, receipt in server.receipts { is_true_receipt(sender, receipt, servers) }
 }
 
@@ -198,6 +206,25 @@ proof fn acknowledged_is_not_doomed(
 
   // More servers stored it than a bar quorum leaves over.
   prove servers.count(other => other.firsthand.has(t)) > layout.acks
+}
+
+// If the write is from the newest reign, that reign's primary wrote it. Otherwise it inherited it.
+proof fn newest_primary_holds(cluster: Cluster, newest: Server, server: Server, t: Transaction) {
+  require cluster.servers.has(newest),
+    every other in cluster.servers { other.reign.epoch <= newest.reign.epoch }
+  require cluster.servers.has(server), server.acknowledged.has(t)
+  claim newest.reign.primary < cluster.servers.size
+    and cluster.servers[newest.reign.primary].held.has(t)
+
+  prove any holder in cluster.servers { holder.firsthand.has(t) }
+  prove has_author(t, cluster.servers, cluster.monitors)
+
+  if t.epoch < newest.reign.epoch {
+    no_acknowledged_write_is_lost(cluster, server, cluster.servers[newest.reign.primary], t)
+  } else if cluster.servers.first_where(other => is_author(other, t, cluster.monitors))
+      is some(author) {
+    one_appointment(cluster, newest.reign, Reign { epoch: t.epoch, primary: author.id })
+  }
 }
 
 proof fn step_is_safe(
