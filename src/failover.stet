@@ -21,6 +21,7 @@ pub type Failover {
 }
   claim @reports.size == @layout.server_count()
   claim if @plan is some(plan) { succession.is_sound(plan, @layout, @reports) }
+  claim if @plan is some(plan) { succession.decide(@layout, @reports) == :promote(plan) }
 
   // None of the successor's gaps is overlooked.
   claim if @plan is some(plan) {

@@ -133,6 +133,7 @@ spec fn Server.may_say(self, message: Message) -> Bool {
       sender == @id
         and epoch <= @barrier
         and report.held == @held
+        and report.local_writes == @local_writes
         and report.reign_epoch == @reign.epoch
     }
     else => true
@@ -202,6 +203,11 @@ pub fn Server.write(edit self) -> List<Message> {
 // Someone writes straight to this server. On a primary, that's just an ordinary write.
 pub fn Server.write_locally(edit self) -> List<Message> {
   claim @is_step_from(old self, none, result)
+
+  // Anywhere else it's a stray, which is counted and goes no further.
+  claim if not (old self).is_primary() {
+    @local_writes == old @local_writes + 1 and @held == old @held and result.is_empty()
+  }
 
   if @is_primary() { return @write() }
 

@@ -1,6 +1,6 @@
 // Choosing a successor, by comparing what the barred servers hold.
 import ./layout { Layout, ServerId }
-import ./transactions { Epoch, TransactionSet }
+import ./transactions { Epoch, Transaction, TransactionSet }
 
 // What a server held once it was barred.
 pub data Report {
@@ -40,14 +40,14 @@ pub fn decide(layout: Layout, reports: [Report?]) -> Decision {
   claim (result is :too_few_barred) == (reports.count(report => report is none) >= 1 + layout.acks)
   claim if result is :promote(plan) { is_sound(plan, layout, reports) }
 
-  // The successor is fit, and no other fit server has fewer gaps.
+  // The successor is fit, and any other fit server has more gaps, or as many and is listed later.
   claim if result is :promote(plan) {
     plan.successor < reports.size
       and is_fit(layout, reports, plan.successor, plan.history)
       and every other in 0..reports.size {
         if is_fit(layout, reports, other, plan.history) {
-          gap_count(reports[plan.successor], plan.history)
-            <= gap_count(reports[other], plan.history)
+          (gap_count(reports[plan.successor], plan.history), plan.successor)
+            <= (gap_count(reports[other], plan.history), other)
         }
       }
   }
@@ -69,7 +69,8 @@ pub fn decide(layout: Layout, reports: [Report?]) -> Decision {
 
     invariant every other in 0..server {
       if is_fit(layout, reports, other, history) {
-        best is not none and fewest_missing <= gap_count(reports[other], history)
+        best is some(chosen)
+          and (fewest_missing, chosen) <= (gap_count(reports[other], history), other)
       }
     }
 
@@ -84,16 +85,28 @@ pub fn decide(layout: Layout, reports: [Report?]) -> Decision {
   :promote(Plan { successor, history })
 }
 
-// Enough servers are barred, and the plan keeps all that the latest primary's followers hold.
+// Enough servers are barred, and the plan keeps just what the latest primary's followers hold.
 pub spec fn is_sound(plan: Plan, layout: Layout, reports: [Report?]) -> Bool {
   reports.count(report => report is not none) >= layout.bar_quorum()
     and keeps_latest(plan.history, reports)
+    and keeps_only_latest(plan.history, reports)
 }
 
 pub spec fn keeps_latest(history: TransactionSet, reports: [Report?]) -> Bool {
   every entry in reports {
     if entry is some(report) and report.reign_epoch == latest_reign(reports) {
       history.includes(report.held)
+    }
+  }
+}
+
+// Nothing else gets in, or a server with strays could pass for fit.
+spec fn keeps_only_latest(history: TransactionSet, reports: [Report?]) -> Bool {
+  every t: Transaction {
+    if history.has(t) {
+      any entry in reports {
+        entry is some(report) and report.reign_epoch == latest_reign(reports) and report.held.has(t)
+      }
     }
   }
 }
@@ -115,7 +128,7 @@ pub fn barred_count(reports: [Report?]) -> Int { reports.count(report => report 
 // earlier write that could have been acknowledged, so the other servers can only add writes that a
 // failover has already abandoned. Those may conflict with what was written since.
 pub fn history_of(reports: [Report?]) -> TransactionSet {
-  claim keeps_latest(result, reports)
+  claim keeps_latest(result, reports) and keeps_only_latest(result, reports)
 
   latest = latest_reign(reports)
   var history = TransactionSet()
