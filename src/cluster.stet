@@ -113,6 +113,8 @@ pub proof fn no_epoch_has_two_primaries(cluster: Cluster, a: Server, b: Server) 
 }
 
 pub fn Cluster.new(layout: Layout) -> Cluster {
+  claim result.layout == layout
+
   Cluster {
     layout,
     servers: List.filled_by(layout.server_count(), id => Server(id, layout)),
@@ -121,6 +123,7 @@ pub fn Cluster.new(layout: Layout) -> Cluster {
 }
 
 pub fn Cluster.apply(edit self, step: Step, now: Duration, edit log: List<Event>) {
+  claim @layout == old @layout
   claim every id, server in @servers { server.follows_from((old @servers)[id]) }
   claim every id, monitor in @monitors { monitor.follows_from((old @monitors)[id]) }
 

@@ -45,16 +45,19 @@ pub spec fn receipt_count(receipts: [TransactionSet], t: Transaction) -> Int {
   receipts.count(receipt => receipt.has(t))
 }
 
+// Nothing is ever erased, and what it has told a client can't be taken back.
+pub spec fn Server.keeps_all_of(self, before: Server) -> Bool {
+  @held.includes(before.held)
+    and @firsthand.includes(before.firsthand)
+    and @local_writes >= before.local_writes
+    and @acknowledged.includes(before.acknowledged)
+}
+
 // What no step of a server can undo.
 pub spec fn Server.follows_from(self, before: Server) -> Bool {
   @id == before.id
     and @layout == before.layout
-    // Nothing is ever erased.
-    and @held.includes(before.held)
-    and @firsthand.includes(before.firsthand)
-    and @local_writes >= before.local_writes
-    // What it has told a client can't be taken back.
-    and @acknowledged.includes(before.acknowledged)
+    and @keeps_all_of(before)
     // A server with strays is never promoted or rewired.
     and (@reign == before.reign or (before.local_writes == 0 and @inherited.includes(before.held)))
     // It never goes back to an earlier reign, or to an id that it has used.

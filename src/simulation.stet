@@ -25,6 +25,16 @@ pub type Simulation {
   next_cue: Int = 0,
   next_timers: Duration = write_interval,
 }
+  claim @cluster.layout == @scenario.layout
+
+  // No fault wipes a server or replaces the cluster, so the report sees all that was ever
+  // acknowledged.
+  claim every method { keeps_all(@cluster, old @cluster) }
+
+spec fn keeps_all(after: Cluster, before: Cluster) -> Bool {
+  after.servers.size == before.servers.size
+    and every id, server in after.servers { server.keeps_all_of(before.servers[id]) }
+}
 
 pub fn Simulation.new(scenario: Scenario, seed: Int) -> Simulation {
   Simulation { scenario, cluster: Cluster(scenario.layout), network: Network(seed) }
