@@ -1,5 +1,5 @@
 import random
-import ./audit { Audit }
+import ./audit { Audit, members }
 import ./helpers { layout_of, set_of }
 
 fn Cluster.step(edit self, step: Step, now: Duration = 0s) {
@@ -31,7 +31,8 @@ test "a receipt that arrives after the promotion is for a write that the success
 }
 
 // Runs the nodes in a random order. Messages to the nodes that are cut off pile up, and arrive much
-// later, out of order and repeated. Returns how many promotions there were.
+// later, out of order and repeated. Then the faults end. Returns how many promotions there were
+// before that.
 fn run_hostile(seed: Int) -> Int {
   var rng = random.new(seed)
   count = rng.between(2, 6)
@@ -77,10 +78,70 @@ fn run_hostile(seed: Int) -> Int {
     }
   }
 
+  cluster.settle(now)
+  audit.check(cluster)
+  cluster.expect_recovered()
   reigns.size - 1
 }
 
-test "the rules hold however messages are delayed, repeated and reordered" {
+// Ten seconds in which every message arrives at once. Each monitor's clock is as far ahead as it
+// was.
+fn Cluster.settle(edit self, start: Duration) {
+  for tenths in 1..=100 {
+    now = start + 100ms * tenths
+    for id in 0..@servers.size {
+      if tenths % 5 == 0 { @step(:heartbeat(id)) }
+    }
+
+    for id in 0..@monitors.size { @step(:tick(id), now + 150ms * id) }
+    while not @in_flight.is_empty() {
+      for ticket in @in_flight.keys().sorted() {
+        @step(
+          :deliver(ticket),
+          if @message(ticket) is :to_monitor(id, _) { now + 150ms * id } else { now },
+        )
+        @discard(ticket)
+      }
+    }
+  }
+}
+
+// Who's fit, and who has strays, is worked out here on plain sets.
+fn Cluster.expect_recovered(edit self) {
+  primary = copy @servers[@latest_primary()]
+  var history = Set<(Int, Int)>()
+  for server in @servers {
+    if server.reign == primary.reign { history.add_all(members(server.held)) }
+  }
+
+  if not primary.is_primary() {
+    for server in @servers {
+      expect not server.is_primary()
+      expect not @layout.is_promotable[server.id]
+        or server.local_writes > 0
+        or not history.has_all(members(server.held))
+    }
+
+    return
+  }
+
+  for server in @servers {
+    if server.reign == primary.reign {
+      expect not server.is_barred() and server.exclusion is none and members(server.held) == history
+    } else {
+      expect server.is_barred() and server.exclusion?.epoch == primary.reign.epoch
+      expect server.local_writes > 0 or not members(primary.inherited).has_all(members(server.held))
+    }
+  }
+
+  has_enough_replicas = @servers.count(server => server.reign == primary.reign) > @layout.acks
+  @step(:client_write(primary.id))
+  @flush(0s, _ => false)
+  expect @servers[primary.id].acknowledged.count()
+    == primary.acknowledged.count() + Int(has_enough_replicas)
+}
+
+test "the rules hold however messages are delayed, repeated and reordered, and it recovers" {
   set_time_limit(120s)
   promotions = List.filled_by(300, seed => run_hostile(seed))
 
