@@ -153,3 +153,63 @@ test "a replica joins the successor and catches up, and one with strays is set a
   expect servers[0].held == set_of([1, 2]) and not servers[0].is_primary()
   expect servers[3].exclusion?.strays == Strays { local_writes: 1, abandoned: set_of([]) }
 }
+
+test "a heartbeat resends only what a replica has no receipt for" {
+  var servers = servers_of(layout_of(3))
+  write(edit servers, 0, reached: [0, 1])
+  expect servers[0].heartbeat()
+    == [:to_server(1, :replicate(0, set_of([]))), :to_server(2, :replicate(0, set_of([1])))]
+}
+
+test "a write straight on the primary is an ordinary write" {
+  var primary = Server(0, layout_of(2))
+  expect primary.write_locally() == [:to_server(1, :replicate(0, set_of([1])))]
+  expect primary.local_writes == 0
+}
+
+test "a bar is answered again, in case the report was lost, until there's a later one" {
+  var replica = Server(1, layout_of(2))
+  answer = replica.tell(:bar(0, 1))
+  expect answer.size == 1 and replica.tell(:bar(0, 1)) == answer
+  replica.tell(:bar(1, 2))
+  expect replica.tell(:bar(0, 1)).is_empty()
+}
+
+test "a barred primary acknowledges nothing more, and welcomes nobody" {
+  var primary = Server(0, layout_of(2))
+  _ = primary.write()
+  primary.tell(:bar(0, 1))
+  primary.tell(:stored(1, set_of([1])))
+  expect primary.acknowledged.is_empty() and primary.tell(:join(1)).is_empty()
+}
+
+test "a replica leaves its old primary as soon as it's told of a new one" {
+  var replica = Server(2, layout_of(3))
+  expect replica.tell(:follow(second_reign)) == [:to_server(1, :join(2))]
+  expect replica.tell(:replicate(0, set_of([1]))).is_empty() and replica.held.is_empty()
+}
+
+test "a donor supplies what it inherited too" {
+  var replica = Server(2, layout_of(3))
+  replica.tell(:welcome(second_reign, set_of([1])))
+  expect replica.tell(:fetch(0, set_of([1]))) == [:to_monitor(0, :supplied(2, set_of([1])))]
+}
+
+test "a restarted primary that's chosen again takes writes at once, and numbers them from 1" {
+  var primary = Server(0, layout_of(2))
+  _ = primary.write()
+  primary.restart()
+  primary.tell(:promote(Reign { epoch: 1, primary: 0 }, set_of([1]), set_of([])))
+  expect primary.write() == [:to_server(1, :replicate(1, set_of([1], epoch: 1)))]
+}
+
+test "a server that was set aside rejoins only a primary that holds all that it does" {
+  var server = Server(0, layout_of(3))
+  _ = server.write()
+  server.tell(:welcome(second_reign, set_of([])))
+  expect server.exclusion?.epoch == 1 and server.tell(:follow(second_reign)).is_empty()
+
+  third_reign = Reign { epoch: 2, primary: 2 }
+  server.tell(:welcome(third_reign, set_of([1])))
+  expect server.reign == third_reign and server.exclusion is none
+}
