@@ -100,3 +100,80 @@ test "any monitor rewires a server that's behind" {
   expect monitor.tell(:status(1, reign, 1), 2s).is_empty()
   expect monitor.tell(:status(0, first_reign, 0), 2s) == [:to_server(0, :follow(reign))]
 }
+
+// Ticks it every 100ms, with another monitor's vote against the primary before each tick. Returns
+// when it stood, and for which epoch.
+fn Monitor.next_bid(edit self, from: Duration) -> (Duration, Epoch)? {
+  for tenths in 0..50 {
+    now = from + 100ms * tenths
+    @tell(:down_vote((@id() + 1) % 3, first_reign, 0), now)
+    for event in @events_at(now) {
+      if event is :stood(epoch, _, _) { return (now, epoch) }
+    }
+  }
+
+  none
+}
+
+test "monitors stand 300ms apart, in an order that rotates, once the last candidate has had 2s" {
+  id = each(0..3)
+  var first = Monitor(id, layout_of(3))
+  expect first.next_bid(1s) == ([1s, 1.3s, 1.6s][id], 1)
+
+  // It may hear of an epoch from a server or from a monitor.
+  var second = Monitor(id, layout_of(3))
+  second.tell(
+    each(ToMonitor.status(1, first_reign, 1), :down_vote((id + 1) % 3, first_reign, 1)),
+    1s,
+  )
+  expect second.next_bid(1s) == ([3.6s, 3s, 3.3s][id], 2)
+}
+
+test "a monitor waits for its place again if the verdict lapsed" {
+  var monitor = Monitor(1, layout_of(3))
+  monitor.tell(:down_vote(0, first_reign, 0), 1s)
+  monitor.events_at(1s)
+  expect monitor.events_at(1.6s).is_empty()
+  expect monitor.next_bid(5s) == (5.3s, 1)
+}
+
+test "a restarted monitor suspects the primary afresh, and waits for its place again" {
+  var monitor = Monitor(1, layout_of(3))
+  monitor.tell(:down_vote(0, first_reign, 0), 1s)
+  monitor.events_at(1s)
+  monitor.restart(1.1s)
+  monitor.tell(:down_vote(0, first_reign, 0), 2.1s)
+  expect monitor.events_at(2.1s) == [:suspected(0, :silent)]
+  expect monitor.next_bid(2.2s) == (2.4s, 1)
+}
+
+fn candidate() -> Monitor {
+  var monitor = Monitor(0, layout_of(3))
+  expect monitor.next_bid(1s) == (1s, 1)
+  monitor
+}
+
+test "a candidate drops its bid when its turn ends" {
+  var monitor = candidate()
+  expect monitor.events_at(2.9s).is_empty()
+  expect monitor.events_at(3s) == [:not_elected(1, 1)]
+}
+
+test "a candidate drops its bid if the primary answers, even with a majority" {
+  var monitor = candidate()
+  monitor.tell(:support(1, 1), 1.05s)
+  monitor.tell(:status(0, first_reign, 0), 1.05s)
+  expect monitor.events_at(1.1s) == [:reassured(0), :not_elected(1, 2)]
+}
+
+test "a candidate that supports a later one stops its own campaign" {
+  var monitor = candidate()
+  expect monitor.tell(:canvass(1, 2, first_reign), 1.05s) == [:to_monitor(1, :support(0, 2))]
+  expect monitor.task is :watching
+}
+
+test "a leader goes on though the primary answers" {
+  var monitor = leader()
+  monitor.tell(:status(0, first_reign, 0), 1.35s)
+  expect monitor.events_at(1.4s) == [:reassured(0)] and monitor.task is :leading(_)
+}

@@ -38,3 +38,17 @@ test "a primary whose replica is barred is suspected, though it answers" {
   watch.note_status(0, first_reign, 0, 900ms)
   expect watch.suspicion(1s) == :unfinished_failover
 }
+
+test "a vote lasts exactly 500ms" {
+  var watch = Watch(layout_of(3))
+  watch.note_down_vote(1, first_reign, 1s)
+  expect watch.verdict(1.5s) == 2 and watch.verdict(1.501s) is none
+}
+
+test "a vote against a newer primary is news of that primary, and clears the older votes" {
+  var watch = Watch(layout_of(3))
+  watch.note_down_vote(1, first_reign, 5s)
+  reign = Reign { epoch: 1, primary: 1 }
+  watch.note_down_vote(2, reign, 5s)
+  expect watch.reign == reign and watch.down_votes.keys() == [2] and watch.suspicion(5.9s) is none
+}
