@@ -6,9 +6,10 @@ SPEC.md is a short brief, so these were decided here.
 - **May the old primary acknowledge a write after the promotion?** Only a write that enough replicas
   stored before they were barred, whose receipts were still on the way. No protocol can prevent
   that, and the successor holds such a write.
-- **What becomes of a write that was never acknowledged?** It's kept if a barred server of the latest
-  primary holds it. Otherwise it's left out for good, and a server that turns up with it is set aside
-  like one with local writes.
+- **What becomes of a write that was never acknowledged?** It's kept if it's held by a barred server
+  of the latest primary that any barred server followed. Otherwise it's left out, and a server that
+  turns up with it is set aside like one with local writes. A later failover can bring it back only if
+  none of the servers that it bars has joined a primary that left it out.
 - **Does a server that was set aside ever come back?** Nothing here rebuilds it or erases its data. It
   rejoins only if a later primary holds all that it holds, so never after a local write.
 - **Is a primary down if the monitors hear it, but its replicas don't?** No. Writes wait.

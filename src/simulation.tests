@@ -1,4 +1,5 @@
 import ./audit { Audit }
+import ./helpers { set_of }
 
 const three = "servers db1 db2 db3\nmonitors m1 m2 m3\n"
 const five = "servers db1 db2 db3 db4 db5\nmonitors m1 m2 m3\nacks 2\n"
@@ -119,4 +120,40 @@ test "a second failover doesn't bring back what the first abandoned" {
   run = play("{five}at 1s isolate db1 db2\nat 5s crash db3\nat 5s heal")
   expect run.shape() == "aside aside down 4 4"
   expect run.cluster.servers[3].held.of_epoch(0).text() == "e0:1-19"
+}
+
+// NOTES.md's second open question. db3 takes office, but dies before anyone joins it.
+test "an abandoned write comes back if no barred server had joined the reign that left it out" {
+  run = play(
+    "{five}at 1s isolate db1 db2\nat 1s cut db3 db4\nat 1s cut db3 db5\nat 3s crash db3\nat 3s heal"
+  )
+
+  expect run.cluster.servers[2].inherited.text() == "e0:1-19"
+  expect run.shape() == "1 1 down 1 1" and run.cluster.servers[0].inherited.has_all(set_of([20]))
+}
+
+test "a scenario's loss, repeats and delays are the network's, even at its very end" {
+  run = play("{three}at 1s lose 7%\nat 1s repeat 9%\nat 1s delay 20ms 30ms\nend 1s")
+  expect run.network.loss == 7 and run.network.repeats == 9
+  expect run.network.least_delay == 20ms and run.network.most_delay == 30ms
+}
+
+test "a message is lost if its link is cut, or its receiver is down, when it arrives" {
+  // The first write leaves at 50ms, and arrives at 90ms.
+  slow = "{three}at 0s delay 40ms 40ms\nend 95ms\n"
+  run = play("{slow}at 60ms {each("cut db1 db2", "crash db2")}")
+  expect run.cluster.servers.map(server => server.held.count()) == [1, 0, 1]
+}
+
+test "the cluster keeps no message that has arrived or was lost" {
+  run = play(
+    "{three}at 0s lose 30%\nat 0s repeat 30%\nat 1s cut db1 db2\nend 2.099s\nat 2s lose 100%"
+  )
+  expect run.cluster.next_ticket > 100 and run.cluster.in_flight.is_empty()
+}
+
+test "a failover can't finish while messages take 500ms, and does once they're quicker" {
+  slow = "{three}at 1s crash db1\nat 1s delay 500ms 500ms\n"
+  expect play("{slow}end 20s").cluster.latest_primary() == 0
+  expect play("{slow}at 20s delay 200ms 200ms").shape() == "down 2 2"
 }
