@@ -60,3 +60,37 @@ test "a failover that barred nobody is forgotten once the primary is back" {
   expect after("at 1s isolate m\nat 4.01s crash m\nat 5s heal\nat 5s restart m")
     .contains("Nobody was promoted.\n\n")
 }
+
+test "the count includes the writes of every primary along the way" {
+  expect after("at 1s crash a\nat 4s restart a\nat 6s crash b\nend 10s")
+    .contains("Acknowledged: 145 writes (e0:1-19 e1:1-73 e2:1-53). a holds them all.\n")
+}
+
+test "a server that was chosen twice is shown with the reasons for the second time" {
+  expect after("at 1s cut a m\nat 2.15s mend a m\nat 5s cut a m\nat 6.15s mend a m\nend 9s")
+    .contains(
+      "in epoch 2, as the first fit server with the fewest gaps:\n  a: fit, lacking nothing\n"
+        + "  b: fit, lacking e1:75-78\n"
+    )
+}
+
+test "a replica's stray is shown before any failover" {
+  expect after("at 0s stray b\nend 1s").contains("replica; has 1 stray local write\n")
+}
+
+test "a failover is only unfinished until its successor takes office" {
+  expect after("at 1s crash a\nend 2.25s").contains("is unfinished: it's waiting a moment for slow")
+  expect not after("at 1s crash a\nend 2.35s").contains("unfinished")
+}
+
+test "a crashed leader isn't shown as leading, nor a primary that's out of action as stalled" {
+  down = after("at 1s crash a\nat 1s crash b\nat 2.5s crash m\nend 4s")
+  expect down.contains("a is down, and no monitor is leading") and not down.contains("stalled")
+  barred = after("at 1s cut a m\nat 2.15s mend a m\nat 2.25s crash m\nend 4s")
+  expect barred.contains("the last primary, barred in epoch 1\n") and not barred.contains("stalled")
+}
+
+test "a server that's set aside doesn't count as a replica" {
+  expect after("at 0s stray c\nat 1s crash a\nend 4s")
+    .ends_with("Writes are stalled: each needs 1 replica, and b can reach 0.\n")
+}
