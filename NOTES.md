@@ -15,12 +15,14 @@ SPEC.md is a short brief, so these were decided here.
 - **Is a primary down if the monitors hear it, but its replicas don't?** No. Writes wait.
 
 ## Rules that must always hold
-1. No acknowledged write is lost: every successor holds it.
+1. No acknowledged write is lost: every successor holds it. An acknowledgment is never forgotten, a
+   server only holds a write that it made or was sent, and no id is used for two writes.
 2. Nobody is promoted until so many servers are barred that the old primary can't get another write
    acknowledged.
 3. A replica that's marked as never promotable is never promoted, however current it is.
 4. A replica with stray writes is never promoted or rewired, and nothing is erased from it.
 5. No failover starts unless a majority of the monitors vote for it, and no epoch has two primaries.
+   A monitor only votes while it suspects the primary.
 6. Once the faults end, the cluster gets a primary again, if any server is fit to be one.
 
 ## Other rules

@@ -55,25 +55,37 @@ These hold for the nodes that the command runs, in a cluster of any size, whatev
 whenever they restart, and however messages are lost, delayed or repeated. They take it that a server's
 disk and a monitor's votes survive a crash. A transaction is only its id, with no rows.
 
-- **No acknowledged write is lost.** Each later primary, and each replica that has joined one, holds it.
+- **No acknowledged write is lost.** The server that's shown as the primary holds it, and so does each
+  later primary and each replica that has joined one. No step or fault takes an acknowledgment back.
+- **A server only holds writes that reached it.** A write starts at its epoch's primary, and spreads only
+  in messages, from a node that holds it. So a successor's gaps were fetched before it took office.
+- **No id is used for two writes,** even after a restart.
 - **Promotion waits for barring.** Once a server is promoted, too few still listen to any earlier
   primary to acknowledge a new write of its.
 - **A never-promotable replica is never the primary.**
 - **A server with strays is never promoted or rewired,** and no server's writes are ever erased.
-- **A failover's leader was elected by a majority,** and no epoch has two primaries. A monitor only votes
-  while it suspects the primary. When it should suspect it is only tested.
-- **Given enough reports, a fit server is chosen if there is one,** and no other fit one has fewer gaps.
-  Counting those gaps, and breaking ties, are only tested.
+- **A failover needs a majority.** No server is barred, promoted or rewired in an epoch unless a majority
+  elected a leader for it, and no epoch has two primaries.
+- **A monitor only votes while it suspects the primary,** both that it's down and in an election. It only
+  stands once it has counted a majority of different monitors' votes against that primary. When it
+  should suspect it, and how long a vote lasts, are only tested.
+- **Given enough reports, a fit server is chosen if there is one.** No other fit one has fewer gaps, and a
+  tie goes to the first that's listed. Counting those gaps, and how long a leader waits, are only tested.
+
+The proofs rule out harm, and don't show that a failover ever finishes. They stop at the nodes and their
+messages: who is down or cut off is up to the simulation.
 
 ## What's only tested
-- That the cluster recovers once the faults end. That's tried on hand-written faults and on 200 random
-  scenarios, which also audit the rules above as they go.
-- That a successor's gaps are really fetched from the others before it takes office.
-- The timers, the simulated network, reading a scenario, and all that's printed.
+- That writes get acknowledged, and that the cluster recovers once the faults end. That's tried on
+  hand-written faults, on 200 random scenarios and after 300 runs with messages in a hostile order, which
+  also audit the servers as they go.
+- The timers, and the order in which monitors stand.
+- The simulated network, and that a node which is down does nothing.
+- Reading a scenario, and all that's printed.
 
 Indexes and sums that the compiler can't prove safe are checked at run time.
 
 ## The code
 In src/, a server's rules are in server.stet. A monitor's are in monitor.stet, which uses watch,
 election, failover and succession. cluster.stet joins the nodes and states the main claims, whose
-proofs are in proofs/. simulation.stet and network.stet drive it.
+proofs are in src/proofs/. simulation.stet and network.stet drive it.
