@@ -32,11 +32,6 @@ proof fn keeps_author(before: Cluster, t: Transaction, servers: [Server], monito
   claim has_author(t, servers, monitors)
 
   if before.servers.find_where(server => is_author(server, t, before.monitors)) is some(id) {
-    stays_appointed(
-      Reign { epoch: t.epoch, primary: before.servers[id].id },
-      before.monitors,
-      monitors,
-    )
     prove is_author(servers[id], t, monitors)
   }
 }

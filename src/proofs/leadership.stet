@@ -63,13 +63,6 @@ proof fn stays_appointed(reign: Reign, before: [Monitor], after: [Monitor]) {
 proof fn stays_won(candidate: MonitorId, epoch: Epoch, before: [Monitor], after: [Monitor]) {
   require monitors_follow(before, after), has_won(candidate, epoch, before)
   claim has_won(candidate, epoch, after)
-
-  count_by_position(
-    before,
-    voter => voter.election.votes.get(epoch) == candidate,
-    after,
-    voter => voter.election.votes.get(epoch) == candidate,
-  )
 }
 
 proof fn keeps_leader(epoch: Epoch, before: [Monitor], after: [Monitor]) {
@@ -78,7 +71,6 @@ proof fn keeps_leader(epoch: Epoch, before: [Monitor], after: [Monitor]) {
 
   if before.find_where(leader => has_won(leader.election.id, epoch, before)) is some(id) {
     stays_won(before[id].election.id, epoch, before, after)
-    prove has_won(after[id].election.id, epoch, after)
   }
 }
 
@@ -95,7 +87,6 @@ proof fn server_stays_lawful(
   require if cause is some(body) { is_lawful_message(:to_server(after.id, body), monitors) }
   claim is_lawful_server(after, monitors)
 
-  stays_appointed(before.reign, monitors_before, monitors)
   keeps_leader(before.barrier, monitors_before, monitors)
 }
 
