@@ -157,3 +157,8 @@ test "a failover can't finish while messages take 500ms, and does once they're q
   expect play("{slow}end 20s").cluster.latest_primary() == 0
   expect play("{slow}at 20s delay 200ms 200ms").shape() == "down 2 2"
 }
+
+test "on a slow network, a leader that can't reach the servers still makes way for the other" {
+  faults = "at 0s delay 150ms 150ms\nat 2s crash db1\nat 2s cut m1 db2\nat 2s cut m1 db3"
+  expect play("servers db1 db2 db3\nmonitors m1 m2\n{faults}").shape() == "down 2 2"
+}
