@@ -162,3 +162,23 @@ test "on a slow network, a leader that can't reach the servers still makes way f
   faults = "at 0s delay 150ms 150ms\nat 2s crash db1\nat 2s cut m1 db2\nat 2s cut m1 db3"
   expect play("servers db1 db2 db3\nmonitors m1 m2\n{faults}").shape() == "down 2 2"
 }
+
+test "whichever monitor can reach the servers gets to lead, at any delay up to 250ms" {
+  set_time_limit(120s)
+  count = each(1..=5)
+  able = each(0..count)
+  delay = each(10ms, 100ms, 150ms, 200ms, 250ms)
+  monitors = List.filled_by(count, id => "m{id}")
+  var text = "servers db1 db2 db3\nmonitors {monitors.join(" ")}\nend 20s\n"
+  text.add("at 0s delay {delay} {delay}\nat 2s crash db1\n")
+
+  // With a bare majority running, a single rival splits the vote.
+  crashes = each(0, (count - 1) / 2)
+  for distance in 1..count {
+    other = monitors[(able + distance) % count]
+    text.add("at 2s cut {other} db2\nat 2s cut {other} db3\n")
+    if distance <= crashes { text.add("at 2s crash {other}\n") }
+  }
+
+  expect run(scenario.parse(text), 1).shape() == "down 2 2"
+}
