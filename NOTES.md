@@ -31,7 +31,8 @@ SPEC.md is a short brief, so these were decided here.
 - Monitors probe every 100ms, and vote a primary down after 1s of silence. A vote lasts 500ms.
 - A barred server never returns to its old reign. So monitors also vote down a primary that answers, if
   a failover has barred some server and hasn't finished.
-- Monitors stand for election 300ms apart, in an order that rotates with each epoch.
+- Monitors stand for election 300ms apart, in an order that rotates with each epoch. A candidate that
+  this moves to the back waits 300ms more.
 - A candidate has 2s for its election and its failover, and then another may try. So a failover may not finish
   while messages take over 250ms each way, and none does at 500ms.
 - A leader waits up to 300ms for every server's report, and longer if too few are barred or none is fit.

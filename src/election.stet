@@ -39,6 +39,9 @@ pub fn Election.stand(edit self, latest_seen: Epoch) {
   if @vote_for(@id, epoch) { @note_support(@id, epoch) }
 }
 
+// Whether its latest vote was for itself, in this epoch.
+pub fn Election.stood_in(self, epoch: Epoch) -> Bool { @epoch == epoch and @choice == @id }
+
 pub fn Election.note_support(edit self, voter: MonitorId, epoch: Epoch) {
   if epoch == @epoch { @supporters[voter] = true }
 }

@@ -306,15 +306,24 @@ fn Monitor.stand_if_due(edit self, now: Duration, edit log: List<Event>) {
   verdict_since = @verdict_since else now
   @verdict_since = verdict_since
 
-  // The order rotates with each epoch, so a monitor that can't reach the servers doesn't always
-  // lead.
-  place = (@id() - @latest_epoch).floor_mod(@election.layout.monitor_count)
-  if @task is not :watching or now < max(verdict_since, @turn_ends) + stagger * place { return }
+  if @task is not :watching or now < max(verdict_since, @turn_ends) + stagger * @place() { return }
 
   @election.stand(@latest_epoch)
   @note_epoch(@election.epoch, now)
   @task = :campaigning
   log.push(:stood(@election.epoch, @watch.reign.primary, down_votes))
+}
+
+// How many staggers it waits before it stands. The order rotates with each epoch, so a monitor that
+// can't reach the servers doesn't always lead.
+fn Monitor.place(self) -> Int {
+  count = @election.layout.monitor_count
+  place = (@id() - @latest_epoch).floor_mod(count)
+
+  // A candidate times its turn from when it stood, and the others from when they heard of that. So
+  // once it has gone to the back, it leaves time for a round trip, or it would split the next vote.
+  has_gone_to_back = count > 1 and place == count - 1 and @election.stood_in(@latest_epoch)
+  if has_gone_to_back { place + 1 } else { place }
 }
 
 fn Monitor.lead_if_elected(edit self, now: Duration, edit log: List<Event>) {
