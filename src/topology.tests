@@ -94,3 +94,33 @@ test "a server that's set aside doesn't count as a replica" {
   expect after("at 0s stray c\nat 1s crash a\nend 4s")
     .ends_with("Writes are stalled: each needs 1 replica, and b can reach 0.\n")
 }
+
+test "a local write is shown though it came after the server was set aside" {
+  expect after("at 0s stray c\nat 1s crash a\nat 5s stray c\nat 5s stray c\nend 6s")
+    .contains("set aside, as it holds 3 stray local writes\n")
+  expect after("at 1s isolate a\nat 4s heal\nat 5s stray a\nend 6s")
+    .contains("set aside, as it holds 1 stray local write and writes that were never")
+}
+
+// c takes office without e0:20-60, so b is set aside. Then both die, and a brings those writes
+// back.
+const writes_come_back = """
+  servers a b c d e
+  monitors m n o
+  acks 2
+  at 1s isolate a b
+  at 1s cut c d
+  at 1s cut c e
+  at 3s mend b c
+  at 3s mend b m
+  at 4s crash b
+  at 4s crash c
+  at 4s heal
+  end 8s
+  """
+
+test "writes that came back aren't shown as left behind" {
+  text = describe(simulation.run(scenario.parse(writes_come_back), 1))
+  expect not text.contains("left behind")
+  expect text.contains("barred in epoch 1, and not yet rewired; down\n")
+}
