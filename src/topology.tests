@@ -1,4 +1,7 @@
+import random
+import ./audit { members }
 import ./scenario
+import ./transactions { Transaction }
 
 fn after(faults: Str) -> Text {
   describe(simulation.run(scenario.parse("servers a b c\nmonitors m\n{faults}"), 1))
@@ -123,4 +126,62 @@ test "writes that came back aren't shown as left behind" {
   text = describe(simulation.run(scenario.parse(writes_come_back), 1))
   expect not text.contains("left behind")
   expect text.contains("barred in epoch 1, and not yet rewired; down\n")
+}
+
+// Unlike `chaos`, this leaves its faults unmended, and makes many local writes.
+fn random_faults(seed: Int) -> Text {
+  var rng = random.new(seed), at = 1s
+  var text = "servers a b c\nmonitors m\nacks {rng.between(1, 2)}\nat 1s isolate a\n"
+  for _ in 0..20 {
+    at += 1ms * rng.between(0, 1200)
+    server = ["a", "b", "c"][rng.below(3)]
+    actions: List<Text> = [
+      "heal",
+      "crash m",
+      "restart m",
+      "cut m {server}",
+      "stray {server}",
+      "isolate {server}",
+      "crash {server}",
+      "restart {server}",
+    ]
+    text.add("at {at} {actions[rng.below(actions.size)]}\n")
+  }
+
+  text + "end {at}"
+}
+
+// Checks the report against the run that it describes, every 250ms of many runs.
+fn check_reports(check: fn(Simulation, Str)) {
+  for text in List.filled_by(200, seed => random_faults(seed)) + [Text(writes_come_back)] {
+    var run = Simulation(scenario.parse(text), 1)
+    while run.now < run.scenario.end {
+      run.run_until(run.now + 250ms)
+      check(run, describe(run))
+    }
+  }
+}
+
+test "a server's row shows the strays that it has now" {
+  set_time_limit(120s)
+  check_reports((run, report) => {
+    primary = run.cluster.servers[run.cluster.latest_primary()]
+    for server in run.cluster.servers {
+      line = report.lines().first_where(line => line.contains("{name(run, server)}  "))
+        else panic("each server has a row")
+      expect line.contains(" {server.local_writes} stray local") == (server.local_writes > 0)
+      if not line.contains("set aside") { continue }
+
+      var extra = TransactionSet()
+      for (epoch, number) in members(server.held).difference(members(primary.held)) {
+        extra.add(Transaction { epoch, number })
+      }
+
+      if extra.is_empty() {
+        expect server.local_writes > 0 and not line.contains("left behind")
+      } else {
+        expect line.contains("left behind ({extra.text()})")
+      }
+    }
+  })
 }
