@@ -34,7 +34,7 @@ fn expect_recovered(run: Simulation) {
       expect not server.is_barred() and primary.held.without(server.held).count() <= 2
       replicas += Int(server.id != primary.id)
     } else {
-      expect server.exclusion?.epoch == primary.reign.epoch
+      expect server.set_aside_in == primary.reign.epoch
     }
   }
 

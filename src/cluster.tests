@@ -127,9 +127,11 @@ fn Cluster.expect_recovered(edit self) {
 
   for server in @servers {
     if server.reign == primary.reign {
-      expect not server.is_barred() and server.exclusion is none and members(server.held) == history
+      expect not server.is_barred()
+        and server.set_aside_in is none
+        and members(server.held) == history
     } else {
-      expect server.is_barred() and server.exclusion?.epoch == primary.reign.epoch
+      expect server.is_barred() and server.set_aside_in == primary.reign.epoch
       expect server.local_writes > 0 or not members(primary.inherited).has_all(members(server.held))
     }
   }

@@ -5,15 +5,12 @@ import ./messages { Message, ToMonitor, ToServer }
 import ./succession { Report, Strays }
 import ./transactions { Epoch, Transaction, TransactionSet }
 
-// Why a server couldn't join a reign.
-pub data Exclusion { epoch: Epoch, strays: Strays }
-
 pub type Server {
   pub readonly id: ServerId,
   pub readonly layout: Layout,
   pub readonly reign: Reign = first_reign,  // The last one that it led or joined.
   pub readonly barrier: Epoch = 0,  // It has promised to ignore any primary from before this epoch.
-  pub readonly exclusion: Exclusion? = none,
+  pub readonly set_aside_in: Epoch? = none,  // The reign that its strays kept it out of.
   pub readonly held: TransactionSet = TransactionSet(),
   pub readonly inherited: TransactionSet = TransactionSet(),  // What its reign began with.
   // What it stored while following the primary that wrote it, or wrote itself. Only these count
@@ -279,9 +276,16 @@ fn Server.report(self) -> Report {
   Report { reign_epoch: @reign.epoch, held: @held, local_writes: @local_writes }
 }
 
+// What it holds beyond a primary's history, if anything.
+pub fn Server.strays(self, history: TransactionSet) -> Strays? {
+  claim (result is none) == (@local_writes == 0 and history.includes(@held))
+
+  @report().strays(history)
+}
+
 // Whether this reign is new to it, and no promise rules it out.
 fn Server.is_open_to(self, reign: Reign) -> Bool {
-  reign.epoch > @reign.epoch and reign.epoch >= @barrier and @exclusion?.epoch != reign.epoch
+  reign.epoch > @reign.epoch and reign.epoch >= @barrier and @set_aside_in != reign.epoch
 }
 
 // A server doesn't take the leader's word for what it can check itself.
@@ -309,14 +313,14 @@ fn Server.enter(
   }
 
   @barrier = reign.epoch
-  if @report().strays(inherited) is some(strays) {
-    @exclusion = Exclusion { epoch: reign.epoch, strays }
+  if @strays(inherited) is some(strays) {
+    @set_aside_in = reign.epoch
     log.push(:set_aside(strays))
     return
   }
 
   @reign = reign
-  @exclusion = none
+  @set_aside_in = none
   @held.add_all(fill.shared_with(inherited))
   @inherited = inherited
   @last_number = 0

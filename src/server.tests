@@ -149,9 +149,10 @@ test "a replica joins the successor and catches up, and one with strays is set a
 
   expect servers[2].reign == second_reign and servers[2].held.text() == "e0:1 e1:1"
   expect servers[1].acknowledged == set_of([1], epoch: 1)
-  expect servers[0].exclusion?.strays == Strays { local_writes: 0, abandoned: set_of([2]) }
+  expect servers[0].set_aside_in == 1 and servers[3].set_aside_in == 1
+  expect servers[0].strays(servers[1].held) == Strays { local_writes: 0, abandoned: set_of([2]) }
   expect servers[0].held == set_of([1, 2]) and not servers[0].is_primary()
-  expect servers[3].exclusion?.strays == Strays { local_writes: 1, abandoned: set_of([]) }
+  expect servers[3].strays(servers[1].held) == Strays { local_writes: 1, abandoned: set_of([]) }
 }
 
 test "a heartbeat resends only what a replica has no receipt for" {
@@ -207,9 +208,9 @@ test "a server that was set aside rejoins only a primary that holds all that it 
   var server = Server(0, layout_of(3))
   _ = server.write()
   server.tell(:welcome(second_reign, set_of([])))
-  expect server.exclusion?.epoch == 1 and server.tell(:follow(second_reign)).is_empty()
+  expect server.set_aside_in == 1 and server.tell(:follow(second_reign)).is_empty()
 
   third_reign = Reign { epoch: 2, primary: 2 }
   server.tell(:welcome(third_reign, set_of([1])))
-  expect server.reign == third_reign and server.exclusion is none
+  expect server.reign == third_reign and server.set_aside_in is none
 }

@@ -20,7 +20,7 @@ fn Simulation.shape(self) -> Text {
   @cluster.servers
     .map(server => {
       if @down.has(:server(server.id)) { return Text("down") }
-      if server.exclusion is not none { return "aside" }
+      if server.set_aside_in is not none { return "aside" }
       if server.is_barred() { "barred" } else { "{server.reign.primary + 1}" }
     })
     .join(" ")

@@ -47,7 +47,7 @@ fn row(run: Simulation, branch: Str, server: Server, primary: Server) -> List<Te
   var remarks: List<Text> = [role(run, server, primary)]
   if is_down(run, server) { remarks.push("down") }
   if not run.scenario.layout.is_promotable[server.id] { remarks.push("never promotable") }
-  if server.local_writes > 0 and set_aside_reason(server) is none {
+  if server.local_writes > 0 and set_aside_reason(server, primary) is none {
     remarks.push("has {narration.local_writes(server.local_writes)}")
   }
 
@@ -59,7 +59,7 @@ fn row(run: Simulation, branch: Str, server: Server, primary: Server) -> List<Te
 }
 
 fn role(run: Simulation, server: Server, primary: Server) -> Text {
-  if set_aside_reason(server) is some(reason) { return "set aside, as {reason}" }
+  if set_aside_reason(server, primary) is some(reason) { return "set aside, as {reason}" }
   if server.id == primary.id {
     if server.is_barred() { return "the last primary, barred in epoch {server.barrier}" }
     return "primary in epoch {server.reign.epoch}"
@@ -74,8 +74,10 @@ fn role(run: Simulation, server: Server, primary: Server) -> Text {
   "still follows {run.scenario.names.servers[server.reign.primary]}, as it hasn't heard of the failover"
 }
 
-fn set_aside_reason(server: Server) -> Text? {
-  narration.describe_strays((try server.exclusion).strays)
+// It may have had more local writes since, and a later primary may hold what an earlier one didn't.
+fn set_aside_reason(server: Server, primary: Server) -> Text? {
+  if server.set_aside_in is none { return none }
+  narration.describe_strays(try server.strays(primary.held))
 }
 
 fn choice(run: Simulation, primary: Server) -> Text {
