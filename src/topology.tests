@@ -185,3 +185,21 @@ test "a server's row shows the strays that it has now" {
     }
   })
 }
+
+test "a failover whose leader crashed is shown as unfinished" {
+  first = after("at 1s cut a m\nat 2.15s mend a m\nat 2.25s crash m\nend 9s")
+  expect first.contains(
+    "The failover of epoch 1 is unfinished: its leader crashed or was restarted.\n"
+      + "a is barred, and no monitor is leading a failover."
+  )
+
+  // Epoch 1 was given up with too few barred, and then epoch 2 barred them all.
+  second = after("at 1s isolate a b\nat 4.15s heal\nat 4.25s crash m\nend 9s")
+  expect second.contains("The failover of epoch 2 is unfinished: its leader crashed")
+}
+
+test "a leader that hears from too few doesn't say that the old primary could go on" {
+  // Epoch 1 barred both b and c, but only c answers epoch 2.
+  expect after("never-promote c\nat 0s crash a\nat 1.1s crash b\nend 4s")
+    .contains("with 1 barred and 2 needed, it can't rule out a write that the rest acknowledged.\n")
+}
