@@ -203,3 +203,26 @@ test "a leader that hears from too few doesn't say that the old primary could go
   expect after("never-promote c\nat 0s crash a\nat 1.1s crash b\nend 4s")
     .contains("with 1 barred and 2 needed, it can't rule out a write that the rest acknowledged.\n")
 }
+
+test "the report accounts for every bar, and for a primary that's out of action" {
+  set_time_limit(120s)
+  check_reports((run, report) => {
+    primary = run.cluster.servers[run.cluster.latest_primary()]
+    for server in run.cluster.servers {
+      if server.barrier <= primary.reign.epoch { continue }
+      expect unfinished_epoch(report) is some(epoch) and epoch >= server.barrier
+    }
+
+    is_led = run.cluster.monitors.any(monitor => {
+      monitor.task is :leading(_) and not run.down.has(:monitor(monitor.election.id))
+    })
+
+    is_out_of_action = not primary.is_primary() or run.down.has(:server(primary.id))
+    expect report.contains("no monitor is leading") == (is_out_of_action and not is_led)
+  })
+}
+
+fn unfinished_epoch(report: Str) -> Int? {
+  rest = try report.cut_text("The failover of epoch ").1
+  rest.cut(' ').0.to_int()
+}
