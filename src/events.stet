@@ -21,10 +21,11 @@ pub type Event =
   | rewired(reign: Reign)
   | set_aside(strays: Strays)
 
-// What a failover is waiting for.
+// Why a failover hasn't finished.
 pub type Holdup =
   | too_few_barred(barred: Int)
   | still_collecting
   | nobody_fit(standings: List<Standing>)
   | gaps_unfilled(missing: TransactionSet)
   | successor_silent(successor: ServerId)
+  | leader_stopped

@@ -1,6 +1,7 @@
 // Describes the cluster as a run left it, with the reasons.
 import unicode
 import ./events { Holdup }
+import ./failover { Failover }
 import ./narration { seconds }
 import ./server { Server }
 import ./simulation { Simulation }
@@ -11,6 +12,7 @@ pub fn describe(run: Simulation) -> Text {
   "Topology at {seconds(run.now)}\n{tree(run, primary)}\n"
     + choice(run, primary)
     + unfinished_failover(run, primary)
+    + missing_leader(run, primary)
     + "\n"
     + writes(run, primary)
     + stall(run, primary)
@@ -19,6 +21,10 @@ pub fn describe(run: Simulation) -> Text {
 fn name(run: Simulation, server: Server) -> Text { run.scenario.names.servers[server.id] }
 
 fn is_down(run: Simulation, server: Server) -> Bool { run.down.has(:server(server.id)) }
+
+fn is_in_action(run: Simulation, primary: Server) -> Bool {
+  not primary.is_barred() and not is_down(run, primary)
+}
 
 fn is_linked(run: Simulation, a: Server, b: Server) -> Bool {
   run.network.connects(:server(a.id), :server(b.id))
@@ -96,37 +102,56 @@ fn choice(run: Simulation, primary: Server) -> Text {
 }
 
 fn unfinished_failover(run: Simulation, primary: Server) -> Text {
-  if latest_holdup(run, primary) is some((epoch, holdup)) and epoch > primary.reign.epoch {
-    return "The failover of epoch {epoch} is unfinished: {narration.describe_holdup(holdup, run.scenario)}.\n"
-      + indented(narration.holdup_details(holdup, run.scenario.names.servers))
-  }
+  (epoch, holdup) = latest_holdup(run, primary) else return ""
+  if epoch <= primary.reign.epoch { return "" }
 
-  if not is_down(run, primary) { return "" }
-  running = run.cluster.monitors.count(monitor => not run.down.has(:monitor(monitor.election.id)))
-  total = run.cluster.monitors.size
-  "{name(run, primary)} is down, and no monitor is leading a failover. That takes the votes of a "
-    + "majority, and {running} of {total} are running.\n"
+  "The failover of epoch {epoch} is unfinished: {narration.describe_holdup(holdup, run.scenario)}.\n"
+    + indented(narration.holdup_details(holdup, run.scenario.names.servers))
 }
 
-// What stopped the latest failover that was given up, or holds up one that's still running.
+// What stopped the latest failover, or holds it up if it's still running. That only means
+// something if it promoted nobody.
 fn latest_holdup(run: Simulation, primary: Server) -> (Epoch, Holdup)? {
-  var holdups = List<(Epoch, Holdup)>()
+  var holdups = Map<Epoch, Holdup>()
 
-  // One that was given up before it barred anyone has left nothing to mend.
+  // One that stopped before it barred anyone has left nothing to mend.
   if is_down(run, primary)
       or run.cluster.servers.any(server => server.barrier > primary.reign.epoch) {
     for entry in run.timeline {
-      if entry.happening is :event(_, :gave_up(epoch, holdup)) { holdups.push((epoch, holdup)) }
+      match entry.happening {
+        // A leader that crashes says nothing, so this stands unless it gave up or is still at work.
+        :event(_, :elected(epoch, _)) => holdups[epoch] = :leader_stopped
+        :event(_, :gave_up(epoch, holdup)) => holdups[epoch] = holdup
+        else => {}
+      }
     }
   }
 
+  for failover in running_failovers(run) { holdups[failover.epoch] = failover.holdup() }
+
+  latest = try holdups.keys().max()
+  (latest, try holdups.get(latest))
+}
+
+fn running_failovers(run: Simulation) -> List<Failover> {
+  var failovers = List<Failover>()
   for id, monitor in run.cluster.monitors {
     if monitor.task is :leading(failover) and not run.down.has(:monitor(id)) {
-      holdups.push((failover.epoch, failover.holdup()))
+      failovers.push(failover)
     }
   }
 
-  holdups.max_by(((epoch, _)) => epoch)
+  failovers
+}
+
+fn missing_leader(run: Simulation, primary: Server) -> Text {
+  if is_in_action(run, primary) or not running_failovers(run).is_empty() { return "" }
+
+  state = if is_down(run, primary) { "down" } else { "barred" }
+  running = run.cluster.monitors.count(monitor => not run.down.has(:monitor(monitor.election.id)))
+  total = run.cluster.monitors.size
+  "{name(run, primary)} is {state}, and no monitor is leading a failover. That takes the votes of "
+    + "a majority, and {running} of {total} are running.\n"
 }
 
 // The loss is counted and not assumed, though the rules leave none.
@@ -143,7 +168,7 @@ fn writes(run: Simulation, primary: Server) -> Text {
 }
 
 fn stall(run: Simulation, primary: Server) -> Text {
-  if primary.is_barred() or is_down(run, primary) { return "" }
+  if not is_in_action(run, primary) { return "" }
 
   acks = run.scenario.layout.acks
   replicas = run.cluster.servers.count(server => {
