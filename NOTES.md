@@ -3,6 +3,13 @@
 ## Open questions
 SPEC.md is a short brief, so these were decided here.
 
+- **Should a short fault be able to stall writes for good?** Here it can. A primary that's replaced while
+  it runs is usually set aside for its unacknowledged writes, and that may leave too few replicas. With
+  two servers, it only takes 1.5s in which the monitors can't hear the primary. Rolling those writes
+  back would mend it, but rule 4 erases nothing.
+- **Should the monitors' timers adapt?** Here they're fixed. So while the network is slow, a failover can bar
+  a healthy primary and never finish. And while some monitors are cut off from each other, the only one
+  that reaches the servers may never be elected. Turns that grow, with random waits, would help both.
 - **May the old primary acknowledge a write after the promotion?** Only a write that enough replicas
   stored before they were barred, whose receipts were still on the way. No protocol can prevent
   that, and the successor holds such a write.
@@ -34,7 +41,7 @@ SPEC.md is a short brief, so these were decided here.
 - Monitors stand for election 300ms apart, in an order that rotates with each epoch. A candidate that
   this moves to the back waits 300ms more.
 - A candidate has 2s for its election and its failover, and then another may try. So a failover may not finish
-  while messages take over 250ms each way, and none does at 500ms.
+  while messages take over 250ms each way, and at 500ms only a lone monitor's can promote anyone.
 - A leader waits up to 300ms for every server's report, and longer if too few are barred or none is fit.
 - The old primary counts as barred if it answers, and may be chosen again. A tie goes to the server that's
   listed first.
@@ -47,4 +54,9 @@ SPEC.md is a short brief, so these were decided here.
   node too.
 - A successor is promoted even if too few replicas are left to acknowledge its writes, and the report
   says that writes are stalled.
+- The topology shows each server's strays as they are at the end. The timeline and the reasons for the
+  choice show them as they were at the time.
+- The report calls writes stalled only if too few replicas are running, joined and linked. It doesn't
+  take lost or slow messages into account.
+- Actions with the same time happen in the order of their lines.
 - A message is lost if its link is cut when it's sent or when it arrives, or if its receiver is down.

@@ -76,9 +76,9 @@ The proofs rule out harm, and don't show that a failover ever finishes. They sto
 messages: who is down or cut off is up to the simulation.
 
 ## What's only tested
-- That writes get acknowledged, and that the cluster recovers once the faults end. That's tried on
-  hand-written faults, on 200 random scenarios and after 300 runs with messages in a hostile order, which
-  also audit the servers as they go.
+- That once the faults end, the cluster gets a primary if any server is fit, and writes get acknowledged
+  unless too many servers were set aside. That's tried on hand-written faults, on 200 random scenarios
+  and after 300 runs with messages in a hostile order, which also audit the servers as they go.
 - The timers, and the order in which monitors stand.
 - The simulated network, and that a node which is down does nothing.
 - Reading a scenario, and all that's printed.
