@@ -1,25 +1,7 @@
 # Notes
 
 ## Open questions
-SPEC.md is a short brief, so these were decided here.
-
-- **Should a short fault be able to stall writes for good?** Here it can. A primary that's replaced while
-  it runs is usually set aside for its unacknowledged writes, and that may leave too few replicas. With
-  two servers, it only takes 1.5s in which the monitors can't hear the primary. Rolling those writes
-  back would mend it, but rule 4 erases nothing.
-- **Should the monitors' timers adapt?** Here they're fixed. So while the network is slow, a failover can bar
-  a healthy primary and never finish. And while some monitors are cut off from each other, the only one
-  that reaches the servers may never be elected. Turns that grow, with random waits, would help both.
-- **May the old primary acknowledge a write after the promotion?** Only a write that enough replicas
-  stored before they were barred, whose receipts were still on the way. No protocol can prevent
-  that, and the successor holds such a write.
-- **What becomes of a write that was never acknowledged?** It's kept if it's held by a barred server
-  of the latest primary that any barred server followed. Otherwise it's left out, and a server that
-  turns up with it is set aside like one with local writes. A later failover can bring it back only if
-  none of the servers that it bars has joined a primary that left it out.
-- **Does a server that was set aside ever come back?** Nothing here rebuilds it or erases its data. It
-  rejoins only if a later primary holds all that it holds, so never after a local write.
-- **Is a primary down if the monitors hear it, but its replicas don't?** No. Writes wait.
+None.
 
 ## Rules that must always hold
 1. No acknowledged write is lost: every successor holds it. An acknowledgment is never forgotten, a
@@ -27,10 +9,12 @@ SPEC.md is a short brief, so these were decided here.
 2. Nobody is promoted until so many servers are barred that the old primary can't get another write
    acknowledged.
 3. A replica that's marked as never promotable is never promoted, however current it is.
-4. A replica with stray writes is never promoted or rewired, and nothing is erased from it.
+4. A replica with stray writes is never promoted or rewired, and nothing is erased from it. A failover
+   never rolls writes back, even if setting a server aside stalls the cluster.
 5. No failover starts unless a majority of the monitors vote for it, and no epoch has two primaries.
    A monitor only votes while it suspects the primary.
 6. Once the faults end, the cluster gets a primary again, if any server is fit to be one.
+7. The same scenario and seed always print the same.
 
 ## Other rules
 - A client writes every 50ms to each server that takes itself for the primary. Writes are independent,
@@ -47,6 +31,15 @@ SPEC.md is a short brief, so these were decided here.
   listed first.
 - A server that's never promotable or has local writes still acknowledges writes while it's a replica,
   counts as barred, and supplies the successor's gaps. Local writes are never copied.
+- The old primary may acknowledge a write after the promotion, but only one that enough replicas stored
+  before they were barred. The successor holds such a write.
+- A write that was never acknowledged is kept if it's held by a barred server of the latest primary that
+  any barred server followed. Otherwise it's left out, and a server that turns up with it is set aside
+  like one with local writes. A later failover can bring it back only if none of the servers that it
+  bars has joined a primary that left it out.
+- A server that was set aside rejoins only if a later primary holds all that it holds, so never after a
+  local write.
+- A primary that the monitors hear isn't down, even if its replicas don't hear it. Writes wait.
 - A replica with local writes keeps following its primary until the next failover.
 - `stray` on a primary is an ordinary write, and on a server that's down it does nothing.
 - A restarted primary takes no writes until a replica answers it.

@@ -122,7 +122,7 @@ test "a second failover doesn't bring back what the first abandoned" {
   expect run.cluster.servers[3].held.of_epoch(0).text() == "e0:1-19"
 }
 
-// NOTES.md's second open question. db3 takes office, but dies before anyone joins it.
+// db3 takes office, but dies before anyone joins it.
 test "an abandoned write comes back if no barred server had joined the reign that left it out" {
   run = play(
     "{five}at 1s isolate db1 db2\nat 1s cut db3 db4\nat 1s cut db3 db5\nat 3s crash db3\nat 3s heal"
