@@ -182,3 +182,29 @@ test "whichever monitor can reach the servers gets to lead, at any delay up to 2
 
   expect run(scenario.parse(text), 1).shape() == "down 2 2"
 }
+
+// From `start` to the end of the run, the primary stays the same and every second brings an
+// acknowledgment.
+fn keeps_writing(text: Str, start: Duration, seed: Int = 1) -> Bool {
+  var run = Simulation(scenario.parse(text), seed), audit = Audit(run.cluster)
+  run.run_until(start)
+  reign = run.cluster.servers[run.cluster.latest_primary()].reign
+  while run.last_acknowledgment is some(last) and run.now - last < 1s {
+    if run.now >= run.scenario.end {
+      audit.check(run.cluster)
+      return run.cluster.servers.all(server => server.barrier <= reign.epoch)
+    }
+
+    run.run_until(run.now + 1s)
+  }
+
+  false
+}
+
+test "on a slow network, writes are acknowledged again by 60s, and keep flowing" {
+  set_time_limit(120s)
+  delay = each(500ms, 1s)
+  fault = each("at 2s isolate a\nat 4s heal", "at 2s crash a")
+  text = "servers a b c\nmonitors x y z\nat 0s delay {delay} {delay}\n{fault}\nend 300s"
+  expect keeps_writing(text, 60s)
+}
