@@ -1,3 +1,4 @@
+import random
 import ./audit { Audit }
 import ./helpers { set_of }
 
@@ -207,4 +208,31 @@ test "on a slow network, writes are acknowledged again by 60s, and keep flowing"
   fault = each("at 2s isolate a\nat 4s heal", "at 2s crash a")
   text = "servers a b c\nmonitors x y z\nat 0s delay {delay} {delay}\n{fault}\nend 300s"
   expect keeps_writing(text, 60s)
+}
+
+// A steady or a varying delay of up to 1s, from the start or from 5s.
+fn random_delay(edit rng: random.Rng) -> Text {
+  most = if rng.chance(0.5) { 50 * rng.between(1, 20) } else { rng.between(1, 1000) }
+  least = if rng.chance(0.6) { most } else { rng.between(0, most) }
+  "at {5 * rng.below(2)}s delay {least}ms {most}ms\n"
+}
+
+fn cluster_with(monitors: Int) -> Text {
+  "servers a b c\nmonitors {List.filled_by(monitors, id => "m{id}").join(" ")}\n"
+}
+
+fn slow_failover(seed: Int) -> Text {
+  var rng = random.new(seed)
+  faults = [
+    "at 5s crash a",
+    "at 5s isolate a\nat 9s heal",
+    "never-promote b\nat 3s cut a c\nat 5s crash a",  // Filling gaps takes another round trip.
+  ]
+
+  cluster_with(rng.between(1, 5)) + random_delay(edit rng) + "{faults[rng.below(3)]}\nend 45s"
+}
+
+test "a failover finishes, and stays finished, at any delay up to 1s" {
+  set_time_limit(120s)
+  for seed in 0..100 { expect keeps_writing(slow_failover(seed), 30s, seed) }
 }
