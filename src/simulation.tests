@@ -236,3 +236,11 @@ test "a failover finishes, and stays finished, at any delay up to 1s" {
   set_time_limit(120s)
   for seed in 0..100 { expect keeps_writing(slow_failover(seed), 30s, seed) }
 }
+
+test "the only monitor that reaches the replicas gets to lead, though it's cut off from two others" {
+  set_time_limit(120s)
+  cuts = ["m3 m4", "m3 m5", "m4 m5", "m1 b", "m2 c", "m3 c", "m4 b"]
+  text = "servers a b c\nmonitors m1 m2 m3 m4 m5\nat 0s delay 150ms 150ms\nat 2s crash a\nend 30s\n"
+    + cuts.map(link => "at 2s cut {link}\n").join("")
+  for seed in 1..=100 { expect run(scenario.parse(text), seed).shape() == "down 2 2" }
+}
