@@ -244,3 +244,46 @@ test "the only monitor that reaches the replicas gets to lead, though it's cut o
     + cuts.map(link => "at 2s cut {link}\n").join("")
   for seed in 1..=100 { expect run(scenario.parse(text), seed).shape() == "down 2 2" }
 }
+
+// One monitor reaches both replicas and a majority. Each of the others misses a replica or both,
+// and any other link between monitors may be cut.
+fn random_cuts(edit rng: random.Rng, count: Int) -> Text {
+  var monitors = List.filled_by(count, id => "m{id}"), text = ""
+  rng.shuffle(edit monitors)
+  for at in 1..count {
+    is_ally = at <= count / 2
+    missed = ["b", "c", "c", "b c"][rng.below(4)]
+    for server in missed.words() { text.add("at 0s cut {monitors[at]} {server}\n") }
+    for other in Int(is_ally)..at {
+      if rng.chance(0.4) { text.add("at 0s cut {monitors[at]} {monitors[other]}\n") }
+    }
+  }
+
+  text + "never-promote c\n"
+}
+
+test "a monitor that reaches the replicas and a majority finishes a failover, whatever else is cut" {
+  set_time_limit(120s)
+  for seed in 0..60 {
+    var rng = random.new(seed)
+    count = rng.between(2, 7)
+    text = cluster_with(count) + random_delay(edit rng) + random_cuts(edit rng, count)
+
+    // Every other monitor may have a turn first.
+    deadline = 10s + 15s * count
+    faults = "{text}at 5s crash a\nend {deadline + 15s}"
+    if 2 * text.count(" b\n") > count {
+      // A majority can't hear the successor, and may vote it down in turn.
+      expect run(scenario.parse(faults), seed).cluster.latest_primary() == 1
+    } else {
+      expect keeps_writing(faults, deadline, seed)
+    }
+  }
+}
+
+test "recovery is as quick after a long outage as after a short one" {
+  set_time_limit(120s)
+  back = each(5s, 61s, 600s)
+  faults = "at 1s crash a\nat 1s crash b\nat {back} restart b\nend {back + 30s}"
+  expect keeps_writing("servers a b c\nmonitors x y z\n{faults}", back + 3s)
+}
