@@ -13,7 +13,9 @@ None.
    never rolls writes back, even if setting a server aside stalls the cluster.
 5. No failover starts unless a majority of the monitors vote for it, and no epoch has two primaries.
    A monitor only votes while it suspects the primary.
-6. Once the faults end, the cluster gets a primary again, if any server is fit to be one.
+6. Once the faults end, the cluster gets a primary again, if any server is fit to be one. So it does
+   while messages take up to 1s each way and cuts last, if one monitor reaches a majority that suspects
+   the primary, and enough servers.
 7. The same scenario and seed always print the same.
 
 ## Other rules
@@ -22,11 +24,16 @@ None.
 - Monitors probe every 100ms, and vote a primary down after 1s of silence. A vote lasts 500ms.
 - A barred server never returns to its old reign. So monitors also vote down a primary that answers, if
   a failover has barred some server and hasn't finished.
-- Monitors stand for election 300ms apart, in an order that rotates with each epoch. A candidate that
-  this moves to the back waits 300ms more.
-- A candidate has 2s for its election and its failover, and then another may try. So a failover may not finish
-  while messages take over 250ms each way, and at 500ms only a lone monitor's can promote anyone.
+- Each monitor times the network by its probes and votes, and keeps a moving average of the round trip.
+  One of over 2s counts as 2s. Its timers follow that average, and never the number of failed attempts.
+- Monitors stand for election one gap apart, in an order that rotates with each epoch. A candidate that
+  this moves to the back waits one gap more. The gap is 300ms, or for a retry 1.5 round trips and 150ms
+  if that's longer.
+- A candidate has 2s for its election and its failover, or six round trips if that's longer, and then
+  another may try. If the primary has since answered or been replaced, and no failover is unfinished, the
+  next attempt isn't a retry, and only waits out the 2s.
 - A leader waits up to 300ms for every server's report, and longer if too few are barred or none is fit.
+  That doesn't grow on a slow network, so a running primary whose report comes last may be set aside.
 - The old primary counts as barred if it answers, and may be chosen again. A tie goes to the server that's
   listed first.
 - A server that's never promotable or has local writes still acknowledges writes while it's a replica,

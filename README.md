@@ -50,6 +50,14 @@ Lines may come in any order, and `#` starts a comment. A node is a server or a m
 | `at 0s delay 1ms 80ms` | How long messages take. The default is 1ms to 10ms. |
 | `end 10s` | When to stop. The default is 10s after the last action. |
 
+## Limits
+- **Failovers finish while messages take up to 1s each way.** Monitors time the network, and give each
+  attempt from 2s on a quick one to 12s at that limit, however long the outage has lasted. On a slower
+  network, a failover may bar a healthy primary, and not finish until messages are quicker.
+- Monitors that can't reach the servers get their turns too. Each can hold up a failover by about 2.5s on
+  a quick network, and 15s at the limit.
+- Runs with thousands of failovers are slow, and print a lot, as each transaction set lists every epoch.
+
 ## What's proved
 These hold for the nodes that the command runs, in a cluster of any size, whatever order they act in,
 whenever they restart, and however messages are lost, delayed or repeated. They take it that a server's
@@ -79,6 +87,8 @@ messages: who is down or cut off is up to the simulation.
 - That once the faults end, the cluster gets a primary if any server is fit, and writes get acknowledged
   unless too many servers were set aside. That's tried on hand-written faults, on 200 random scenarios
   and after 300 runs with messages in a hostile order, which also audit the servers as they go.
+- That failovers finish on a slow network, and while cuts last if one monitor reaches the replicas and a
+  majority. That's tried on 160 random scenarios, with delays of up to 1s.
 - The timers, and the order in which monitors stand.
 - The simulated network, and that a node which is down does nothing.
 - Reading a scenario, and all that's printed.
@@ -86,6 +96,6 @@ messages: who is down or cut off is up to the simulation.
 Indexes and sums that the compiler can't prove safe are checked at run time.
 
 ## The code
-In src/, a server's rules are in server.stet. A monitor's are in monitor.stet, which uses watch,
+In src/, a server's rules are in server.stet. A monitor's are in monitor.stet, which uses watch, pace,
 election, failover and succession. cluster.stet joins the nodes and states the main claims, whose
 proofs are in src/proofs/. simulation.stet and network.stet drive it.

@@ -1,5 +1,6 @@
 // All that nodes say to each other. Any message may be lost, late or repeated.
 import ./layout { MonitorId, Reign, ServerId }
+import ./pace { Postmark }
 import ./succession { Report }
 import ./transactions { Epoch, Transaction, TransactionSet }
 
@@ -10,7 +11,7 @@ pub type ToServer =
   | replicate(epoch: Epoch, writes: TransactionSet)
   // A replica's receipt, for all that it has ever stored firsthand.
   | stored(replica: ServerId, firsthand: TransactionSet)
-  | probe(monitor: MonitorId)
+  | probe(monitor: MonitorId, sent_at: Duration)
   // Stop following, or being, any primary from before this epoch, and say what you hold.
   | bar(leader: MonitorId, epoch: Epoch)
   | fetch(leader: MonitorId, wanted: TransactionSet)
@@ -23,11 +24,11 @@ pub type ToServer =
   | welcome(reign: Reign, inherited: TransactionSet)
 
 pub type ToMonitor =
-  | status(server: ServerId, reign: Reign, barrier: Epoch)
+  | status(server: ServerId, reign: Reign, barrier: Epoch, probed_at: Duration)
   | barred(server: ServerId, epoch: Epoch, report: Report)
   | supplied(donor: ServerId, transactions: TransactionSet)
   // `latest_epoch` tells the others which epochs are used up.
-  | down_vote(voter: MonitorId, reign: Reign, latest_epoch: Epoch)
+  | down_vote(voter: MonitorId, reign: Reign, latest_epoch: Epoch, postmark: Postmark)
   // Elect me to replace this reign's primary.
   | canvass(candidate: MonitorId, epoch: Epoch, reign: Reign)
   | support(voter: MonitorId, epoch: Epoch)

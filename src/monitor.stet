@@ -5,14 +5,9 @@ import ./events { Event }
 import ./failover { Failover }
 import ./layout { Layout, MonitorId, Reign, ServerId, first_reign }
 import ./messages { Message, ToMonitor }
+import ./pace { Pace, shortest_timers }
 import ./transactions { Epoch, Transaction }
 import ./watch { Watch }
-
-// How long each candidate has, for its election and its failover, before another may try.
-const turn_length = 2s
-
-// The gap between monitors' turns to stand, which keeps them from splitting the vote.
-const stagger = 300ms
 
 pub type Task = watching | campaigning | leading(Failover)
 
@@ -20,8 +15,9 @@ pub type Monitor {
   pub readonly election: Election,
   pub readonly task: Task = :watching,
   pub readonly watch: Watch,
-  latest_epoch: Epoch = 0,   // The latest that it has heard of.
-  turn_ends: Duration = 0s,  // When that epoch's candidate runs out of time.
+  pace: Pace = Pace(),
+  latest_epoch: Epoch = 0,       // The latest that it has heard of.
+  turn_began: Duration? = none,  // When it heard of that epoch.
   verdict_since: Duration? = none,
   suspected: Reign? = none,  // What it last voted down, so that the log only shows changes.
   // The successor that it chose in each epoch.
@@ -91,7 +87,8 @@ pub spec fn Monitor.has_reports_from(self, before: Monitor, cause: ToMonitor?) -
 // The reign that it watches is the same as before, or the one that this message told it of.
 pub spec fn Monitor.has_reign_from(self, before: Monitor, cause: ToMonitor?) -> Bool {
   @watch.reign == before.watch.reign
-    or (cause is some(:status(_, reign, _) | :down_vote(_, reign, _)) and @watch.reign == reign)
+    or (cause is some(:status(_, reign, _, _) | :down_vote(_, reign, _, _))
+      and @watch.reign == reign)
 }
 
 // Each vote that it counts against the primary is one that it had against the same reign, or the
@@ -99,13 +96,15 @@ pub spec fn Monitor.has_reign_from(self, before: Monitor, cause: ToMonitor?) -> 
 pub spec fn Monitor.has_down_votes_from(self, before: Monitor, cause: ToMonitor?) -> Bool {
   every voter, cast_at in @watch.down_votes {
     (before.watch.reign == @watch.reign and before.watch.down_votes.get(voter) == cast_at)
-      or (cause is some(:down_vote(sender, reign, _)) and sender == voter and reign == @watch.reign)
+      or (cause is some(:down_vote(sender, reign, _, _))
+        and sender == voter
+        and reign == @watch.reign)
   }
 }
 
 // If this is a vote, that the primary is down or in an election, it suspects the primary.
 pub spec fn Monitor.may_vote(self, message: Message, now: Duration) -> Bool {
-  if message is :to_monitor(_, :down_vote(_, _, _) | :support(_, _)) {
+  if message is :to_monitor(_, :down_vote(_, _, _, _) | :support(_, _)) {
     @watch.suspicion(now) is not none
   }
 }
@@ -134,11 +133,11 @@ spec fn Monitor.may_say(self, message: Message) -> Bool {
       @task is :leading(failover) and failover.may_send(message)
     :to_monitor(candidate, :support(voter, epoch)) =>
       voter == @election.id and @election.votes.get(epoch) == candidate
-    :to_monitor(to, :down_vote(voter, reign, _)) =>
+    :to_monitor(to, :down_vote(voter, reign, _, _)) =>
       voter == @election.id and to != voter and reign == @watch.reign
     :to_server(_, :follow(reign)) => reign == @watch.reign
     :to_server(_, :stored(_, _) | :welcome(_, _)) => false
-    :to_monitor(_, :status(_, _, _) | :barred(_, _, _)) => false
+    :to_monitor(_, :status(_, _, _, _) | :barred(_, _, _)) => false
     else => true
   }
 }
@@ -195,7 +194,7 @@ pub fn Monitor.tick(edit self, now: Duration, edit log: List<Event>) -> List<Mes
   @end_task_if_over(now, edit log)
   @stand_if_due(now, edit log)
   @lead_if_elected(now, edit log)
-  @probes() + votes + @work(now, edit log)
+  @probes(now) + votes + @work(now, edit log)
 }
 
 pub fn Monitor.receive(
@@ -213,14 +212,16 @@ pub fn Monitor.receive(
   }
 
   match message {
-    :status(server, reign, barrier) => {
+    :status(server, reign, barrier, probed_at) => {
+      @pace.note_round_trip(now - probed_at)
       @note_epoch(barrier, now)
       @watch.note_status(server, reign, barrier, now)
 
       // Any monitor rewires a server that's behind, so that this outlasts the failover's leader.
       if reign.epoch < @watch.reign.epoch { return [:to_server(server, :follow(@watch.reign))] }
     }
-    :down_vote(voter, reign, latest_epoch) => {
+    :down_vote(voter, reign, latest_epoch, postmark) => {
+      @pace.note_postmark(voter, postmark, now)
       @note_epoch(latest_epoch, now)
       @watch.note_down_vote(voter, reign, now)
     }
@@ -247,21 +248,26 @@ pub fn Monitor.receive(
 fn Monitor.note_epoch(edit self, epoch: Epoch, now: Duration) {
   if epoch <= @latest_epoch { return }
   @latest_epoch = epoch
-  @turn_ends = now + turn_length
+  @turn_began = now
 }
 
-fn Monitor.probes(self) -> List<Message> {
-  List.filled_by(@election.layout.server_count(), server => :to_server(server, :probe(@id())))
+// When the latest epoch's candidate runs out of time, if a turn is this long.
+fn Monitor.turn_ends(self, length: Duration) -> Duration {
+  if @turn_began is some(began) { began + length } else { 0s }
 }
 
-fn Monitor.tell_others(self, message: ToMonitor) -> List<Message> {
+fn Monitor.probes(self, now: Duration) -> List<Message> {
+  List.filled_by(@election.layout.server_count(), server => :to_server(server, :probe(@id(), now)))
+}
+
+fn Monitor.tell_others(self, message_for: fn(MonitorId) -> ToMonitor) -> List<Message> {
   claim every sent in result {
-    sent is :to_monitor(to, body) and to != @id() and body == message
+    sent is :to_monitor(to, body) and to != @id() and body == message_for(to)
   }
 
   var messages = List<Message>()
   for other in 0..@election.layout.monitor_count {
-    if other != @id() { messages.push(:to_monitor(other, message)) }
+    if other != @id() { messages.push(:to_monitor(other, message_for(other))) }
   }
 
   messages
@@ -277,19 +283,20 @@ fn Monitor.vote_on_primary(edit self, now: Duration, edit log: List<Event>) -> L
 
   if @suspected != reign { log.push(:suspected(reign.primary, suspicion)) }
   @suspected = reign
-  @tell_others(:down_vote(@id(), reign, @latest_epoch))
+  @tell_others(other => :down_vote(@id(), reign, @latest_epoch, @pace.postmark(other, now)))
 }
 
 fn Monitor.end_task_if_over(edit self, now: Duration, edit log: List<Event>) {
+  has_time = now < @turn_ends(@pace.timers().turn)
   match @task {
     :watching => return
     :campaigning => {
-      if now < @turn_ends and @watch.suspicion(now) is not none { return }
+      if has_time and @watch.suspicion(now) is not none { return }
       log.push(:not_elected(@election.epoch, @election.support()))
     }
     // A leader goes on even if the old primary comes back, since it may have barred some servers.
     :leading(failover) => if @watch.reign.epoch < failover.epoch {
-      if now < @turn_ends and @latest_epoch == failover.epoch { return }
+      if has_time and @latest_epoch == failover.epoch { return }
       log.push(:gave_up(failover.epoch, failover.holdup()))
     }
   }
@@ -306,12 +313,21 @@ fn Monitor.stand_if_due(edit self, now: Duration, edit log: List<Event>) {
   verdict_since = @verdict_since else now
   @verdict_since = verdict_since
 
-  if @task is not :watching or now < max(verdict_since, @turn_ends) + stagger * @place() { return }
+  // A first attempt starts promptly on any network, even if an earlier failover had a long turn.
+  timers = if @is_retrying(verdict_since) { @pace.timers() } else { shortest_timers }
+  due = max(verdict_since, @turn_ends(timers.turn)) + timers.stagger * @place()
+  if @task is not :watching or now < due { return }
 
   @election.stand(@latest_epoch)
   @note_epoch(@election.epoch, now)
   @task = :campaigning
   log.push(:stood(@election.epoch, @watch.reign.primary, down_votes))
+}
+
+// Whether its verdict is on the same trouble that the latest turn was meant to end.
+fn Monitor.is_retrying(self, verdict_since: Duration) -> Bool {
+  began = @turn_began else return false
+  verdict_since <= began + @pace.timers().turn and not @watch.has_settled_since(began)
 }
 
 // How many staggers it waits before it stands. The order rotates with each epoch, so a monitor that
@@ -335,7 +351,7 @@ fn Monitor.lead_if_elected(edit self, now: Duration, edit log: List<Event>) {
 fn Monitor.work(edit self, now: Duration, edit log: List<Event>) -> List<Message> {
   match edit @task {
     :watching => []
-    :campaigning => @tell_others(:canvass(@id(), @election.epoch, @watch.reign))
+    :campaigning => @tell_others(_ => :canvass(@id(), @election.epoch, @watch.reign))
     :leading(failover) => {
       messages = failover.tick(now, edit log)
       if failover.plan is some(plan) {

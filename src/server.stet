@@ -1,7 +1,7 @@
 // The rules that a database server follows. It saves its state before it sends anything.
 import ./events { Event }
 import ./layout { Layout, Reign, ServerId, first_reign }
-import ./messages { Message, ToMonitor, ToServer }
+import ./messages { Message, ToServer }
 import ./succession { Report, Strays }
 import ./transactions { Epoch, Transaction, TransactionSet }
 
@@ -127,8 +127,8 @@ spec fn Server.may_say(self, message: Message) -> Bool {
     :to_server(_, :stored(sender, stored)) => sender == @id and stored == @firsthand
     :to_server(_, :welcome(reign, history)) => reign == @reign and history == @inherited
     :to_server(_, :bar(_, _) | :promote(_, _, _) | :follow(_)) => false
-    :to_monitor(_, :status(_, reign, _)) => reign == @reign
-    :to_monitor(_, :down_vote(_, _, _) | :support(_, _)) => false
+    :to_monitor(_, :status(_, reign, _, _)) => reign == @reign
+    :to_monitor(_, :down_vote(_, _, _, _) | :support(_, _)) => false
     :to_monitor(_, :barred(sender, epoch, report)) => {
       sender == @id
         and epoch <= @barrier
@@ -239,7 +239,7 @@ pub fn Server.receive(edit self, message: ToServer, edit log: List<Event>) -> Li
       if @is_primary() { @note_receipt(replica, firsthand) }
       []
     }
-    :probe(monitor) => [:to_monitor(monitor, @status())]
+    :probe(monitor, sent_at) => [:to_monitor(monitor, :status(@id, @reign, @barrier, sent_at))]
     :bar(leader, epoch) => {
       if epoch < @barrier { return [] }
       @barrier = epoch
@@ -269,8 +269,6 @@ pub fn Server.receive(edit self, message: ToServer, edit log: List<Event>) -> Li
     }
   }
 }
-
-fn Server.status(self) -> ToMonitor { :status(@id, @reign, @barrier) }
 
 fn Server.report(self) -> Report {
   Report { reign_epoch: @reign.epoch, held: @held, local_writes: @local_writes }

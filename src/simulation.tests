@@ -153,8 +153,8 @@ test "the cluster keeps no message that has arrived or was lost" {
   expect run.cluster.next_ticket > 100 and run.cluster.in_flight.is_empty()
 }
 
-test "a failover can't finish while messages take 500ms, and does once they're quicker" {
-  slow = "{three}at 1s crash db1\nat 1s delay 500ms 500ms\n"
+test "a failover can't finish while messages take 5s, and does once they're quicker" {
+  slow = "{three}at 1s crash db1\nat 1s delay 5s 5s\n"
   expect play("{slow}end 20s").cluster.latest_primary() == 0
   expect play("{slow}at 20s delay 200ms 200ms").shape() == "down 2 2"
 }
@@ -229,12 +229,12 @@ fn slow_failover(seed: Int) -> Text {
     "never-promote b\nat 3s cut a c\nat 5s crash a",  // Filling gaps takes another round trip.
   ]
 
-  cluster_with(rng.between(1, 5)) + random_delay(edit rng) + "{faults[rng.below(3)]}\nend 45s"
+  cluster_with(rng.between(1, 5)) + random_delay(edit rng) + "{faults[rng.below(3)]}\nend 55s"
 }
 
 test "a failover finishes, and stays finished, at any delay up to 1s" {
   set_time_limit(120s)
-  for seed in 0..100 { expect keeps_writing(slow_failover(seed), 30s, seed) }
+  for seed in 0..100 { expect keeps_writing(slow_failover(seed), 40s, seed) }
 }
 
 test "the only monitor that reaches the replicas gets to lead, though it's cut off from two others" {

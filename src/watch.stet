@@ -59,6 +59,11 @@ pub fn Watch.verdict(self, now: Duration) -> Int? {
   if @layout.is_majority(votes) { votes } else { none }
 }
 
+// Whether the primary has answered or had a fresh start since then, and no failover is unfinished.
+pub fn Watch.has_settled_since(self, time: Duration) -> Bool {
+  @last_healthy >= time and not @is_unfinished()
+}
+
 fn Watch.is_unfinished(self) -> Bool { @highest_barrier > @reign.epoch }
 
 fn Watch.note_reign(edit self, reign: Reign, now: Duration) {
