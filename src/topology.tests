@@ -226,3 +226,29 @@ fn unfinished_epoch(report: Str) -> Int? {
   rest = try report.cut_text("The failover of epoch ").1
   rest.cut(' ').0.to_int()
 }
+
+fn steady_report(faults: Str) -> Text {
+  text = "servers a b c\nmonitors x y z\nat 0s delay 5ms 5ms\n{faults}"
+  describe(simulation.run(scenario.parse(text), 1))
+}
+
+test "it says when no write has been acknowledged for 1s" {
+  (faults, wait) = each(
+    ("at 1s lose 100%\nend 5s", "4.040s"),
+    ("at 1s lose 100%\nend 1960ms", "1.000s"),
+    ("at 0s lose 100%\nend 1s", "1.000s"),
+    ("at 1s crash a\nat 4s delay 30s 30s\nend 6s", "2.040s"),
+  )
+  expect steady_report(faults)
+    .ends_with(".\nWrites are stalled: none has been acknowledged for {wait}.\n")
+}
+
+test "it doesn't say so any sooner, or if it has a better reason" {
+  faults = each(
+    "at 1s lose 100%\nend 1959ms",
+    "at 1s crash a\nend 5s",
+    "at 1s crash a\nat 1s crash x\nat 1s crash y\nend 5s",
+    "at 1s cut a b\nat 1s cut a c\nend 5s",
+  )
+  expect not steady_report(faults).contains("none has been acknowledged")
+}
