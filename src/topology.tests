@@ -252,3 +252,27 @@ test "it doesn't say so any sooner, or if it has a better reason" {
   )
   expect not steady_report(faults).contains("none has been acknowledged")
 }
+
+// This watches the servers' acknowledgments itself, and doesn't use the run's record of their
+// times.
+test "a primary in action is called stalled after 1s without an acknowledgment, whatever the cause" {
+  set_time_limit(120s)
+  troubles = ["lose 0%", "lose 80%", "lose 100%", "delay 900ms 900ms", "delay 1ms 30s"]
+  for seed in 0..100 {
+    text = "{random_faults(seed)}\nat 1s heal\nat 1s {troubles[seed % troubles.size]}"
+    var run = Simulation(scenario.parse(text), seed), total = 0, quiet_for = 0s
+    while run.now < run.scenario.end {
+      run.run_until(run.now + 250ms)
+      before = replace(edit total, run.cluster.servers.sum(server => server.acknowledged.count()))
+      quiet_for = if total > before { 0s } else { quiet_for + 250ms }
+
+      primary = run.cluster.servers[run.cluster.latest_primary()]
+      report = describe(run)
+      if quiet_for >= 1s and primary.is_primary() and not run.down.has(:server(primary.id)) {
+        expect report.count("Writes are stalled") == 1
+      } else {
+        expect not report.contains("none has been acknowledged")
+      }
+    }
+  }
+}
