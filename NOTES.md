@@ -17,6 +17,8 @@ None.
    while messages take up to 1s each way and cuts last, if one monitor reaches a majority that suspects
    the primary, and enough servers.
 7. The same scenario and seed always print the same.
+8. If a run ends with a running, unbarred primary, and 1s or more without an acknowledgment, the report
+   says that writes are stalled.
 
 ## Other rules
 - A client writes every 50ms to each server that takes itself for the primary. Writes are independent,
@@ -56,7 +58,7 @@ None.
   says that writes are stalled.
 - The topology shows each server's strays as they are at the end. The timeline and the reasons for the
   choice show them as they were at the time.
-- The report calls writes stalled only if too few replicas are running, joined and linked. It doesn't
-  take lost or slow messages into account.
+- If too few replicas are running, joined and linked, the report calls writes stalled at once, and gives
+  that reason. Otherwise it gives the time since the last acknowledgment, or since the start.
 - Actions with the same time happen in the order of their lines.
 - A message is lost if its link is cut when it's sent or when it arrives, or if its receiver is down.

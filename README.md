@@ -33,6 +33,9 @@ Each attempt at a failover has its own *epoch*, and `e1:1-39` means writes 1 to 
 primary. The same scenario and seed always print the same. It exits with 0 however the cluster fares,
 1 for a mistake in the scenario, 2 for a wrong option or an unreadable file, and 3 if output was lost.
 
+If the primary is running and isn't barred, but has too few replicas or nothing has been acknowledged for
+1s, the report ends by saying that writes are stalled.
+
 ## Scenarios
 Lines may come in any order, and `#` starts a comment. A node is a server or a monitor.
 

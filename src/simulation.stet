@@ -65,6 +65,9 @@ pub fn Simulation.run_until(edit self, end: Duration) {
   }
 }
 
+// How long it has been since the last acknowledgment, or since the start if there was none.
+pub fn Simulation.current_pause(self) -> Duration { @now - (@last_acknowledgment else 0s) }
+
 fn Simulation.deliver_until(edit self, deadline: Duration) {
   while @network.next_arrival(deadline) is some(arrival) {
     @now = arrival.at
@@ -123,7 +126,7 @@ fn Simulation.step(edit self, node: Node, step: Step) {
   acknowledged = @acknowledged_at(node)
   @cluster.apply(step, @now, edit log)
   if @acknowledged_at(node) > acknowledged {
-    @longest_pause = max(@longest_pause, @now - (@last_acknowledgment else 0s))
+    @longest_pause = max(@longest_pause, @current_pause())
     @last_acknowledgment = @now
   }
 

@@ -7,6 +7,8 @@ import ./server { Server }
 import ./simulation { Simulation }
 import ./transactions { Epoch, TransactionSet }
 
+const stalled_after = 1s
+
 pub fn describe(run: Simulation) -> Text {
   primary = run.cluster.servers[run.cluster.latest_primary()]
   "Topology at {seconds(run.now)}\n{tree(run, primary)}\n"
@@ -178,9 +180,14 @@ fn stall(run: Simulation, primary: Server) -> Text {
       and is_linked(run, server, primary)
   })
 
-  if replicas >= acks { return "" }
-  "Writes are stalled: each needs {acks.with_noun("replica", "replicas")}, "
-    + "and {name(run, primary)} can reach {replicas}.\n"
+  if replicas < acks {
+    return "Writes are stalled: each needs {acks.with_noun("replica", "replicas")}, "
+      + "and {name(run, primary)} can reach {replicas}.\n"
+  }
+
+  pause = run.current_pause()
+  if pause < stalled_after { return "" }
+  "Writes are stalled: none has been acknowledged for {seconds(pause)}.\n"
 }
 
 fn indented(lines: [Text]) -> Text { lines.map(line => "  {line}\n").join("") }
