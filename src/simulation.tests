@@ -287,3 +287,8 @@ test "recovery is as quick after a long outage as after a short one" {
   faults = "at 1s crash a\nat 1s crash b\nat {back} restart b\nend {back + 30s}"
   expect keeps_writing("servers a b c\nmonitors x y z\n{faults}", back + 3s)
 }
+
+test "on a slow, uneven network, a running primary isn't set aside for answering last" {
+  faults = "acks 2\nat 0s delay 500ms 1s\nat 2s isolate db1\nat 4s heal\nend 45s"
+  expect keeps_writing("{three}{faults}", 40s, seed: each(1..=5))
+}
