@@ -292,3 +292,15 @@ test "on a slow, uneven network, a running primary isn't set aside for answering
   faults = "acks 2\nat 0s delay 500ms 1s\nat 2s isolate db1\nat 4s heal\nend 45s"
   expect keeps_writing("{three}{faults}", 40s, seed: each(1..=5))
 }
+
+test "a slow failover keeps every server that it can reach, however many acks a write needs" {
+  set_time_limit(120s)
+  for seed in 0..40 {
+    var rng = random.new(seed)
+    servers = List.filled_by(rng.between(2, 5), id => "db{id}")
+    text = "servers {servers.join(" ")}\nmonitors x y z\nacks {rng.between(1, servers.size - 1)}\n"
+      + "at 0s delay {rng.between(500, 900)}ms 1s\nat 5s isolate db0\nat 8s heal\nend 45s"
+    result = run(scenario.parse(text), seed)
+    expect result.cluster.servers.all(server => not server.is_barred())
+  }
+}
