@@ -1,7 +1,9 @@
 # Notes
 
 ## Open questions
-None.
+- **Should a quick failover wait longer for slow servers?** Here it doesn't, as one that finishes within 2s
+  has to keep its timing. So when delays vary widely, as with `delay 1ms 1s`, a running primary is often
+  set aside, which stalls a cluster that has no server to spare.
 
 ## Rules that must always hold
 1. No acknowledged write is lost: every successor holds it. An acknowledgment is never forgotten, a
@@ -13,9 +15,9 @@ None.
    never rolls writes back, even if setting a server aside stalls the cluster.
 5. No failover starts unless a majority of the monitors vote for it, and no epoch has two primaries.
    A monitor only votes while it suspects the primary.
-6. Once the faults end, the cluster gets a primary again, if any server is fit to be one. So it does
-   while messages take up to 1s each way and cuts last, if one monitor reaches a majority that suspects
-   the primary, and enough servers.
+6. Once the faults end, the cluster gets a primary again, if any server is fit to be one. That holds while
+   messages take up to 1s each way. It also holds while cuts last, if some monitor reaches enough servers
+   and a majority that suspects the primary.
 7. The same scenario and seed always print the same.
 8. If a run ends with a running, unbarred primary, and 1s or more without an acknowledgment, the report
    says that writes are stalled.
@@ -35,7 +37,8 @@ None.
   another may try. If the primary has since answered or been replaced, and no failover is unfinished, the
   next attempt isn't a retry, and only waits out the 2s.
 - A leader waits up to 300ms for every server's report, and longer if too few are barred or none is fit.
-  That doesn't grow on a slow network, so a running primary whose report comes last may be set aside.
+  From 2s into its turn, that wait is 1.5 round trips if that's longer. A running primary whose report
+  misses the wait may be set aside.
 - The old primary counts as barred if it answers, and may be chosen again. A tie goes to the server that's
   listed first.
 - A server that's never promotable or has local writes still acknowledges writes while it's a replica,

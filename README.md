@@ -91,7 +91,7 @@ messages: who is down or cut off is up to the simulation.
   unless too many servers were set aside. That's tried on hand-written faults, on 200 random scenarios
   and after 300 runs with messages in a hostile order, which also audit the servers as they go.
 - That failovers finish on a slow network, and while cuts last if one monitor reaches the replicas and a
-  majority. That's tried on 160 random scenarios, with delays of up to 1s.
+  majority. That's tried on 200 random scenarios, with delays of up to 1s.
 - The timers, and the order in which monitors stand.
 - The simulated network, and that a node which is down does nothing.
 - Reading a scenario, and all that's printed.

@@ -5,10 +5,6 @@ import ./messages { Message }
 import ./succession { Plan, Report, Standing }
 import ./transactions { Epoch, Transaction, TransactionSet }
 
-// How long to wait for the rest of the servers. A slow one may be the best successor, or may hold
-// an unacknowledged write for which it would otherwise be set aside.
-const grace = 300ms
-
 pub type Failover {
   pub readonly leader: MonitorId,
   pub readonly layout: Layout,
@@ -96,7 +92,12 @@ pub fn Failover.note_supply(
 }
 
 // Sends whatever the current step still needs, so that a lost message only costs a tick.
-pub fn Failover.tick(edit self, now: Duration, edit log: List<Event>) -> List<Message> {
+pub fn Failover.tick(
+  edit self,
+  now: Duration,
+  grace: Duration,
+  edit log: List<Event>,
+) -> List<Message> {
   claim every message in result { @may_send(message) }
 
   has_waited = now - @started >= grace or @reports.all(report => report is not none)

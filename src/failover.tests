@@ -1,5 +1,7 @@
 import ./helpers { layout_of, set_of }
 
+const grace = 300ms
+
 fn holding(numbers: [Int]) -> Report {
   Report { reign_epoch: 0, held: set_of(numbers), local_writes: 0 }
 }
@@ -7,16 +9,17 @@ fn holding(numbers: [Int]) -> Report {
 test "a failover bars, fills the successor's gaps and only then promotes it" {
   var failover = Failover(0, layout_of(3), 1, 0s), log = List<Event>()
   failover.note_report(1, 1, holding([1, 2, 3]), edit log)
-  expect failover.tick(1s, edit log) == [:to_server(0, :bar(0, 1)), :to_server(2, :bar(0, 1))]
+  expect failover.tick(1s, grace, edit log)
+    == [:to_server(0, :bar(0, 1)), :to_server(2, :bar(0, 1))]
   expect failover.holdup() == :too_few_barred(1)
 
   failover.note_report(2, 1, holding([1, 4]), edit log)
-  expect failover.tick(1.1s, edit log) == [:to_server(2, :fetch(0, set_of([4])))]
+  expect failover.tick(1.1s, grace, edit log) == [:to_server(2, :fetch(0, set_of([4])))]
   expect failover.holdup() == :gaps_unfilled(set_of([4]))
 
   failover.note_supply(2, set_of([4, 9]), edit log)
   reign = Reign { epoch: 1, primary: 1 }
-  expect failover.tick(1.2s, edit log)
+  expect failover.tick(1.2s, grace, edit log)
     == [:to_server(1, :promote(reign, set_of([1, 2, 3, 4]), set_of([4])))]
   expect failover.holdup() == :successor_silent(1)
 }
@@ -24,25 +27,25 @@ test "a failover bars, fills the successor's gaps and only then promotes it" {
 test "a report to another epoch's failover doesn't count" {
   var failover = Failover(0, layout_of(2), 2, 0s), log = List<Event>()
   failover.note_report(1, each(1, 3), holding([1]), edit log)
-  _ = failover.tick(1s, edit log)
+  _ = failover.tick(1s, grace, edit log)
   expect failover.holdup() == :too_few_barred(0)
 }
 
 test "it waits a while for slow servers, and then keeps to its choice" {
   var failover = Failover(0, layout_of(3, acks: 2), 1, 0s), log = List<Event>()
   failover.note_report(2, 1, holding([1]), edit log)
-  _ = failover.tick(299ms, edit log)
+  _ = failover.tick(299ms, grace, edit log)
   expect failover.holdup() == :still_collecting and failover.plan is none
-  _ = failover.tick(300ms, edit log)
+  _ = failover.tick(300ms, grace, edit log)
   failover.note_report(1, 1, holding([1, 2]), edit log)
-  _ = failover.tick(400ms, edit log)
+  _ = failover.tick(400ms, grace, edit log)
   expect failover.plan == Plan { successor: 2, history: set_of([1]) }
 }
 
 test "it goes on barring while nobody is fit" {
   var failover = Failover(0, layout_of(3, acks: 2), 1, 0s), log = List<Event>()
   failover.note_report(1, 1, Report { ..holding([1]), local_writes: 1 }, edit log)
-  expect failover.tick(1s, edit log).size == 2
+  expect failover.tick(1s, grace, edit log).size == 2
   expect failover.holdup() is :nobody_fit(_)
 }
 
@@ -51,9 +54,9 @@ test "it asks every donor for the gaps, for as long as any is missing" {
   failover.note_report(0, 1, holding([1, 2]), edit log)
   failover.note_report(1, 1, holding([3]), edit log)
   failover.note_report(2, 1, holding([3, 4]), edit log)
-  expect failover.tick(0s, edit log)
+  expect failover.tick(0s, grace, edit log)
     == [:to_server(1, :fetch(0, set_of([3]))), :to_server(2, :fetch(0, set_of([3, 4])))]
 
   failover.note_supply(1, set_of([3]), edit log)
-  expect failover.tick(each(1s, 1h), edit log) == [:to_server(2, :fetch(0, set_of([4])))]
+  expect failover.tick(each(1s, 1h), grace, edit log) == [:to_server(2, :fetch(0, set_of([4])))]
 }

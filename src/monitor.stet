@@ -348,12 +348,18 @@ fn Monitor.lead_if_elected(edit self, now: Duration, edit log: List<Event>) {
   log.push(:elected(@election.epoch, @election.support()))
 }
 
+// A failover that can finish within the shortest turn isn't held up for slow servers.
+fn Monitor.grace(self, now: Duration) -> Duration {
+  if now < @turn_ends(shortest_timers.turn) { shortest_timers.grace } else { @pace.timers().grace }
+}
+
 fn Monitor.work(edit self, now: Duration, edit log: List<Event>) -> List<Message> {
+  grace = @grace(now)
   match edit @task {
     :watching => []
     :campaigning => @tell_others(_ => :canvass(@id(), @election.epoch, @watch.reign))
     :leading(failover) => {
-      messages = failover.tick(now, edit log)
+      messages = failover.tick(now, grace, edit log)
       if failover.plan is some(plan) {
         @appointed = proof_only(@appointed.with_entry(failover.epoch, plan.successor))
       }

@@ -9,9 +9,12 @@ const longest_round_trip = 2s
 pub data Timers {
   turn: Duration,     // How long each candidate has, for its election and its failover.
   stagger: Duration,  // The gap between monitors' bids, which keeps them from splitting the vote.
+  // How long a leader waits for the rest of the servers. A slow one may be the best successor, or
+  // may hold an unacknowledged write for which it would otherwise be set aside.
+  grace: Duration,
 }
 
-pub const shortest_timers = Timers { turn: 2s, stagger: 300ms }
+pub const shortest_timers = Timers { turn: 2s, stagger: 300ms, grace: 300ms }
 
 // Votes carry this, so that a monitor that reaches no server can time the network too.
 pub data Postmark {
@@ -51,5 +54,12 @@ pub fn Pace.timers(self) -> Timers {
   // the next in line may hear of a turn two messages late, and its bid takes a third to arrive.
   stagger = @round_trip * 3 / 2 + 150ms
 
-  Timers { turn: max(turn, shortest_timers.turn), stagger: max(stagger, shortest_timers.stagger) }
+  // Reports take a round trip on average, so this leaves some room for the slower ones.
+  grace = @round_trip * 3 / 2
+
+  Timers {
+    turn: max(turn, shortest_timers.turn),
+    stagger: max(stagger, shortest_timers.stagger),
+    grace: max(grace, shortest_timers.grace),
+  }
 }
