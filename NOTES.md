@@ -1,9 +1,7 @@
 # Notes
 
 ## Open questions
-- **Should a quick failover wait longer for slow servers?** Here it doesn't, as one that finishes within 2s
-  has to keep its timing. So when delays vary widely, as with `delay 1ms 1s`, a running primary is often
-  set aside, which stalls a cluster that has no server to spare.
+None.
 
 ## Rules that must always hold
 1. No acknowledged write is lost: every successor holds it. An acknowledgment is never forgotten, a
@@ -11,8 +9,8 @@
 2. Nobody is promoted until so many servers are barred that the old primary can't get another write
    acknowledged.
 3. A replica that's marked as never promotable is never promoted, however current it is.
-4. A replica with stray writes is never promoted or rewired, and nothing is erased from it. A failover
-   never rolls writes back, even if setting a server aside stalls the cluster.
+4. A server with strays is never promoted, and only joins a new primary by being rebuilt. A failover
+   itself never rolls writes back, even if setting a server aside stalls the cluster.
 5. No failover starts unless a majority of the monitors vote for it, and no epoch has two primaries.
    A monitor only votes while it suspects the primary.
 6. Once the faults end, the cluster gets a primary again, if any server is fit to be one. That holds while
@@ -21,6 +19,12 @@
 7. The same scenario and seed always print the same.
 8. If a run ends with a running, unbarred primary, and 1s or more without an acknowledgment, the report
    says that writes are stalled.
+9. A rebuild never quarantines a write that has been acknowledged, or that is acknowledged later.
+10. Nothing is erased. Every write that a server ever had, local or not, it still holds or has in
+    quarantine, and only a rebuild moves one there. The quarantine survives crashes and only grows, and
+    nothing is supplied from it.
+11. A server is only rebuilt if an operator asked, or under `auto-rebuild` if it has no local writes.
+    It's never rebuilt beneath a primary that it's barred from, or by its own promotion.
 
 ## Other rules
 - A client writes every 50ms to each server that takes itself for the primary. Writes are independent,
@@ -37,8 +41,8 @@
   another may try. If the primary has since answered or been replaced, and no failover is unfinished, the
   next attempt isn't a retry, and only waits out the 2s.
 - A leader waits up to 300ms for every server's report, and longer if too few are barred or none is fit.
-  From 2s into its turn, that wait is 1.5 round trips if that's longer. A running primary whose report
-  misses the wait may be set aside.
+  From 2s into its turn, that wait is 1.5 round trips if that's longer. A quick failover doesn't wait
+  longer for slow servers, so a running primary whose report misses the wait may be set aside.
 - The old primary counts as barred if it answers, and may be chosen again. A tie goes to the server that's
   listed first.
 - A server that's never promotable or has local writes still acknowledges writes while it's a replica,
@@ -49,8 +53,20 @@
   any barred server followed. Otherwise it's left out, and a server that turns up with it is set aside
   like one with local writes. A later failover can bring it back only if none of the servers that it
   bars has joined a primary that left it out.
-- A server that was set aside rejoins only if a later primary holds all that it holds, so never after a
-  local write.
+- Without a rebuild, a server that was set aside rejoins only if a later primary holds all that it holds,
+  so never after a local write.
+- A running server accepts `rebuild` if it's set aside or has local writes, and otherwise refuses. On one
+  that's down or already waiting, it does nothing. A server takes itself to be set aside until it joins
+  or leads a reign, even if a later primary already holds all that it does.
+- A waiting server keeps all that it holds, and is barred, passed over and asked for gaps like any other.
+  The request outlasts crashes, restarts and failovers, and ends when it's rebuilt, rewired or promoted.
+- A waiting server is rebuilt when it would be rewired if it had no strays and had never been set aside.
+  That quarantines all the strays that it has by then, including local writes made after the request.
+- A waiting replica that still follows its primary is rebuilt by the next write or heartbeat to reach it,
+  which quarantines only its local writes. If that primary has been replaced without their hearing of it,
+  the replica may still be set aside later, and then needs another rebuild.
+- A quarantined write isn't held and isn't a stray. If a later primary holds it, the server gets it like
+  any other, and it stays listed. It's listed once, however often it's quarantined.
 - A primary that the monitors hear isn't down, even if its replicas don't hear it. Writes wait.
 - A replica with local writes keeps following its primary until the next failover.
 - `stray` on a primary is an ordinary write, and on a server that's down it does nothing.
