@@ -19,6 +19,7 @@ pub type Step =
   | local_write(ServerId)
   | heartbeat(ServerId)
   | restart_server(ServerId)
+  | request_rebuild(ServerId)
   | tick(MonitorId)
   | restart_monitor(MonitorId)
   | deliver(Ticket)  // The message stays in flight, so it may arrive again.
@@ -156,6 +157,10 @@ pub fn Cluster.apply(edit self, step: Step, now: Duration, edit log: List<Event>
     :heartbeat(id) => @servers[id].heartbeat()
     :restart_server(id) => {
       @servers[id].restart()
+      []
+    }
+    :request_rebuild(id) => {
+      @servers[id].request_rebuild(edit log)
       []
     }
     :tick(id) => @monitors[id].tick(now, edit log)

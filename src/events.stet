@@ -20,6 +20,7 @@ pub type Event =
   | promoted(reign: Reign, history: TransactionSet)
   | rewired(reign: Reign)
   | set_aside(strays: Strays)
+  | refused_rebuild
 
 // Why a failover hasn't finished.
 pub type Holdup =

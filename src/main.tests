@@ -150,3 +150,88 @@ test "retries on a slow network print the same each time" with scenarios {
     expect first.contains("stands for epoch 3") and output_for(text) == first
   })
 }
+
+test "a server that can't reach the primary waits to be rebuilt" with scenarios {
+  with_tool(() => {
+    text = """
+      servers a b c
+      monitors x y z
+      at 0s delay 5ms 5ms
+      at 1s isolate a
+      at 4s heal
+      at 5s cut a b
+      at 6s rebuild a
+      at 7s rebuild a
+      end 8s
+      """
+    expect output_for(text) == """
+      0.000s  *  messages take 5ms to 5ms
+      1.000s  *  the network cuts off a
+      2.000s  x  votes that a is down: it hasn't answered for 1s
+      2.000s  y  votes that a is down: it hasn't answered for 1s
+      2.000s  z  votes that a is down: it hasn't answered for 1s
+      2.100s  x  stands for epoch 1: 3 of 3 monitors say a is down
+      2.200s  x  is elected to lead epoch 1, by 3 of 3
+      2.210s  x  has barred b, which holds e0:1-19
+      2.210s  x  has barred c, which holds e0:1-19
+      2.500s  x  chooses b, with 2 barred and 2 needed
+                   a: didn't answer in time
+                   b: fit, lacking nothing
+                   c: fit, lacking nothing
+      2.505s  b  is promoted in epoch 1, holding e0:1-19
+      2.525s  c  is rewired beneath b
+      4.000s  *  every link is mended
+      4.025s  a  is set aside: it holds writes that were never acknowledged and were left behind (e0:20-80)
+      5.000s  *  the link between a and b is cut
+      6.000s  *  an operator asks to rebuild a
+      7.000s  *  an operator asks to rebuild a
+
+      Topology at 8.000s
+      b     e0:1-19 e1:1-109  primary in epoch 1
+      └─ c  e0:1-19 e1:1-109  replica
+      a     e0:1-80           set aside, as it holds writes that were never acknowledged and were left behind (e0:20-80); waiting to be rebuilt
+
+      x chose b in epoch 1, as the first fit server with the fewest gaps:
+        a: didn't answer in time
+        b: fit, lacking nothing
+        c: fit, lacking nothing
+
+      Acknowledged: 128 writes (e0:1-19 e1:1-109). b holds them all.
+      The last was at 7.960s, and the longest pause before then was 1.600s.
+
+      """
+  })
+}
+
+test "a server that's down never hears the request for a rebuild" with scenarios {
+  with_tool(() => {
+    text = """
+      servers a b c
+      monitors x y z
+      at 0s delay 5ms 5ms
+      at 500ms stray b
+      at 1s crash b
+      at 1.2s rebuild b
+      at 1.4s restart b
+      end 2s
+      """
+    expect output_for(text) == """
+      0.000s  *  messages take 5ms to 5ms
+      0.500s  *  someone tries a write straight on b
+      1.000s  *  b crashes
+      1.200s  *  an operator asks to rebuild b
+      1.400s  *  b restarts
+
+      Topology at 2.000s
+      a     e0:1-39  primary in epoch 0
+      ├─ b  e0:1-39  replica; has 1 stray local write
+      └─ c  e0:1-39  replica
+
+      Nobody was promoted.
+
+      Acknowledged: 39 writes (e0:1-39). a holds them all.
+      The last was at 1.960s, and the longest pause before then was 0.060s.
+
+      """
+  })
+}

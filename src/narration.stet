@@ -33,6 +33,7 @@ fn describe_action(action: Action, names: Names) -> Text {
     :isolate(group) => "the network cuts off {group.map(node => Text(names.of(node))).join(", ")}"
     :heal => "every link is mended"
     :stray(server) => "someone tries a write straight on {names.servers[server]}"
+    :rebuild(server) => "an operator asks to rebuild {names.servers[server]}"
     :lose(share) => "the network loses {share}% of messages"
     :repeat(share) => "the network repeats {share}% of messages"
     :delay(least, most) => "messages take {least} to {most}"
@@ -65,6 +66,7 @@ fn describe_event(event: Event, scenario: Scenario) -> List<Text> {
     :promoted(reign, history) => ["is promoted in epoch {reign.epoch}, holding {history.text()}"]
     :rewired(reign) => ["is rewired beneath {servers[reign.primary]}"]
     :set_aside(strays) => ["is set aside: {describe_strays(strays)}"]
+    :refused_rebuild => ["refuses to be rebuilt: it isn't set aside, and has no local writes"]
   }
 }
 

@@ -16,6 +16,7 @@ pub type Action =
   | isolate(List<Node>)  // They can still reach each other.
   | heal
   | stray(ServerId)
+  | rebuild(ServerId)
   | lose(Percent)
   | repeat(Percent)
   | delay(least: Duration, most: Duration)
@@ -151,6 +152,7 @@ fn Line.action(self, names: Names) -> Action {
     ["isolate", _, ..] => :isolate(@words[2..].map(name => @node(names, name)))
     ["heal"] => :heal
     ["stray", name] => :stray(@server(names, name))
+    ["rebuild", name] => :rebuild(@server(names, name))
     ["lose", share] => :lose(@percent(share))
     ["repeat", share] => :repeat(@percent(share))
     ["delay", least, most] => {
@@ -162,7 +164,7 @@ fn Line.action(self, names: Names) -> Action {
     }
     else => fail @mistake(
       "expected crash NODE, restart NODE, cut NODE OTHER, mend NODE OTHER, isolate NODE..., heal, "
-        + "stray SERVER, lose N%, repeat N% or delay LEAST MOST"
+        + "stray SERVER, rebuild SERVER, lose N%, repeat N% or delay LEAST MOST"
     )
   }
 }

@@ -18,6 +18,7 @@ expect action_of("crash m") == :crash(:monitor(0))
 expect action_of("restart b") == :restart(:server(1))
 expect action_of("mend b c") == :mend(:server(1), :server(2))
 expect action_of("isolate a m") == :isolate([:server(0), :monitor(0)])
+expect action_of("rebuild b") == :rebuild(1)
 expect action_of("lose 100%") == :lose(100)
 expect action_of("repeat 0%") == :repeat(0)
 expect action_of("delay 1ms 1.5s") == :delay(1ms, 1.5s)
@@ -45,6 +46,8 @@ test "a mistake is refused, with its line" {
   expect refusal("{header}at -1s heal") == "3: expected a time such as 250ms or 1.5s, not -1s"
   expect refusal("{header}at 1s crash z") == "3: nothing is named z"
   expect refusal("{header}at 1s stray m") == "3: m is a monitor, not a server"
+  expect refusal("{header}at 1s rebuild m") == "3: m is a monitor, not a server"
+  expect refusal("{header}at 1s rebuild {each("", "a b")}").contains(" rebuild SERVER, ")
   expect refusal("{header}at 1s cut a a").starts_with("3: expected crash NODE,")
   expect refusal("{header}at 1s lose 101%").starts_with("3: expected a whole percentage")
   expect refusal("{header}at 1s delay 2s 1s") == "3: the shortest delay has to come first"

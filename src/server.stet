@@ -18,6 +18,7 @@ pub type Server {
   pub readonly firsthand: TransactionSet = TransactionSet(),
   // Writes that bypassed the primary. They're kept out of `held`, so that nothing can copy them.
   pub readonly local_writes: Int = 0,
+  pub readonly awaits_rebuild: Bool = false,    // An operator has asked for one.
   pub readonly receipts: List<TransactionSet>,  // What each server is known to hold firsthand.
   // What it has told clients is safe.
   pub readonly acknowledged: TransactionSet = TransactionSet(),
@@ -32,6 +33,10 @@ pub type Server {
 
   // A server that's marked as never promotable is never the primary.
   claim if @reign.primary == @id { @layout.is_promotable[@id] }
+
+  // A request for a rebuild doesn't outlive its reason, to catch some later stray.
+  claim @local_writes >= 0
+  claim if @awaits_rebuild { @set_aside_in is not none or @local_writes > 0 }
 
   // A write is only acknowledged with a receipt from the primary and from each of its acks.
   claim every t: Transaction {
@@ -215,6 +220,19 @@ pub fn Server.write_locally(edit self) -> List<Message> {
   []
 }
 
+// An operator's request. Nothing moves until the server hears from a primary.
+pub fn Server.request_rebuild(edit self, edit log: List<Event>) {
+  claim @is_step_from(old self, none, [])
+  claim @awaits_rebuild == (@set_aside_in is not none or @local_writes > 0)
+
+  if @set_aside_in is none and @local_writes == 0 {
+    log.push(:refused_rebuild)
+    return
+  }
+
+  @awaits_rebuild = true
+}
+
 // A primary sends each replica whatever it has no receipt for.
 pub fn Server.heartbeat(self) -> List<Message> {
   claim every message in result { @may_send(message) }
@@ -319,6 +337,7 @@ fn Server.enter(
 
   @reign = reign
   @set_aside_in = none
+  @awaits_rebuild = false
   @held.add_all(fill.shared_with(inherited))
   @inherited = inherited
   @last_number = 0

@@ -214,3 +214,53 @@ test "a server that was set aside rejoins only a primary that holds all that it 
   server.tell(:welcome(third_reign, set_of([1])))
   expect server.reign == third_reign and server.set_aside_in is none
 }
+
+// The first primary, which made two writes. The second reign began with only the first.
+fn set_aside_primary() -> Server {
+  var server = Server(0, layout_of(3))
+  for _ in 0..2 { _ = server.write() }
+  server.tell(:welcome(second_reign, set_of([1])))
+  server
+}
+
+fn Server.ask(edit self) -> ignorable List<Event> {
+  var log = List<Event>()
+  @request_rebuild(edit log)
+  log
+}
+
+fn Server.events_on(edit self, message: ToServer) -> List<Event> {
+  var log = List<Event>()
+  _ = @receive(message, edit log)
+  log
+}
+
+test "a server refuses a rebuild unless it's set aside or has local writes" {
+  var server = Server(each(0, 1), layout_of(2))
+  if each(false, true) { server.tell(:bar(0, 1)) }
+  expect server.ask() == [:refused_rebuild] and not server.awaits_rebuild
+}
+
+test "a waiting server reports and supplies all that it holds, and waits on after a restart" {
+  var server = set_aside_primary()
+  expect server.ask().is_empty() and server.ask().is_empty()
+  server.restart()
+  report = Report { reign_epoch: 0, held: set_of([1, 2]), local_writes: 0 }
+  expect server.tell(:bar(0, 2)) == [:to_monitor(0, :barred(0, 2, report))]
+  expect server.tell(:fetch(0, set_of([2]))) == [:to_monitor(0, :supplied(0, set_of([2])))]
+  expect server.awaits_rebuild
+}
+
+test "a request ends if the server is rewired or promoted without a rebuild" {
+  var server = set_aside_primary()
+  server.ask()
+  history = set_of([1, 2])
+  reign = Reign { epoch: 2, primary: each(0, 2) }
+  if reign.primary == server.id {
+    expect server.events_on(:promote(reign, history, set_of([]))) == [:promoted(reign, history)]
+  } else {
+    expect server.events_on(:welcome(reign, history)) == [:rewired(reign)]
+  }
+
+  expect not server.awaits_rebuild
+}

@@ -108,6 +108,7 @@ fn Simulation.act(edit self, action: Action) {
     }
     :heal => @network.heal()
     :stray(id) => @step(:server(id), :local_write(id))
+    :rebuild(id) => @step(:server(id), :request_rebuild(id))
     :lose(share) => @network.loss = share
     :repeat(share) => @network.repeats = share
     :delay(least, most) => {

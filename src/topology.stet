@@ -63,6 +63,8 @@ fn row(run: Simulation, branch: Str, server: Server, primary: Server) -> List<Te
     remarks.push("cut off from the primary")
   }
 
+  if server.awaits_rebuild { remarks.push("waiting to be rebuilt") }
+
   ["{branch}{name(run, server)}", server.held.text(), remarks.join("; ")]
 }
 

@@ -276,3 +276,11 @@ test "a primary in action is called stalled after 1s without an acknowledgment, 
     }
   }
 }
+
+test "waiting to be rebuilt is a row's last remark" {
+  expect after("never-promote b\nat 0s stray b\nat 1s cut a b\nat 2s rebuild b\nat 3s crash b")
+    .contains(
+      "replica; down; never promotable; has 1 stray local write; cut off from the primary; "
+        + "waiting to be rebuilt\n"
+    )
+}

@@ -27,7 +27,7 @@ spec fn may_come_from(
     :client_write(id) | :local_write(id) | :heartbeat(id) =>
       id < servers.size and servers[id].may_send(message)
     :tick(id) => id < monitors.size and monitors[id].may_send(message)
-    :restart_server(_) | :restart_monitor(_) => false
+    :restart_server(_) | :request_rebuild(_) | :restart_monitor(_) => false
     :deliver(ticket) => match before.in_flight.get(ticket) {
       some(:to_server(id, _)) => id < servers.size and servers[id].may_send(message)
       some(:to_monitor(id, _)) => id < monitors.size and monitors[id].may_send(message)
