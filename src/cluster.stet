@@ -142,6 +142,11 @@ pub fn Cluster.apply(edit self, step: Step, now: Duration, edit log: List<Event>
       or may_come_from(old self, step, message, @servers, @monitors)
   }
 
+  // Only a rebuild takes a write from a server, or puts one in its quarantine.
+  claim every id, server in @servers {
+    server.has_quarantine_from((old @servers)[id], heard_by_server(old self, step, id))
+  }
+
   // A monitor only votes while it suspects the primary.
   claim every ticket, message in @in_flight {
     if (old @in_flight).get(ticket) != message

@@ -21,6 +21,7 @@ pub type Event =
   | rewired(reign: Reign)
   | set_aside(strays: Strays)
   | refused_rebuild
+  | rebuilt(reign: Reign, quarantined: Strays)
 
 // Why a failover hasn't finished.
 pub type Holdup =

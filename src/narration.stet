@@ -67,6 +67,9 @@ fn describe_event(event: Event, scenario: Scenario) -> List<Text> {
     :rewired(reign) => ["is rewired beneath {servers[reign.primary]}"]
     :set_aside(strays) => ["is set aside: {describe_strays(strays)}"]
     :refused_rebuild => ["refuses to be rebuilt: it isn't set aside, and has no local writes"]
+    :rebuilt(reign, strays) => [
+      "is rebuilt beneath {servers[reign.primary]}, and quarantines {describe_quarantine(strays)}",
+    ]
   }
 }
 
@@ -108,6 +111,13 @@ pub fn describe_strays(strays: Strays) -> Text {
   }
 
   "it holds {parts.join(" and ")}"
+}
+
+pub fn describe_quarantine(strays: Strays) -> Text {
+  var parts = List<Text>()
+  if not strays.abandoned.is_empty() { parts.push(strays.abandoned.text()) }
+  if strays.local_writes > 0 { parts.push(local_writes(strays.local_writes)) }
+  parts.join(" and ")
 }
 
 pub fn local_writes(count: Int) -> Text {

@@ -14,11 +14,13 @@ pub type Server {
   pub readonly held: TransactionSet = TransactionSet(),
   pub readonly inherited: TransactionSet = TransactionSet(),  // What its reign began with.
   // What it stored while following the primary that wrote it, or wrote itself. Only these count
-  // toward an acknowledgment.
+  // toward an acknowledgment. It only names writes, so one that's quarantined stays in it.
   pub readonly firsthand: TransactionSet = TransactionSet(),
   // Writes that bypassed the primary. They're kept out of `held`, so that nothing can copy them.
   pub readonly local_writes: Int = 0,
-  pub readonly awaits_rebuild: Bool = false,    // An operator has asked for one.
+  pub readonly awaits_rebuild: Bool = false,  // An operator has asked for one.
+  // The strays that its rebuilds took from it, for a person to look at. No node reads them.
+  pub readonly quarantine: Strays = Strays { local_writes: 0, abandoned: TransactionSet() },
   pub readonly receipts: List<TransactionSet>,  // What each server is known to hold firsthand.
   // What it has told clients is safe.
   pub readonly acknowledged: TransactionSet = TransactionSet(),
@@ -26,7 +28,12 @@ pub type Server {
   has_just_restarted: Bool = false,
 }
   claim @id < @receipts.size == @layout.server_count() and @reign.epoch <= @barrier
-  claim @held.includes(@inherited) and @held.includes(@firsthand)
+  claim @held.includes(@inherited)
+  claim every t: Transaction {
+    if @firsthand.has(t) {
+      @held.has(t) or (@quarantine.abandoned.has(t) and t.epoch < @reign.epoch)
+    }
+  }
   claim every t: Transaction {
     if @firsthand.has(t) { t.epoch <= @reign.epoch }
   }
@@ -47,11 +54,21 @@ pub spec fn receipt_count(receipts: [TransactionSet], t: Transaction) -> Int {
   receipts.count(receipt => receipt.has(t))
 }
 
-// Nothing is ever erased, and what it has told a client can't be taken back.
+pub spec fn Server.keeps(self, t: Transaction) -> Bool {
+  @held.has(t) or @quarantine.abandoned.has(t)
+}
+
+// Nothing is ever erased, the quarantine only grows, and what it has told a client can't be taken
+// back.
 pub spec fn Server.keeps_all_of(self, before: Server) -> Bool {
-  @held.includes(before.held)
+  every t: Transaction {
+    if before.held.has(t) { @keeps(t) }
+  }
+    and @local_writes + @quarantine.local_writes
+      >= before.local_writes + before.quarantine.local_writes
+    and @quarantine.abandoned.includes(before.quarantine.abandoned)
+    and @quarantine.local_writes >= before.quarantine.local_writes
     and @firsthand.includes(before.firsthand)
-    and @local_writes >= before.local_writes
     and @acknowledged.includes(before.acknowledged)
 }
 
@@ -60,8 +77,9 @@ pub spec fn Server.follows_from(self, before: Server) -> Bool {
   @id == before.id
     and @layout == before.layout
     and @keeps_all_of(before)
-    // A server with strays is never promoted or rewired.
-    and (@reign == before.reign or (before.local_writes == 0 and @inherited.includes(before.held)))
+    // It takes no strays into a new reign, and is only promoted if it had none.
+    and (@reign == before.reign or @is_within(@inherited))
+    and (@reign == before.reign or @reign.primary != @id or before.is_within(@inherited))
     // It never goes back to an earlier reign, or to an id that it has used.
     and (@reign.epoch > before.reign.epoch
       or (@reign == before.reign and @last_number >= before.last_number))
@@ -69,6 +87,34 @@ pub spec fn Server.follows_from(self, before: Server) -> Bool {
     and @barrier >= before.barrier
     and every t: Transaction {
       if @firsthand.has(t) { before.firsthand.has(t) or t.epoch >= before.barrier }
+    }
+}
+
+// It has no strays, by this history.
+pub spec fn Server.is_within(self, history: TransactionSet) -> Bool {
+  @local_writes == 0 and history.includes(@held)
+}
+
+// Its writes all stay where they were, unless this message from a primary rebuilt it.
+pub spec fn Server.has_quarantine_from(self, before: Server, message: ToServer?) -> Bool {
+  (@quarantine == before.quarantine
+      and @held.includes(before.held)
+      and @local_writes >= before.local_writes)
+    or (@is_rebuild_of(before) and message is some(:welcome(_, _)))
+}
+
+// It was due to be rebuilt, and is now a replica of a primary that it wasn't barred from. Just its
+// local writes have gone into quarantine, and what a new primary began without.
+spec fn Server.is_rebuild_of(self, before: Server) -> Bool {
+  before.awaits_rebuild
+    and @reign.primary != @id
+    and @reign.epoch >= before.barrier
+    and @local_writes == 0
+    and @quarantine.local_writes == before.quarantine.local_writes + before.local_writes
+    and every t: Transaction {
+      @quarantine.abandoned.has(t)
+        == (before.quarantine.abandoned.has(t)
+          or (@reign != before.reign and before.held.has(t) and not @inherited.has(t)))
     }
 }
 
@@ -151,6 +197,7 @@ pub spec fn Server.is_step_from(self, before: Server, cause: ToServer?, sent: [M
     and @has_reign_from(before, cause)
     and @has_barrier_from(before, cause)
     and @has_writes_from(before, cause)
+    and @has_quarantine_from(before, cause)
     and @has_receipts_from(before, cause)
     and every message in sent { @may_send(message) }
 }
@@ -299,10 +346,16 @@ pub fn Server.strays(self, history: TransactionSet) -> Strays? {
   @report().strays(history)
 }
 
-// Whether this reign is new to it, and no promise rules it out.
+// Whether this reign is new to it, and no promise rules it out. It only tries again for one that it
+// was set aside in if a rebuild would let it in.
 fn Server.is_open_to(self, reign: Reign) -> Bool {
-  reign.epoch > @reign.epoch and reign.epoch >= @barrier and @set_aside_in != reign.epoch
+  reign.epoch > @reign.epoch
+    and reign.epoch >= @barrier
+    and (@set_aside_in != reign.epoch or @accepts_rebuild(reign))
 }
+
+// A rebuild copies from another server, so its own promotion won't do.
+fn Server.accepts_rebuild(self, reign: Reign) -> Bool { reign.primary != @id and @awaits_rebuild }
 
 // A server doesn't take the leader's word for what it can check itself.
 fn Server.accepts_promotion(
@@ -311,11 +364,15 @@ fn Server.accepts_promotion(
   history: TransactionSet,
   fill: TransactionSet,
 ) -> Bool {
-  @is_open_to(reign) and @layout.is_promotable[@id] and fill.has_all(history.without(@held))
+  reign.primary == @id
+    and @is_open_to(reign)
+    and @layout.is_promotable[@id]
+    and fill.has_all(history.without(@held))
 }
 
-// Leads or joins a reign, or else is set aside. Strays are looked for again here, since a local
-// write may have come after the report. `inherited` only names writes, and `fill` carries them.
+// Leads or joins a reign. With strays, it's rebuilt as it joins, or else is set aside. They're
+// looked for again here, since a local write may have come after the report. `inherited` only names
+// writes, and `fill` carries them.
 fn Server.enter(
   edit self,
   reign: Reign,
@@ -329,7 +386,8 @@ fn Server.enter(
   }
 
   @barrier = reign.epoch
-  if @strays(inherited) is some(strays) {
+  found = @strays(inherited)
+  if found is some(strays) and not @accepts_rebuild(reign) {
     @set_aside_in = reign.epoch
     log.push(:set_aside(strays))
     return
@@ -342,7 +400,28 @@ fn Server.enter(
   @inherited = inherited
   @last_number = 0
   @has_just_restarted = false
-  log.push(if reign.primary == @id { :promoted(reign, inherited) } else { :rewired(reign) })
+  if found is some(strays) {
+    @rebuild(strays, edit log)
+  } else {
+    log.push(if reign.primary == @id { :promoted(reign, inherited) } else { :rewired(reign) })
+  }
+}
+
+// Moves its strays to the quarantine, once it follows the primary that they were found against.
+fn Server.rebuild(edit self, strays: Strays, edit log: List<Event>) {
+  proved require strays.local_writes == @local_writes
+  proved require every t: Transaction {
+    if strays.abandoned.has(t) {
+      not @inherited.has(t) and (t.epoch < @reign.epoch or not @firsthand.has(t))
+    }
+  }
+
+  @quarantine.abandoned.add_all(strays.abandoned)
+  @quarantine.local_writes += strays.local_writes
+  @held = @held.without(strays.abandoned)
+  @local_writes = 0
+  @awaits_rebuild = false
+  log.push(:rebuilt(@reign, strays))
 }
 
 fn Server.others(self) -> List<ServerId> {

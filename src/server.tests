@@ -264,3 +264,68 @@ test "a request ends if the server is rewired or promoted without a rebuild" {
 
   expect not server.awaits_rebuild
 }
+
+test "a rebuild quarantines all the strays that a server has by then, and it's a replica again" {
+  var server = set_aside_primary()
+  server.ask()
+  _ = server.write_locally()
+  expect server.tell(:follow(second_reign)) == [:to_server(1, :join(0))]
+
+  strays = Strays { local_writes: 1, abandoned: set_of([2]) }
+  expect server.events_on(:welcome(second_reign, set_of([1]))) == [:rebuilt(second_reign, strays)]
+  expect server.events_on(:welcome(second_reign, set_of([1]))).is_empty()
+  server.restart()
+  expect server.quarantine == strays and server.held == set_of([1]) and server.local_writes == 0
+  expect not server.is_barred() and server.ask() == [:refused_rebuild]
+}
+
+fn rebuilt_primary() -> Server {
+  var server = set_aside_primary()
+  server.ask()
+  server.tell(:welcome(second_reign, set_of([1])))
+  server
+}
+
+test "a quarantined write isn't reported or supplied, even to fill the server's own gaps" {
+  var server = rebuilt_primary()
+  report = Report { reign_epoch: 1, held: set_of([1]), local_writes: 0 }
+  expect server.tell(:bar(0, 2)) == [:to_monitor(0, :barred(0, 2, report))]
+  expect server.tell(:fetch(0, set_of([1, 2]))) == [:to_monitor(0, :supplied(0, set_of([1])))]
+  server.tell(:promote(Reign { epoch: 2, primary: 0 }, set_of([1, 2]), set_of([])))
+  expect not server.is_primary()
+}
+
+test "a quarantined write that a later primary holds comes back, and stays listed once" {
+  var server = rebuilt_primary()
+  server.tell(:welcome(Reign { epoch: 2, primary: 2 }, set_of([1, 2])))
+  expect server.held == set_of([1, 2]) and server.quarantine.abandoned == set_of([2])
+
+  // If it's left behind again, it's a stray again.
+  welcome = ToServer.welcome(Reign { epoch: 3, primary: 1 }, set_of([1]))
+  strays = Strays { local_writes: 0, abandoned: set_of([2]) }
+  expect server.events_on(welcome) == [:set_aside(strays)]
+  server.ask()
+  server.tell(welcome)
+  expect server.held == set_of([1]) and server.quarantine == strays
+}
+
+test "a late welcome doesn't rebuild a server beneath a primary that it's barred from" {
+  var server = set_aside_primary()
+  server.ask()
+  server.tell(:bar(0, 2))
+  expect server.tell(:follow(second_reign)).is_empty()
+  expect server.events_on(:welcome(second_reign, set_of([1]))).is_empty()
+  expect server.awaits_rebuild and server.held == set_of([1, 2])
+}
+
+test "a waiting server's own promotion sets it aside, once, and doesn't rebuild it" {
+  var candidate = Server(1, layout_of(2))
+  candidate.tell(:bar(0, 1))
+  _ = candidate.write_locally()
+  candidate.ask()
+  promotion = ToServer.promote(second_reign, set_of([]), set_of([]))
+  expect candidate.events_on(promotion)
+    == [:set_aside(Strays { local_writes: 1, abandoned: set_of([]) })]
+  expect candidate.events_on(promotion).is_empty()
+  expect candidate.awaits_rebuild and candidate.local_writes == 1 and not candidate.is_primary()
+}

@@ -16,6 +16,7 @@ pub fn describe(run: Simulation) -> Text {
     + unfinished_failover(run, primary)
     + missing_leader(run, primary)
     + "\n"
+    + quarantined(run)
     + writes(run, primary)
     + stall(run, primary)
 }
@@ -156,6 +157,16 @@ fn missing_leader(run: Simulation, primary: Server) -> Text {
   total = run.cluster.monitors.size
   "{name(run, primary)} is {state}, and no monitor is leading a failover. That takes the votes of "
     + "a majority, and {running} of {total} are running.\n"
+}
+
+fn quarantined(run: Simulation) -> Text {
+  var lines = List<Text>()
+  for server in run.cluster.servers {
+    contents = narration.describe_quarantine(server.quarantine)
+    if not contents.is_empty() { lines.push("{name(run, server)}: {contents}") }
+  }
+
+  if lines.is_empty() { "" } else { "Quarantined:\n{indented(lines)}\n" }
 }
 
 // The loss is counted and not assumed, though the rules leave none.
