@@ -41,8 +41,12 @@ pub type Server {
   // A server that's marked as never promotable is never the primary.
   claim if @reign.primary == @id { @layout.is_promotable[@id] }
 
-  // A request for a rebuild doesn't outlive its reason, to catch some later stray.
+  // A primary has no local writes until it's barred, and a server that's set aside is barred.
   claim @local_writes >= 0
+  claim if @reign.primary == @id and @barrier == @reign.epoch { @local_writes == 0 }
+  claim if @set_aside_in is not none { @barrier > @reign.epoch }
+
+  // A request for a rebuild doesn't outlive its reason, to catch some later stray.
   claim if @awaits_rebuild { @set_aside_in is not none or @local_writes > 0 }
 
   // A write is only acknowledged with a receipt from the primary and from each of its acks.
@@ -100,7 +104,11 @@ pub spec fn Server.has_quarantine_from(self, before: Server, message: ToServer?)
   (@quarantine == before.quarantine
       and @held.includes(before.held)
       and @local_writes >= before.local_writes)
-    or (@is_rebuild_of(before) and message is some(:welcome(_, _)))
+    or (@is_rebuild_of(before) and match message {
+      some(:welcome(reign, _)) => @reign == reign
+      some(:replicate(epoch, _)) => @reign.epoch == epoch
+      else => false
+    })
 }
 
 // It was due to be rebuilt, and is now a replica of a primary that it wasn't barred from. Just its
@@ -297,6 +305,11 @@ pub fn Server.receive(edit self, message: ToServer, edit log: List<Event>) -> Li
   match message {
     :replicate(epoch, writes) => {
       if epoch != @reign.epoch or @is_barred() { return [] }
+      if @awaits_rebuild {
+        // All else that it holds came from this primary.
+        @rebuild(Strays { local_writes: @local_writes, abandoned: TransactionSet() }, edit log)
+      }
+
       @store(writes)
       [:to_server(@reign.primary, :stored(@id, @firsthand))]
     }

@@ -329,3 +329,28 @@ test "a waiting server's own promotion sets it aside, once, and doesn't rebuild 
   expect candidate.events_on(promotion).is_empty()
   expect candidate.awaits_rebuild and candidate.local_writes == 1 and not candidate.is_primary()
 }
+
+test "a waiting replica is rebuilt by its primary's next write or heartbeat, and keeps that primary's writes" {
+  var servers = servers_of(layout_of(2))
+  write(edit servers, 0, reached: [1])
+  _ = servers[1].write_locally()
+  servers[1].ask()
+  messages = if each(false, true) { servers[0].write() } else { servers[0].heartbeat() }
+  deliver(edit servers, messages, reached: [0, 1])
+  expect servers[1].quarantine == Strays { local_writes: 1, abandoned: set_of([]) }
+  expect servers[1].held == servers[0].held and servers[0].acknowledged == servers[0].held
+
+  // The request has ended, so the next local write stays.
+  _ = servers[1].write_locally()
+  write(edit servers, 0, reached: [0, 1])
+  expect servers[1].local_writes == 1 and servers[1].quarantine.local_writes == 1
+}
+
+test "a late write from a primary that it has left, or is barred from, doesn't rebuild a replica" {
+  var replica = Server(2, layout_of(3))
+  replica.tell(each(:bar(0, 1), :welcome(second_reign, set_of([]))))
+  _ = replica.write_locally()
+  replica.ask()
+  expect replica.events_on(:replicate(0, set_of([1]))).is_empty()
+  expect replica.awaits_rebuild and replica.local_writes == 1
+}

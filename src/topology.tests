@@ -284,3 +284,16 @@ test "waiting to be rebuilt is a row's last remark" {
         + "waiting to be rebuilt\n"
     )
 }
+
+test "the quarantine lists each server's total, in the order of the servers" {
+  faults = "at 0s stray c\nat 0s rebuild c\nat 0.5s stray c\nat 0.5s rebuild c\n"
+    + "at 1s isolate a\nat 4s heal\nat 5s stray a\nat 5s rebuild a\nend 6s"
+  expect after(faults).contains(
+    "\n\nQuarantined:\n  a: e0:20-80 and 1 stray local write\n  c: 2 stray local writes\n\nAcknowledged: "
+  )
+}
+
+test "the quarantine is listed though no write was acknowledged" {
+  expect after("acks 2\nat 0s crash b\nat 0s stray c\nat 0s rebuild c\nend 1s")
+    .contains("promoted.\n\nQuarantined:\n  c: 1 stray local write\n\nNo write was acknowledged.\n")
+}
