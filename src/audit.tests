@@ -13,16 +13,21 @@ pub fn members(set: TransactionSet) -> Set<(Int, Int)> {
   all
 }
 
-pub type Audit { previous: List<Server>, primaries: Map<Epoch, ServerId> = Map() }
+pub type Audit {
+  previous: List<Server>,
+  has_operator: Bool,  // Whether anyone asks for rebuilds in this run.
+  primaries: Map<Epoch, ServerId> = Map(),
+}
 
-pub fn Audit.new(cluster: Cluster) -> Audit { Audit { previous: cluster.servers } }
+pub fn Audit.new(cluster: Cluster, has_operator: Bool = false) -> Audit {
+  Audit { previous: cluster.servers, has_operator }
+}
 
 pub fn Audit.check(edit self, cluster: Cluster) {
   latest_primary = cluster.servers[cluster.latest_primary()]
   for id, server in cluster.servers {
     before = @previous[id]
-    expect members(server.held).has_all(members(before.held))
-    expect server.local_writes >= before.local_writes
+    @check_nothing_erased(before, server)
     expect members(server.acknowledged).has_all(members(before.acknowledged))
 
     // Whoever has moved on to a later primary holds all that this server ever acknowledged before
@@ -31,6 +36,7 @@ pub fn Audit.check(edit self, cluster: Cluster) {
       expect members_have(server.held, epoch, number)
       expect members_have(latest_primary.held, epoch, number)
       for other in cluster.servers {
+        expect not members_have(other.quarantine.abandoned, epoch, number)
         if other.reign.epoch > epoch { expect members_have(other.held, epoch, number) }
       }
     }
@@ -39,7 +45,7 @@ pub fn Audit.check(edit self, cluster: Cluster) {
     expect voters > cluster.monitors.size - voters
 
     if server.reign == before.reign { continue }
-    expect before.local_writes == 0
+    expect before.local_writes <= server.quarantine.local_writes - before.quarantine.local_writes
     expect cluster.layout.is_promotable[server.reign.primary]
     expect @primaries.get_or_insert(server.reign.epoch, server.reign.primary)
       == server.reign.primary
@@ -51,6 +57,19 @@ pub fn Audit.check(edit self, cluster: Cluster) {
   }
 
   @previous = cluster.servers
+}
+
+fn Audit.check_nothing_erased(self, before: Server, server: Server) {
+  quarantined = members(server.quarantine.abandoned)
+  expect quarantined.has_all(members(before.held).difference(members(server.held)))
+  expect quarantined.has_all(members(before.quarantine.abandoned))
+
+  moved = server.quarantine.local_writes - before.quarantine.local_writes
+  expect moved >= 0 and server.local_writes + moved >= before.local_writes
+
+  if not @has_operator {
+    expect moved == 0 and (quarantined.is_empty() or server.layout.auto_rebuild)
+  }
 }
 
 fn members_have(set: TransactionSet, epoch: Int, number: Int) -> Bool {

@@ -9,6 +9,7 @@ pub data Layout {
   is_promotable: List<Bool>,  // One for each server.
   acks: Int,                  // How many replicas have to store a write before it's acknowledged.
   monitor_count: Int,
+  auto_rebuild: Bool = false,  // Whether a server with no local writes is rebuilt unasked.
 } where 1 <= acks < is_promotable.size and monitor_count >= 1 and is_promotable[0]
 
 pub fn Layout.server_count(self) -> Int { @is_promotable.size }

@@ -419,3 +419,131 @@ test "a replica is rebuilt where it stands and later promoted, and sound servers
       """
   })
 }
+
+test "with auto-rebuild, three servers outlast two partitions" with scenarios {
+  with_tool(() => {
+    text = """
+      servers a b c
+      monitors x y z
+      at 0s delay 5ms 5ms
+      auto-rebuild
+      at 1s isolate a
+      at 4s heal
+      at 8s isolate b
+      at 11s heal
+      end 14s
+      """
+    expect output_for(text) == """
+       0.000s  *  messages take 5ms to 5ms
+       1.000s  *  the network cuts off a
+       2.000s  x  votes that a is down: it hasn't answered for 1s
+       2.000s  y  votes that a is down: it hasn't answered for 1s
+       2.000s  z  votes that a is down: it hasn't answered for 1s
+       2.100s  x  stands for epoch 1: 3 of 3 monitors say a is down
+       2.200s  x  is elected to lead epoch 1, by 3 of 3
+       2.210s  x  has barred b, which holds e0:1-19
+       2.210s  x  has barred c, which holds e0:1-19
+       2.500s  x  chooses b, with 2 barred and 2 needed
+                    a: didn't answer in time
+                    b: fit, lacking nothing
+                    c: fit, lacking nothing
+       2.505s  b  is promoted in epoch 1, holding e0:1-19
+       2.525s  c  is rewired beneath b
+       4.000s  *  every link is mended
+       4.025s  a  is rebuilt beneath b, and quarantines e0:20-80
+       8.000s  *  the network cuts off b
+       9.000s  x  votes that b is down: it hasn't answered for 1s
+       9.000s  y  votes that b is down: it hasn't answered for 1s
+       9.000s  z  votes that b is down: it hasn't answered for 1s
+       9.100s  y  stands for epoch 2: 3 of 3 monitors say b is down
+       9.200s  y  is elected to lead epoch 2, by 3 of 3
+       9.210s  y  has barred a, which holds e0:1-19 e1:1-109
+       9.210s  y  has barred c, which holds e0:1-19 e1:1-109
+       9.500s  y  chooses a, with 2 barred and 2 needed
+                    a: fit, lacking nothing
+                    b: didn't answer in time
+                    c: fit, lacking nothing
+       9.505s  a  is promoted in epoch 2, holding e0:1-19 e1:1-109
+       9.525s  c  is rewired beneath a
+      11.000s  *  every link is mended
+      11.025s  b  is rebuilt beneath a, and quarantines e1:110-170
+
+      Topology at 14.000s
+      a     e0:1-19 e1:1-109 e2:1-89  primary in epoch 2
+      ├─ b  e0:1-19 e1:1-109 e2:1-89  replica
+      └─ c  e0:1-19 e1:1-109 e2:1-89  replica
+
+      y chose a in epoch 2, as the first fit server with the fewest gaps:
+        a: fit, lacking nothing
+        b: didn't answer in time
+        c: fit, lacking nothing
+
+      Quarantined:
+        a: e0:20-80
+        b: e1:110-170
+
+      Acknowledged: 217 writes (e0:1-19 e1:1-109 e2:1-89). a holds them all.
+      The last was at 13.960s, and the longest pause before then was 1.600s.
+
+      """
+  })
+}
+
+test "local writes need an operator each time, and a never-promotable server stays so"
+    with scenarios {
+  with_tool(() => {
+    text = """
+      servers a b c
+      monitors x y z
+      at 0s delay 5ms 5ms
+      auto-rebuild
+      never-promote c
+      at 500ms stray c
+      at 1s crash a
+      at 4s rebuild c
+      at 5s stray c
+      at 5.2s rebuild c
+      end 6s
+      """
+    expect output_for(text) == """
+      0.000s  *  messages take 5ms to 5ms
+      0.500s  *  someone tries a write straight on c
+      1.000s  *  a crashes
+      2.000s  x  votes that a is down: it hasn't answered for 1s
+      2.000s  y  votes that a is down: it hasn't answered for 1s
+      2.000s  z  votes that a is down: it hasn't answered for 1s
+      2.100s  x  stands for epoch 1: 3 of 3 monitors say a is down
+      2.200s  x  is elected to lead epoch 1, by 3 of 3
+      2.210s  x  has barred b, which holds e0:1-19
+      2.210s  x  has barred c, which holds e0:1-19 and 1 stray local write
+      2.500s  x  chooses b, with 2 barred and 2 needed
+                   a: didn't answer in time
+                   b: fit, lacking nothing
+                   c: passed over, as it holds 1 stray local write
+      2.505s  b  is promoted in epoch 1, holding e0:1-19
+      2.525s  c  is set aside: it holds 1 stray local write
+      4.000s  *  an operator asks to rebuild c
+      4.025s  c  is rebuilt beneath b, and quarantines 1 stray local write
+      5.000s  *  someone tries a write straight on c
+      5.200s  *  an operator asks to rebuild c
+      5.205s  c  is rebuilt beneath b, and quarantines 1 stray local write
+
+      Topology at 6.000s
+      b     e0:1-19 e1:1-69  primary in epoch 1
+      └─ c  e0:1-19 e1:1-69  replica; never promotable
+      a     e0:1-19          former primary, which hasn't heard of the failover; down
+
+      x chose b in epoch 1, as the first fit server with the fewest gaps:
+        a: didn't answer in time
+        b: fit, lacking nothing
+        c: passed over, as it holds 1 stray local write
+
+      Quarantined:
+        c: 2 stray local writes
+
+      Acknowledged: 88 writes (e0:1-19 e1:1-69). b holds them all.
+      The last was at 5.960s, and the longest pause before then was 3.100s.
+
+      """
+  })
+}

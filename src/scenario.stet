@@ -79,8 +79,11 @@ fn split_lines(text: Str) -> List<Line> {
     words: List<Text> = content.cut('#').0.words().map(word => Text(word))
     keyword = words.first() else continue
     line = Line { number: index + 1, keyword, words: copy words[1..] }
-    if keyword is not "servers" | "monitors" | "never-promote" | "acks" | "at" | "end" {
-      fail line.mistake("expected servers, monitors, never-promote, acks, at or end, not {keyword}")
+    if keyword is not "servers" | "monitors" | "never-promote" | "acks" | "auto-rebuild" | "at"
+        | "end" {
+      fail line.mistake(
+        "expected servers, monitors, never-promote, acks, auto-rebuild, at or end, not {keyword}"
+      )
     }
 
     lines.push(line)
@@ -140,7 +143,17 @@ fn parse_layout(lines: [Line], names: Names) -> Layout {
     if not 1 <= acks <= replicas { fail problem }
   }
 
-  Layout { is_promotable, acks, monitor_count: names.monitors.size }
+  auto_rebuild = only_line(lines, "auto-rebuild")
+  if auto_rebuild is some(line) and not line.words.is_empty() {
+    fail line.mistake("expected no other words after auto-rebuild")
+  }
+
+  Layout {
+    is_promotable,
+    acks,
+    monitor_count: names.monitors.size,
+    auto_rebuild: auto_rebuild is not none,
+  }
 }
 
 fn Line.action(self, names: Names) -> Action {

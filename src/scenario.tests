@@ -23,6 +23,7 @@ expect action_of("lose 100%") == :lose(100)
 expect action_of("repeat 0%") == :repeat(0)
 expect action_of("delay 1ms 1.5s") == :delay(1ms, 1.5s)
 expect parse("{header}end 3s").end == 3s
+expect parse("auto-rebuild  # all night\n{header}").layout.auto_rebuild
 
 fn refusal(text: Str) -> Text {
   _ = parse(text) catch mistake { return "{mistake.line_number else 0}: {mistake.problem}" }
@@ -40,6 +41,10 @@ test "a mistake is refused, with its line" {
   expect refusal("{header}acks {each("0", "3", "x", "1 1", "")}")
     == "3: expected a number of replicas, from 1 to 2"
   expect refusal("{header}never-promote a") == "3: a is listed first, so it's the primary"
+  expect refusal("{header}rebuild").contains(" auto-rebuild, ")
+  expect refusal("{header}auto-rebuild a") == "3: expected no other words after auto-rebuild"
+  expect refusal("{header}auto-rebuild\nauto-rebuild")
+    == "4: there's already a line for auto-rebuild"
   expect refusal("{header}end") == "3: expected one time, as in: end 10s"
   expect refusal("{header}end 1s\nat 2s heal") == "4: this comes after the end"
   expect refusal("{header}at 1s").starts_with("3: expected a time and an action")

@@ -114,7 +114,7 @@ pub spec fn Server.has_quarantine_from(self, before: Server, message: ToServer?)
 // It was due to be rebuilt, and is now a replica of a primary that it wasn't barred from. Just its
 // local writes have gone into quarantine, and what a new primary began without.
 spec fn Server.is_rebuild_of(self, before: Server) -> Bool {
-  before.awaits_rebuild
+  (before.awaits_rebuild or (@layout.auto_rebuild and before.local_writes == 0))
     and @reign.primary != @id
     and @reign.epoch >= before.barrier
     and @local_writes == 0
@@ -367,8 +367,11 @@ fn Server.is_open_to(self, reign: Reign) -> Bool {
     and (@set_aside_in != reign.epoch or @accepts_rebuild(reign))
 }
 
-// A rebuild copies from another server, so its own promotion won't do.
-fn Server.accepts_rebuild(self, reign: Reign) -> Bool { reign.primary != @id and @awaits_rebuild }
+// A rebuild copies from another server, so its own promotion won't do. Local writes always need an
+// operator.
+fn Server.accepts_rebuild(self, reign: Reign) -> Bool {
+  reign.primary != @id and (@awaits_rebuild or (@layout.auto_rebuild and @local_writes == 0))
+}
 
 // A server doesn't take the leader's word for what it can check itself.
 fn Server.accepts_promotion(

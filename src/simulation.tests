@@ -7,7 +7,9 @@ const five = "servers db1 db2 db3 db4 db5\nmonitors m1 m2 m3\nacks 2\n"
 
 // Each of these is played with several seeds, and audited as it goes.
 fn play(text: Str) -> Simulation {
-  var simulation = Simulation(scenario.parse(text), each(1..=3)), audit = Audit(simulation.cluster)
+  var simulation = Simulation(scenario.parse(text), each(1..=3))
+  has_operator = simulation.scenario.cues.any(cue => cue.action is :rebuild(_))
+  var audit = Audit(simulation.cluster, has_operator)
   while simulation.now < simulation.scenario.end {
     simulation.run_until(simulation.now + 50ms)
     audit.check(simulation.cluster)
@@ -303,4 +305,24 @@ test "a slow failover keeps every server that it can reach, however many acks a 
     result = run(scenario.parse(text), seed)
     expect result.cluster.servers.all(server => not server.is_barred())
   }
+}
+
+test "auto-rebuild leaves a server with local writes to an operator, whatever else it holds" {
+  faults = "{five}auto-rebuild\nat 1s isolate db1 db2\nat 2s stray db2\nat 4s heal\nend 6s\n"
+  run = play(faults)
+  expect run.shape() == "3 aside 3 3 3" and run.cluster.servers[1].quarantine.abandoned.is_empty()
+  expect play("{faults}at 5s rebuild db2").shape() == "3 3 3 3 3"
+}
+
+test "with auto-rebuild, a quick failover on an uneven network doesn't stall the cluster" {
+  set_time_limit(120s)
+  faults = "{three}acks 2\nat 0s delay 1ms 1s\nat 2s isolate db1\nat 4s heal\nend 45s\n"
+  var stalls = 0
+  for seed in 1..=20 {
+    stalls += Int(run(scenario.parse(faults), seed).shape().contains("aside"))
+    expect keeps_writing("{faults}auto-rebuild", 40s, seed)
+  }
+
+  // Without it, most of these do.
+  expect stalls > 10
 }
