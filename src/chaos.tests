@@ -3,9 +3,10 @@ import ./scenario
 import ./simulation { Simulation }
 import ./topology
 
-// Audits a made-up scenario as it goes, and returns how many promotions there were.
-fn survive(seed: Int) -> Int {
-  var run = Simulation(scenario.parse(write_scenario(seed)), seed), audit = Audit(run.cluster)
+// Plays a made-up scenario, with any lines that an operator adds, and audits it as it goes.
+fn survive(seed: Int, operator_lines: Str = "") -> Simulation {
+  var run = Simulation(scenario.parse(write_scenario(seed) + operator_lines), seed)
+  var audit = Audit(run.cluster, has_operator: not operator_lines.is_empty())
   while run.now < run.scenario.end {
     run.run_until(min(run.now + 250ms, run.scenario.end))
     audit.check(run.cluster)
@@ -13,7 +14,7 @@ fn survive(seed: Int) -> Int {
   }
 
   expect_recovered(run)
-  run.timeline.count(entry => entry.happening is :event(_, :promoted(_, _)))
+  run
 }
 
 fn expect_recovered(run: Simulation) {
@@ -45,8 +46,45 @@ fn expect_recovered(run: Simulation) {
 
 test "the cluster keeps the rules under random faults, and recovers when they end" {
   set_time_limit(120s)
-  promotions = List.filled_by(200, seed => survive(seed))
+  promotions = List.filled_by(200, seed => {
+    survive(seed).timeline.count(entry => entry.happening is :event(_, :promoted(_, _)))
+  })
+
   expect promotions.count(count => count >= 2) >= 50
+}
+
+// Requests at random times during the faults, and one for each server after them.
+fn random_rebuilds(seed: Int) -> Text {
+  made_up = scenario.parse(write_scenario(seed))
+  var rng = random.new(seed), text = ""
+  if seed % 2 == 0 { text.add("auto-rebuild\n") }
+  for name in made_up.names.servers {
+    for _ in 0..10 {
+      text.add("at {rng.below(made_up.end.ms())}ms rebuild {name}\n")
+    }
+
+    text.add("at {made_up.end} rebuild {name}\n")
+  }
+
+  text + "end {made_up.end + 2s}"
+}
+
+test "rebuilds keep the rules under random faults, and bring back every server if there's a primary" {
+  set_time_limit(120s)
+  var rebuilds = 0
+  for seed in 0..100 {
+    run = survive(seed, random_rebuilds(seed))
+    rebuilds += run.timeline.count(entry => entry.happening is :event(_, :rebuilt(_, _)))
+    primary = run.cluster.servers[run.cluster.latest_primary()]
+    if not primary.is_primary() { continue }
+    for server in run.cluster.servers {
+      expect server.reign == primary.reign
+        and server.local_writes == 0
+        and not server.awaits_rebuild
+    }
+  }
+
+  expect rebuilds >= 100
 }
 
 test "any seed makes a valid scenario" (seed: Int) {

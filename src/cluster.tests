@@ -30,16 +30,20 @@ test "a receipt that arrives after the promotion is for a write that the success
   expect cluster.servers[1].held == set_of([1])
 }
 
+data Upheaval { promotions: Int, quarantines: Int }
+
 // Runs the nodes in a random order. Messages to the nodes that are cut off pile up, and arrive much
 // later, out of order and repeated. Then the faults end. Returns how many promotions there were
-// before that.
-fn run_hostile(seed: Int) -> Int {
+// before that, and how many servers had quarantined a primary's writes.
+fn run_hostile(seed: Int, has_rebuilds: Bool = false) -> Upheaval {
   var rng = random.new(seed)
   count = rng.between(2, 6)
   var layout = layout_of(count, acks: rng.between(1, count - 1), monitors: rng.between(1, 4))
   layout.is_promotable[rng.between(1, count - 1)] = rng.chance(0.5)
+  layout.auto_rebuild = has_rebuilds and rng.chance(0.5)
 
-  var cluster = Cluster(layout), audit = Audit(cluster), reigns = Set<Int>(), now = 0s
+  var cluster = Cluster(layout), audit = Audit(cluster, has_operator: has_rebuilds)
+  var reigns = Set<Int>(), now = 0s
   var is_cut_off = List.filled(count + layout.monitor_count, false)
   for round in 0..150 {
     if round % 15 == 0 {
@@ -49,7 +53,8 @@ fn run_hostile(seed: Int) -> Int {
     now += 1ms * rng.between(0, 400)
     server = rng.below(count)
     monitor = rng.below(layout.monitor_count)
-    if rng.chance(0.01) { cluster.step(:local_write(server)) }
+    if rng.chance(if has_rebuilds { 0.03 } else { 0.01 }) { cluster.step(:local_write(server)) }
+    if has_rebuilds and rng.chance(0.3) { cluster.step(:request_rebuild(server)) }
     if rng.chance(0.02) { cluster.step(:restart_server(server)) }
     if rng.chance(0.02) { cluster.step(:restart_monitor(monitor), now) }
     cluster.step(if rng.chance(0.5) { :client_write(server) } else { :heartbeat(server) })
@@ -78,10 +83,11 @@ fn run_hostile(seed: Int) -> Int {
     }
   }
 
+  quarantines = cluster.servers.count(server => not server.quarantine.abandoned.is_empty())
   cluster.settle(now)
   audit.check(cluster)
   cluster.expect_recovered()
-  reigns.size - 1
+  Upheaval { promotions: reigns.size - 1, quarantines }
 }
 
 // Ten seconds in which every message arrives at once. Each monitor's clock is as far ahead as it
@@ -126,6 +132,7 @@ fn Cluster.expect_recovered(edit self) {
   }
 
   for server in @servers {
+    expect not server.awaits_rebuild
     if server.reign == primary.reign {
       expect not server.is_barred()
         and server.set_aside_in is none
@@ -133,6 +140,7 @@ fn Cluster.expect_recovered(edit self) {
     } else {
       expect server.is_barred() and server.set_aside_in == primary.reign.epoch
       expect server.local_writes > 0 or not members(primary.inherited).has_all(members(server.held))
+      expect server.local_writes > 0 or not @layout.auto_rebuild
     }
   }
 
@@ -145,8 +153,14 @@ fn Cluster.expect_recovered(edit self) {
 
 test "the rules hold however messages are delayed, repeated and reordered, and it recovers" {
   set_time_limit(120s)
-  promotions = List.filled_by(300, seed => run_hostile(seed))
+  promotions = List.filled_by(300, seed => run_hostile(seed).promotions)
 
   // The runs have to reach second and third failovers to show anything.
   expect promotions.count(count => count >= 3) >= 50
+}
+
+test "the same holds with rebuilds among the faults, and each request is met once they end" {
+  set_time_limit(120s)
+  runs = List.filled_by(300, seed => run_hostile(seed, has_rebuilds: true))
+  expect runs.count(run => run.promotions >= 3 and run.quarantines > 0) >= 30
 }

@@ -15,3 +15,14 @@ printf 'servers a b c\nmonitors m n o\nat 3h crash a\nend 4h\n' > long
 "$PROGRAM" run long > out
 grep -q 'b  is promoted in epoch 1, holding e0:1-215999$' out
 grep -q 'b holds them all' out
+
+# Half of the wide cluster is rebuilt at once.
+{
+  cat wide
+  seq -f 'at 0s stray db%g' 251 500
+  seq -f 'at 4s rebuild db%g' 251 500
+} > rebuilds
+"$PROGRAM" run rebuilds > out
+[ "$(grep -c 'is rebuilt beneath db2, and quarantines 1 stray local write$' out)" = 250 ]
+[ "$(grep -c '^  db[0-9]*: 1 stray local write$' out)" = 250 ]
+tail -n 1 out | grep -q '^The last was at 4\.9'
