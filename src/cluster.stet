@@ -63,6 +63,21 @@ pub proof fn no_acknowledged_write_is_lost(
   acknowledged_is_not_doomed(primary, t, cluster.layout, cluster.servers)
 }
 
+// No write is both acknowledged and in a quarantine. No step shrinks either, so a rebuild never
+// quarantines a write that has been acknowledged, or that is acknowledged later.
+pub proof fn no_acknowledged_write_is_quarantined(
+  cluster: Cluster,
+  primary: Server,
+  rebuilt: Server,
+  t: Transaction,
+) {
+  require cluster.servers.has(primary), cluster.servers.has(rebuilt), primary.acknowledged.has(t)
+  claim not rebuilt.quarantine.abandoned.has(t)
+
+  // A quarantine only has doomed writes.
+  acknowledged_is_not_doomed(primary, t, cluster.layout, cluster.servers)
+}
+
 // Nobody holds a write with the id that a primary will use next. So an id stands for one write, and
 // a server that holds the id of an acknowledged write holds that very write.
 pub proof fn no_id_is_used_twice(cluster: Cluster, primary: Server, t: Transaction) {

@@ -84,6 +84,11 @@ pub spec fn Server.follows_from(self, before: Server) -> Bool {
     // It takes no strays into a new reign, and is only promoted if it had none.
     and (@reign == before.reign or @is_within(@inherited))
     and (@reign == before.reign or @reign.primary != @id or before.is_within(@inherited))
+    // Within a reign it holds on to every write, and gains only that reign's.
+    and (@reign != before.reign or @held.includes(before.held))
+    and every t: Transaction {
+      if @reign == before.reign and @held.has(t) { before.held.has(t) or t.epoch == @reign.epoch }
+    }
     // It never goes back to an earlier reign, or to an id that it has used.
     and (@reign.epoch > before.reign.epoch
       or (@reign == before.reign and @last_number >= before.last_number))
@@ -190,7 +195,7 @@ spec fn Server.may_say(self, message: Message) -> Bool {
     :to_monitor(_, :down_vote(_, _, _, _) | :support(_, _)) => false
     :to_monitor(_, :barred(sender, epoch, report)) => {
       sender == @id
-        and epoch <= @barrier
+        and epoch == @barrier
         and report.held == @held
         and report.local_writes == @local_writes
         and report.reign_epoch == @reign.epoch
@@ -214,7 +219,7 @@ pub fn Server.new(id: ServerId, layout: Layout) -> Server {
   require id < layout.server_count()
   claim result.id == id and result.layout == layout and result.reign == first_reign
   claim result.barrier == 0
-  claim every t: Transaction { not result.held.has(t) }
+  claim every t: Transaction { not result.keeps(t) }
   claim every receipt in result.receipts {
     every t: Transaction { not receipt.has(t) }
   }

@@ -7,21 +7,21 @@ part of cluster
 spec fn is_author(server: Server, t: Transaction, monitors: [Monitor]) -> Bool {
   is_appointed(Reign { epoch: t.epoch, primary: server.id }, monitors)
     and server.has_used(t)
-    and server.held.has(t)
+    and (server.held.has(t) or t.epoch < server.reign.epoch)
 }
 
 spec fn has_author(t: Transaction, servers: [Server], monitors: [Monitor]) -> Bool {
   any server in servers { is_author(server, t, monitors) }
 }
 
-// Some node holds it, or a message carries it.
+// Some node holds it or has it in quarantine, or a message carries it.
 spec fn is_anywhere(
   t: Transaction,
   servers: [Server],
   monitors: [Monitor],
   in_flight: Map<Ticket, Message>,
 ) -> Bool {
-  any server in servers { server.held.has(t) }
+  any server in servers { server.keeps(t) }
     or any monitor in monitors { monitor.holds(t) }
     or any _, message in in_flight { message.carries(t) }
 }

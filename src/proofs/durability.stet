@@ -1,8 +1,9 @@
-// Why no acknowledged write is lost.
+// Why no acknowledged write is lost or quarantined.
 //
 // A write is *doomed* once a bar quorum has been barred from its primary without storing it. That
 // can't be undone, and it leaves too few servers to acknowledge the write. Every history that a
-// successor is given holds each earlier write that isn't doomed.
+// successor is given holds each earlier write that isn't doomed. A rebuild only quarantines earlier
+// writes that such a history left out, so those are doomed.
 part of cluster
 
 spec fn is_doomed(t: Transaction, layout: Layout, servers: [Server]) -> Bool {
@@ -26,6 +27,13 @@ spec fn is_complete(
   }
 }
 
+// None of these writes is from a later epoch.
+spec fn ends_by(writes: TransactionSet, epoch: Epoch) -> Bool {
+  every t: Transaction {
+    if writes.has(t) { t.epoch <= epoch }
+  }
+}
+
 // This reign's primary has taken office, in it or in a later one.
 spec fn has_begun(reign: Reign, servers: [Server]) -> Bool {
   reign.primary < servers.size and servers[reign.primary].reign.epoch >= reign.epoch
@@ -35,7 +43,8 @@ spec fn is_true_receipt(sender: Int, receipt: TransactionSet, servers: [Server])
   0 <= sender < servers.size and servers[sender].firsthand.includes(receipt)
 }
 
-// The report still has all that its sender ever stored for a primary from before this epoch.
+// The report still has all that its sender ever stored for its last primary before this epoch, and
+// each earlier write that isn't doomed.
 spec fn is_true_report(
   sender: Int,
   epoch: Epoch,
@@ -46,9 +55,10 @@ spec fn is_true_report(
   0 <= sender < servers.size
     and servers[sender].barrier >= epoch
     and is_complete(report.held, report.reign_epoch, layout, servers)
+    and ends_by(report.held, epoch)
     and every t: Transaction {
       if t.epoch < epoch and servers[sender].firsthand.has(t) {
-        report.held.has(t) and t.epoch <= report.reign_epoch
+        t.epoch < report.reign_epoch or (t.epoch == report.reign_epoch and report.held.has(t))
       }
     }
 }
@@ -56,10 +66,12 @@ spec fn is_true_report(
 spec fn is_safe_message(message: Message, layout: Layout, servers: [Server]) -> Bool {
   match message {
     :to_server(_, :stored(sender, receipt)) => is_true_receipt(sender, receipt, servers)
-    :to_server(to, :promote(reign, history, _)) =>
-      to == reign.primary and is_complete(history, reign.epoch, layout, servers)
-    :to_server(_, :welcome(reign, history)) =>
-      has_begun(reign, servers) and is_complete(history, reign.epoch, layout, servers)
+    :to_server(to, :promote(reign, history, _)) => to == reign.primary
+      and is_complete(history, reign.epoch, layout, servers)
+      and ends_by(history, reign.epoch)
+    :to_server(_, :welcome(reign, history)) => has_begun(reign, servers)
+      and is_complete(history, reign.epoch, layout, servers)
+      and ends_by(history, reign.epoch)
     :to_monitor(_, :barred(sender, epoch, report)) =>
       is_true_report(sender, epoch, report, layout, servers)
     else => true
@@ -69,6 +81,10 @@ spec fn is_safe_message(message: Message, layout: Layout, servers: [Server]) -> 
 spec fn is_safe_server(server: Server, layout: Layout, servers: [Server]) -> Bool {
   is_complete(server.inherited, server.reign.epoch, layout, servers)
     and has_begun(server.reign, servers)
+    and ends_by(server.held, server.reign.epoch)
+    and every t: Transaction {
+      if server.quarantine.abandoned.has(t) { is_doomed(t, layout, servers) }
+    }
     and every sender, receipt in server.receipts { is_true_receipt(sender, receipt, servers) }
 }
 
