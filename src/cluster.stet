@@ -162,6 +162,13 @@ pub fn Cluster.apply(edit self, step: Step, now: Duration, edit log: List<Event>
     server.has_quarantine_from((old @servers)[id], heard_by_server(old self, step, id))
   }
 
+  // Only an operator starts a server waiting to be rebuilt.
+  claim every id, server in @servers {
+    if server.awaits_rebuild and not (old @servers)[id].awaits_rebuild {
+      step is :request_rebuild(asked) and asked == id
+    }
+  }
+
   // A monitor only votes while it suspects the primary.
   claim every ticket, message in @in_flight {
     if (old @in_flight).get(ticket) != message

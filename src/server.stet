@@ -89,6 +89,11 @@ pub spec fn Server.follows_from(self, before: Server) -> Bool {
     and every t: Transaction {
       if @reign == before.reign and @held.has(t) { before.held.has(t) or t.epoch == @reign.epoch }
     }
+    // A request lasts until it's rebuilt, rewired or promoted.
+    and (@awaits_rebuild
+      or not before.awaits_rebuild
+      or @reign != before.reign
+      or @quarantine.local_writes > before.quarantine.local_writes)
     // It never goes back to an earlier reign, or to an id that it has used.
     and (@reign.epoch > before.reign.epoch
       or (@reign == before.reign and @last_number >= before.last_number))
@@ -218,7 +223,7 @@ pub spec fn Server.is_step_from(self, before: Server, cause: ToServer?, sent: [M
 pub fn Server.new(id: ServerId, layout: Layout) -> Server {
   require id < layout.server_count()
   claim result.id == id and result.layout == layout and result.reign == first_reign
-  claim result.barrier == 0
+  claim result.barrier == 0 and not result.awaits_rebuild
   claim every t: Transaction { not result.keeps(t) }
   claim every receipt in result.receipts {
     every t: Transaction { not receipt.has(t) }
