@@ -3,7 +3,8 @@
 Simulated monitors vote that a database primary is down and elect one of themselves to run the
 failover. It bars the replicas from following the old primary, compares their transaction sets, picks
 a successor and fills its gaps. The other replicas are rewired beneath it, or set aside if they hold
-strays. The command plays a list of faults, and prints what happened, the new topology and why.
+strays, until they're rebuilt. The command plays a list of faults, and prints what happened, the new
+topology and why.
 
     stet build
     tmp/main run scenarios/three-in-the-morning.txt
@@ -49,9 +50,28 @@ Lines may come in any order, and `#` starts a comment. A node is a server or a m
 | `at 1s cut db1 m1`, `at 2s mend db1 m1` | Breaks or mends one link, both ways. |
 | `at 1s isolate db1 m1`, `at 2s heal` | Cuts a group off from the rest, or mends every link. |
 | `at 1s stray db2` | Makes a local write on a replica. |
+| `at 6s rebuild db2` | Asks to rebuild a server that's set aside or has local writes. |
+| `auto-rebuild` | Rebuilds a server in place of setting it aside, unless it has local writes. |
 | `at 0s lose 10%`, `at 0s repeat 5%` | The share of messages that are lost, or arrive twice. |
 | `at 0s delay 1ms 80ms` | How long messages take. The default is 1ms to 10ms. |
 | `end 10s` | When to stop. The default is 10s after the last action. |
+
+## Rebuilding a server
+A rebuild makes a server a replica again, and moves its strays to a *quarantine* for a person to look
+at. In scenarios/rebuild.txt, the primary `a` is cut off for a while, and then comes `at 6s rebuild a`:
+
+    4.025s  a  is set aside: it holds writes that were never acknowledged and were left behind (e0:20-80)
+    6.000s  *  an operator asks to rebuild a
+    6.025s  a  is rebuilt beneath b, and quarantines e0:20-80
+
+The report lists all that each server has quarantined:
+
+    Quarantined:
+      a: e0:20-80
+
+A rebuild copies from a primary over the network. Until it can, the server keeps all that it holds, and
+its row says `waiting to be rebuilt`. The request outlasts crashes and failovers, but a server that's
+down never hears it. With `auto-rebuild`, only a server with local writes needs an operator.
 
 ## Limits
 - **Failovers finish while messages take up to 1s each way.** Monitors time the network, and give each
@@ -59,6 +79,10 @@ Lines may come in any order, and `#` starts a comment. A node is a server or a m
   network, a failover may bar a healthy primary, and not finish until messages are quicker.
 - Monitors that can't reach the servers get their turns too. Each can hold up a failover by about 2.5s on
   a quick network, and 15s at the limit.
+- A quick failover doesn't wait longer for slow servers. So when delays vary widely, as with
+  `delay 1ms 1s`, a running primary is often set aside, which stalls a cluster that has no server to
+  spare. The remedy is `auto-rebuild`.
+- A rebuild needs a primary, so it can't help a cluster in which no server is fit to be one.
 - Runs with thousands of failovers are slow, and print a lot, as each transaction set lists every epoch.
 
 ## What's proved
@@ -74,7 +98,13 @@ disk and a monitor's votes survive a crash. A transaction is only its id, with n
 - **Promotion waits for barring.** Once a server is promoted, too few still listen to any earlier
   primary to acknowledge a new write of its.
 - **A never-promotable replica is never the primary.**
-- **A server with strays is never promoted or rewired,** and no server's writes are ever erased.
+- **A server with strays is never promoted,** and only joins a new primary by being rebuilt.
+- **No acknowledged write is ever quarantined,** whether it's acknowledged before the rebuild or after.
+- **Nothing is erased.** Every write that a server ever had, local or not, it still holds or has in
+  quarantine. Only a rebuild moves one there, and the quarantine only grows. Local writes are only a count.
+- **A rebuild needs an operator's request,** or else `auto-rebuild` and no local writes. It quarantines
+  just the strays, and never happens beneath a primary that the server is barred from, or by its own
+  promotion. That it happens when it's due is only tested.
 - **A failover needs a majority.** No server is barred, promoted or rewired in an epoch unless a majority
   elected a leader for it, and no epoch has two primaries.
 - **A monitor only votes while it suspects the primary,** both that it's down and in an election. It only
@@ -92,6 +122,8 @@ messages: who is down or cut off is up to the simulation.
   and after 300 runs with messages in a hostile order, which also audit the servers as they go.
 - That failovers finish on a slow network, and while cuts last if one monitor reaches the replicas and a
   majority. That's tried on 200 random scenarios, with delays of up to 1s.
+- That a rebuild happens when it's due, and that the server then catches up. That's tried on hand-written
+  faults, 100 random scenarios and 300 more runs in a hostile order.
 - The timers, and the order in which monitors stand.
 - The simulated network, and that a node which is down does nothing.
 - Reading a scenario, and all that's printed.

@@ -40,6 +40,7 @@ test "chaos prints a scenario that run can play" with scenarios {
 const three_in_the_morning: [u8] = embed "../scenarios/three-in-the-morning.txt"
 const split_brain: [u8] = embed "../scenarios/split-brain.txt"
 const too_few_barred: [u8] = embed "../scenarios/too-few-barred.txt"
+const rebuild: [u8] = embed "../scenarios/rebuild.txt"
 
 fn output_for(scenario_text: [u8]) -> Text {
   run_command("run -", input: scenario_text.utf8_lossy()).stdout
@@ -78,6 +79,8 @@ test "the sample scenarios show what they say" with scenarios {
       """)
     expect output_for(split_brain).contains("82 writes (e0:1-19 e1:1-63). db3 holds them all.\n")
     expect output_for(too_few_barred).contains("Nobody was promoted.\nThe failover of epoch 3 is")
+    expect output_for(rebuild)
+      .contains("6.025s  a  is rebuilt beneath b, and quarantines e0:20-80\n")
   })
 }
 
