@@ -1,14 +1,17 @@
 # Notes
 
 ## Open questions
-None.
+- What if the first server on the `prefer` line answers, but is never promotable or has strays? The ticket
+  says to choose it, and rules 3 and 4 outrank that. For now it's passed over and the leader sits out the
+  usual wait, even if the next on the line has answered. Choosing that one at once would be quicker, but
+  would set more slow servers aside.
 
 ## Rules that must always hold
 1. No acknowledged write is lost: every successor holds it. An acknowledgment is never forgotten, a
    server only holds a write that it made or was sent, and no id is used for two writes.
 2. Nobody is promoted until so many servers are barred that the old primary can't get another write
    acknowledged.
-3. A replica that's marked as never promotable is never promoted, however current it is.
+3. A replica that's marked as never promotable is never promoted, however current or preferred it is.
 4. A server with strays is never promoted, and only joins a new primary by being rebuilt. A failover
    itself never rolls writes back, even if setting a server aside stalls the cluster.
 5. No failover starts unless a majority of the monitors vote for it, and no epoch has two primaries.
@@ -25,6 +28,7 @@ None.
     nothing is supplied from it.
 11. A server is only rebuilt if an operator asked, or under `auto-rebuild` if it has no local writes.
     It's never rebuilt beneath a primary that it's barred from, or by its own promotion.
+12. A preference alone never disturbs a healthy primary.
 
 ## Other rules
 - A client writes every 50ms to each server that takes itself for the primary. Writes are independent,
@@ -43,8 +47,13 @@ None.
 - A leader waits up to 300ms for every server's report, and longer if too few are barred or none is fit.
   From 2s into its turn, that wait is 1.5 round trips if that's longer. A quick failover doesn't wait
   longer for slow servers, so a running primary whose report misses the wait may be set aside.
-- The old primary counts as barred if it answers, and may be chosen again. A tie goes to the server that's
-  listed first.
+- That wait ends at the first tick at which enough servers are barred, and the first on the `prefer` line
+  is among them and is fit. Its strays are judged by the reports that have come by then.
+- A leader chooses the earliest server on the `prefer` line that has answered and is fit, or if there's
+  none, the fit server with the fewest gaps. A tie on gaps goes to the first on the `servers` line.
+- It's no mistake to name a server in both `prefer` and `never-promote`. It's always passed over.
+- The old primary counts as barred if it answers, and may be chosen again. A preferred server comes before
+  it, even if it's healthy again by then.
 - A server that's never promotable or has local writes still acknowledges writes while it's a replica,
   counts as barred, and supplies the successor's gaps. Local writes are never copied.
 - The old primary may acknowledge a write after the promotion, but only one that enough replicas stored
