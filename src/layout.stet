@@ -9,8 +9,13 @@ pub data Layout {
   is_promotable: List<Bool>,  // One for each server.
   acks: Int,                  // How many replicas have to store a write before it's acknowledged.
   monitor_count: Int,
-  auto_rebuild: Bool = false,  // Whether a server with no local writes is rebuilt unasked.
-} where 1 <= acks < is_promotable.size and monitor_count >= 1 and is_promotable[0]
+  auto_rebuild: Bool = false,      // Whether a server with no local writes is rebuilt unasked.
+  preferred: List<ServerId> = [],  // The successors that an operator would like, best first.
+}
+  where 1 <= acks < is_promotable.size
+    and monitor_count >= 1
+    and is_promotable[0]
+    and preferred.all(server => server < is_promotable.size)
 
 pub fn Layout.server_count(self) -> Int { @is_promotable.size }
 

@@ -79,10 +79,11 @@ fn split_lines(text: Str) -> List<Line> {
     words: List<Text> = content.cut('#').0.words().map(word => Text(word))
     keyword = words.first() else continue
     line = Line { number: index + 1, keyword, words: copy words[1..] }
-    if keyword is not "servers" | "monitors" | "never-promote" | "acks" | "auto-rebuild" | "at"
-        | "end" {
+    if keyword is not "servers" | "monitors" | "never-promote" | "prefer" | "acks" | "auto-rebuild"
+        | "at" | "end" {
       fail line.mistake(
-        "expected servers, monitors, never-promote, acks, auto-rebuild, at or end, not {keyword}"
+        "expected servers, monitors, never-promote, prefer, acks, auto-rebuild, at or end, "
+          + "not {keyword}"
       )
     }
 
@@ -153,7 +154,20 @@ fn parse_layout(lines: [Line], names: Names) -> Layout {
     acks,
     monitor_count: names.monitors.size,
     auto_rebuild: auto_rebuild is not none,
+    preferred: parse_preferred(lines, names),
   }
+}
+
+fn parse_preferred(lines: [Line], names: Names) -> List<ServerId> {
+  line = only_line(lines, "prefer") else return []
+  if line.words.is_empty() { fail line.mistake("expected at least 1 name") }
+
+  var preferred = Set<ServerId>()
+  for name in line.words {
+    if not preferred.add(line.server(names, name)) { fail line.mistake("{name} is named twice") }
+  }
+
+  preferred.keys()
 }
 
 fn Line.action(self, names: Names) -> Action {

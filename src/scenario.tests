@@ -24,6 +24,8 @@ expect action_of("repeat 0%") == :repeat(0)
 expect action_of("delay 1ms 1.5s") == :delay(1ms, 1.5s)
 expect parse("{header}end 3s").end == 3s
 expect parse("auto-rebuild  # all night\n{header}").layout.auto_rebuild
+expect parse("prefer c a b\n{header}").layout.preferred == [2, 0, 1]
+expect parse("{header}prefer c\nnever-promote c").layout.preferred == [2]
 
 fn refusal(text: Str) -> Text {
   _ = parse(text) catch mistake { return "{mistake.line_number else 0}: {mistake.problem}" }
@@ -58,9 +60,21 @@ test "a mistake is refused, with its line" {
   expect refusal("{header}at 1s delay 2s 1s") == "3: the shortest delay has to come first"
 }
 
+test "a mistake in the preferred successors is refused" {
+  expect refusal("{header}prefer  # nobody") == "3: expected at least 1 name"
+  expect refusal("{header}prefer c b c") == "3: c is named twice"
+  expect refusal("{header}prefer c m") == "3: m is a monitor, not a server"
+  expect refusal("{header}prefer c z") == "3: nothing is named z"
+  expect refusal("{header}prefer c\nprefer b") == "4: there's already a line for prefer"
+  expect refusal("{header}favor c")
+    == "3: expected servers, monitors, never-promote, prefer, acks, auto-rebuild, at or end, "
+      + "not favor"
+}
+
 test "damaged text is read or refused, with no panic" (position: u8, replacement: Text) {
   text =
     "{header}never-promote c\nacks 2\nat 1s delay 1ms 2ms\nat 2s lose 5%\nat 3s isolate a b\nend 9s"
+      + "\nprefer b a"
   at = Int(position) % text.size
   _ = refusal(text[..at] + replacement + text[at + 1..])
 }
