@@ -40,16 +40,29 @@ pub fn decide(layout: Layout, reports: [Report?]) -> Decision {
   claim (result is :too_few_barred) == (reports.count(report => report is none) >= 1 + layout.acks)
   claim if result is :promote(plan) { is_sound(plan, layout, reports) }
 
-  // The successor is fit, and any other fit server has more gaps, or as many and is listed later.
+  // The successor is fit, whatever an operator prefers.
   claim if result is :promote(plan) {
-    plan.successor < reports.size
-      and is_fit(layout, reports, plan.successor, plan.history)
-      and every other in 0..reports.size {
-        if is_fit(layout, reports, other, plan.history) {
-          (gap_count(reports[plan.successor], plan.history), plan.successor)
-            <= (gap_count(reports[other], plan.history), other)
-        }
+    plan.successor < reports.size and is_fit(layout, reports, plan.successor, plan.history)
+  }
+
+  // A preferred server that's fit only loses to one that's earlier on the line.
+  claim if result is :promote(plan) {
+    every place, server in layout.preferred {
+      if is_fit(layout, reports, server, plan.history) {
+        layout.preferred[..place + 1].has(plan.successor)
       }
+    }
+  }
+
+  // If the successor isn't preferred, any other fit server has more gaps, or as many and is listed
+  // later.
+  claim if result is :promote(plan) and not layout.preferred.has(plan.successor) {
+    every other in 0..reports.size {
+      if is_fit(layout, reports, other, plan.history) {
+        (gap_count(reports[plan.successor], plan.history), plan.successor)
+          <= (gap_count(reports[other], plan.history), other)
+      }
+    }
   }
 
   claim if result is :nobody_fit {
@@ -59,6 +72,12 @@ pub fn decide(layout: Layout, reports: [Report?]) -> Decision {
   if barred_count(reports) < layout.bar_quorum() { return :too_few_barred }
 
   history = history_of(reports)
+  for server in layout.preferred {
+    if standing_of(reports[server], layout.is_promotable[server], history) is :fit(_) {
+      return :promote(Plan { successor: server, history })
+    }
+  }
+
   var best: ServerId? = none, fewest_missing = 0
   for server, report in reports {
     invariant if best is some(chosen) {

@@ -41,3 +41,26 @@ test "a write that an earlier failover abandoned stays abandoned" {
   expect standing_of(reports[0], true, set_of([1]))
     == :has_strays(Strays { local_writes: 0, abandoned: set_of([2]) })
 }
+
+fn preferring(preferred: [ServerId]) -> Layout { Layout { ..layout_of(4, acks: 2), preferred } }
+
+test "the earliest preferred server that has answered succeeds, however many gaps it has" {
+  reports = [none, holding([1, 2]), holding([1]), holding([])]
+  expect decide(preferring([3, 2]), reports) == promotes(3, [1, 2])
+  expect decide(preferring([0, 2, 3]), reports) == promotes(2, [1, 2])
+  expect decide(preferring([0]), reports) == promotes(1, [1, 2])
+}
+
+test "a preferred server is passed over if it's never promotable or has strays" {
+  current = holding([1], reign_epoch: 1)
+  unfit = each(holding([1], reign_epoch: 1, local_writes: 1), holding([1, 2]))
+  expect decide(preferring([3, 2]), [none, current, current, unfit]) == promotes(2, [1])
+  expect decide(preferring([3]), [none, current, current, unfit]) == promotes(1, [1])
+
+  layout = Layout { ..preferring([3, 2]), is_promotable: [true, true, true, false] }
+  expect decide(layout, [none, current, current, current]) == promotes(2, [1])
+}
+
+test "a preferred server isn't chosen until enough are barred" {
+  expect decide(preferring([3]), [none, none, none, holding([1])]) == :too_few_barred
+}

@@ -95,11 +95,16 @@ fn choice(run: Simulation, primary: Server) -> Text {
   epoch = primary.reign.epoch
   if epoch == 0 { return "Nobody was promoted.\n" }
 
+  reason = if run.scenario.layout.preferred.has(primary.id) {
+    "it's preferred"
+  } else {
+    "the first fit server with the fewest gaps"
+  }
+
   for entry in run.timeline {
     :event(leader, :chose(chosen, standings)) = entry.happening else continue
     if chosen != primary.reign { continue }
-    return "{run.scenario.names.of(leader)} chose {name(run, primary)} in epoch {epoch}, as the "
-      + "first fit server with the fewest gaps:\n"
+    return "{run.scenario.names.of(leader)} chose {name(run, primary)} in epoch {epoch}, as {reason}:\n"
       + indented(narration.describe_standings(standings, run.scenario.names.servers))
   }
 

@@ -25,6 +25,12 @@ test "a failover's result is shown with its reasons" {
     """
 }
 
+test "the reasons say that a server is preferred only if the chosen one is" {
+  faults = "{each("never-promote b", "at 0s stray b")}\nat 1s crash a\nend 4s\n"
+  expect after("{faults}prefer b c").contains("m chose c in epoch 1, as it's preferred:\n")
+  expect after("{faults}prefer b") == after(faults)
+}
+
 test "the count includes what a primary acknowledged before it was restarted" {
   text = "servers a b c\nmonitors x y z\nat 1s crash a\nat 5s restart a\nend 6s"
   expect describe(simulation.run(scenario.parse(text), 1))
