@@ -100,8 +100,17 @@ pub fn Failover.tick(
 ) -> List<Message> {
   claim every message in result { @may_send(message) }
 
+  // It chooses as soon as it can, but waits for slow servers unless it has the first preference.
+  claim if old @plan is none {
+    (@plan is not none)
+      == (succession.decide(@layout, @reports) is :promote(plan)
+        and (now - @started >= grace
+          or not @reports.any(report => report is none)
+          or @layout.preferred.get(0) == plan.successor))
+  }
+
   has_waited = now - @started >= grace or @reports.all(report => report is not none)
-  if @plan is none and has_waited { @choose(edit log) }
+  if @plan is none and (has_waited or @can_choose_favorite()) { @choose(edit log) }
 
   plan = @plan else return @bars()
   if not @missing.is_empty() { return @fetches() }
@@ -123,6 +132,13 @@ pub fn Failover.holdup(self) -> Holdup {
     :nobody_fit => :nobody_fit(@standings())
     :promote(_) => :still_collecting
   }
+}
+
+// Whether the first preferred server would be chosen now. An answer from it isn't enough: if it's
+// passed over, a slow server may still be the best successor.
+fn Failover.can_choose_favorite(self) -> Bool {
+  favorite = @layout.preferred.first() else return false
+  succession.decide(@layout, @reports) is :promote(plan) and plan.successor == favorite
 }
 
 fn Failover.choose(edit self, edit log: List<Event>) {

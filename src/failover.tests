@@ -60,3 +60,40 @@ test "it asks every donor for the gaps, for as long as any is missing" {
   failover.note_supply(1, set_of([3]), edit log)
   expect failover.tick(each(1s, 1h), grace, edit log) == [:to_server(2, :fetch(0, set_of([4])))]
 }
+
+// A failover among four servers, of which two have to be barred.
+fn preferring(preferred: [ServerId], is_last_promotable: Bool = true) -> Failover {
+  is_promotable: List<Bool> = [true, true, true, is_last_promotable]
+  Failover(0, Layout { ..layout_of(4, acks: 2), is_promotable, preferred }, 1, 0s)
+}
+
+fn Failover.choice_at(edit self, now: Duration) -> ServerId? {
+  var log = List<Event>()
+  _ = @tick(now, grace, edit log)
+  @plan?.successor
+}
+
+test "it doesn't wait for slow servers once the first preferred one has answered" {
+  var failover = preferring([3, 2]), log = List<Event>()
+  for server in 1..=2 { failover.note_report(server, 1, holding([1]), edit log) }
+  expect failover.choice_at(100ms) is none
+  failover.note_report(3, 1, holding([]), edit log)
+  expect failover.choice_at(200ms) == 3 and failover.holdup() == :gaps_unfilled(set_of([1]))
+}
+
+test "it still waits until enough are barred" {
+  var failover = preferring([3]), log = List<Event>()
+  failover.note_report(3, 1, holding([1]), edit log)
+  expect failover.choice_at(100ms) is none
+  failover.note_report(1, 1, holding([1]), edit log)
+  expect failover.choice_at(200ms) == 3
+}
+
+test "it waits as usual if the first preferred server is passed over" {
+  (is_promotable, local_writes) = each((false, 0), (true, 1))
+  var failover = preferring([3, 2], is_promotable), log = List<Event>()
+  failover.note_report(3, 1, Report { ..holding([1]), local_writes }, edit log)
+  for server in 1..=2 { failover.note_report(server, 1, holding([1]), edit log) }
+  expect failover.choice_at(299ms) is none
+  expect failover.choice_at(300ms) == 2
+}

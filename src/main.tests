@@ -23,6 +23,8 @@ test "each way to be refused" with scenarios {
       == CommandResult { exit_code: 1, stderr: "jury: line 5: nothing is named z\n" }
     expect run_command("run -")
       == CommandResult { exit_code: 1, stderr: "jury: there's no line that lists the servers\n" }
+    expect run_command("run -", input: "servers a b c\nmonitors x y z\nprefer c x\n")
+      == CommandResult { exit_code: 1, stderr: "jury: line 3: x is a monitor, not a server\n" }
     expect run_command("run x")
       == CommandResult { exit_code: 2, stderr: "jury: \"x\": no such file or folder\n" }
     expect run_command("run crash --seed x").exit_code == 2
@@ -659,6 +661,159 @@ test "a preferred server that comes back is a replica like any other" with scena
 
       Acknowledged: 88 writes (e0:1-19 e1:1-69). b holds them all.
       The last was at 5.960s, and the longest pause before then was 1.600s.
+
+      """
+  })
+}
+
+test "the first preferred server is chosen at the tick after it answers" with scenarios {
+  with_tool(() => {
+    text = """
+      servers a b c
+      monitors x y z
+      prefer c b
+      at 0s delay 5ms 5ms
+      at 1s crash a
+      end 3s
+      """
+    expect output_for(text) == """
+      0.000s  *  messages take 5ms to 5ms
+      1.000s  *  a crashes
+      2.000s  x  votes that a is down: it hasn't answered for 1s
+      2.000s  y  votes that a is down: it hasn't answered for 1s
+      2.000s  z  votes that a is down: it hasn't answered for 1s
+      2.100s  x  stands for epoch 1: 3 of 3 monitors say a is down
+      2.200s  x  is elected to lead epoch 1, by 3 of 3
+      2.210s  x  has barred b, which holds e0:1-19
+      2.210s  x  has barred c, which holds e0:1-19
+      2.300s  x  chooses c, with 2 barred and 2 needed
+                   a: didn't answer in time
+                   b: fit, lacking nothing
+                   c: fit, lacking nothing
+      2.305s  c  is promoted in epoch 1, holding e0:1-19
+      2.425s  b  is rewired beneath c
+
+      Topology at 3.000s
+      c     e0:1-19 e1:1-13  primary in epoch 1
+      └─ b  e0:1-19 e1:1-13  replica
+      a     e0:1-19          former primary, which hasn't heard of the failover; down
+
+      x chose c in epoch 1, as it's preferred:
+        a: didn't answer in time
+        b: fit, lacking nothing
+        c: fit, lacking nothing
+
+      Acknowledged: 32 writes (e0:1-19 e1:1-13). c holds them all.
+      The last was at 2.960s, and the longest pause before then was 1.500s.
+
+      """
+  })
+}
+
+test "a preferred server's gaps are fetched as usual" with scenarios {
+  with_tool(() => {
+    text = """
+      servers a b c
+      monitors x y z
+      prefer c
+      at 0s delay 5ms 5ms
+      at 500ms cut a c
+      at 1s crash a
+      end 3s
+      """
+    expect output_for(text) == """
+      0.000s  *  messages take 5ms to 5ms
+      0.500s  *  the link between a and c is cut
+      1.000s  *  a crashes
+      2.000s  x  votes that a is down: it hasn't answered for 1s
+      2.000s  y  votes that a is down: it hasn't answered for 1s
+      2.000s  z  votes that a is down: it hasn't answered for 1s
+      2.100s  x  stands for epoch 1: 3 of 3 monitors say a is down
+      2.200s  x  is elected to lead epoch 1, by 3 of 3
+      2.210s  x  has barred b, which holds e0:1-19
+      2.210s  x  has barred c, which holds e0:1-9
+      2.300s  x  chooses c, with 2 barred and 2 needed
+                   a: didn't answer in time
+                   b: fit, lacking nothing
+                   c: fit, lacking e0:10-19
+      2.310s  x  fetches e0:10-19 from b
+      2.405s  c  is promoted in epoch 1, holding e0:1-19
+      2.525s  b  is rewired beneath c
+
+      Topology at 3.000s
+      c     e0:1-19 e1:1-11  primary in epoch 1
+      └─ b  e0:1-19 e1:3-11  replica
+      a     e0:1-19          former primary, which hasn't heard of the failover; down
+
+      x chose c in epoch 1, as it's preferred:
+        a: didn't answer in time
+        b: fit, lacking nothing
+        c: fit, lacking e0:10-19
+
+      Acknowledged: 28 writes (e0:1-19 e1:3-11). c holds them all.
+      The last was at 2.960s, and the longest pause before then was 1.600s.
+
+      """
+  })
+}
+
+test "a preference applies to every failover, and may name the first primary" with scenarios {
+  with_tool(() => {
+    text = """
+      servers a b c
+      monitors x y z
+      prefer a c
+      at 0s delay 5ms 5ms
+      at 1s crash a
+      at 3s restart a
+      at 4s crash c
+      end 6s
+      """
+    expect output_for(text) == """
+      0.000s  *  messages take 5ms to 5ms
+      1.000s  *  a crashes
+      2.000s  x  votes that a is down: it hasn't answered for 1s
+      2.000s  y  votes that a is down: it hasn't answered for 1s
+      2.000s  z  votes that a is down: it hasn't answered for 1s
+      2.100s  x  stands for epoch 1: 3 of 3 monitors say a is down
+      2.200s  x  is elected to lead epoch 1, by 3 of 3
+      2.210s  x  has barred b, which holds e0:1-19
+      2.210s  x  has barred c, which holds e0:1-19
+      2.500s  x  chooses c, with 2 barred and 2 needed
+                   a: didn't answer in time
+                   b: fit, lacking nothing
+                   c: fit, lacking nothing
+      2.505s  c  is promoted in epoch 1, holding e0:1-19
+      2.625s  b  is rewired beneath c
+      3.000s  *  a restarts
+      3.025s  a  is rewired beneath c
+      4.000s  *  c crashes
+      5.000s  x  votes that c is down: it hasn't answered for 1s
+      5.000s  y  votes that c is down: it hasn't answered for 1s
+      5.000s  z  votes that c is down: it hasn't answered for 1s
+      5.100s  y  stands for epoch 2: 3 of 3 monitors say c is down
+      5.200s  y  is elected to lead epoch 2, by 3 of 3
+      5.210s  y  has barred a, which holds e0:1-19 e1:1-29
+      5.210s  y  has barred b, which holds e0:1-19 e1:1-29
+      5.300s  y  chooses a, with 2 barred and 2 needed
+                   a: fit, lacking nothing
+                   b: fit, lacking nothing
+                   c: didn't answer in time
+      5.305s  a  is promoted in epoch 2, holding e0:1-19 e1:1-29
+      5.325s  b  is rewired beneath a
+
+      Topology at 6.000s
+      a     e0:1-19 e1:1-29 e2:1-13  primary in epoch 2
+      └─ b  e0:1-19 e1:1-29 e2:1-13  replica
+      c     e0:1-19 e1:1-29          former primary, which hasn't heard of the failover; down
+
+      y chose a in epoch 2, as it's preferred:
+        a: fit, lacking nothing
+        b: fit, lacking nothing
+        c: didn't answer in time
+
+      Acknowledged: 61 writes (e0:1-19 e1:1-29 e2:1-13). a holds them all.
+      The last was at 5.960s, and the longest pause before then was 1.700s.
 
       """
   })
