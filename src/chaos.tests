@@ -1,12 +1,14 @@
 import ./audit { Audit }
+import ./helpers { random_preference }
 import ./scenario
-import ./simulation { Simulation }
+import ./simulation { Entry, Simulation }
 import ./topology
 
 // Plays a made-up scenario, with any lines that an operator adds, and audits it as it goes.
 fn survive(seed: Int, operator_lines: Str = "") -> Simulation {
   var run = Simulation(scenario.parse(write_scenario(seed) + operator_lines), seed)
-  var audit = Audit(run.cluster, has_operator: not operator_lines.is_empty())
+  has_operator = run.scenario.cues.any(cue => cue.action is :rebuild(_))
+  var audit = Audit(run.cluster, has_operator)
   while run.now < run.scenario.end {
     run.run_until(min(run.now + 250ms, run.scenario.end))
     audit.check(run.cluster)
@@ -85,6 +87,50 @@ test "rebuilds keep the rules under random faults, and bring back every server i
   }
 
   expect rebuilds >= 100
+}
+
+fn random_prefer_line(seed: Int) -> Text {
+  var rng = random.new(seed)
+  servers = scenario.parse(write_scenario(seed)).names.servers
+  "prefer {random_preference(edit rng, servers).join(" ")}\n"
+}
+
+test "preferences keep the rules under random faults, and each choice follows them" {
+  set_time_limit(120s)
+  var honored = 0, passed_over = 0
+  for seed in 0..100 {
+    rebuilds = if seed % 3 == 0 { random_rebuilds(seed) } else { "" }
+    run = survive(seed, random_prefer_line(seed) + rebuilds)
+    for entry in run.timeline {
+      :event(_, :chose(reign, standings)) = entry.happening else continue
+      answered = run.scenario.layout.preferred.filter(server => standings[server] is not :unheard)
+      best = answered.first_where(server => standings[server] is :fit(_)) else continue
+      expect reign.primary == best
+      if best == answered[0] { honored += 1 } else { passed_over += 1 }
+    }
+  }
+
+  expect honored >= 50 and passed_over >= 20
+}
+
+fn timeline_before_choice(text: Str, seed: Int) -> List<Entry> {
+  timeline = simulation.run(scenario.parse(text), seed).timeline
+  choice = timeline.find_where(entry => entry.happening is :event(_, :chose(_, _)))
+  timeline[..(choice else timeline.size)]
+}
+
+test "a preference changes nothing until a leader chooses a successor" {
+  set_time_limit(120s)
+  for seed in 0..50 {
+    text = write_scenario(seed)
+    plain = timeline_before_choice(text, seed)
+    preferring = timeline_before_choice(text + random_prefer_line(seed), seed)
+    expect plain.first_items(preferring.size) == preferring
+
+    // It can only bring the choice forward, in a failover that was under way.
+    expect preferring == plain
+      or preferring.any(entry => entry.happening is :event(_, :barred(_, _)))
+  }
 }
 
 test "any seed makes a valid scenario" (seed: Int) {

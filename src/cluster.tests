@@ -1,6 +1,6 @@
 import random
 import ./audit { Audit, members }
-import ./helpers { layout_of, set_of }
+import ./helpers { layout_of, random_preference, set_of }
 
 fn Cluster.step(edit self, step: Step, now: Duration = 0s) {
   var log = List<Event>()
@@ -35,12 +35,15 @@ data Upheaval { promotions: Int, quarantines: Int }
 // Runs the nodes in a random order. Messages to the nodes that are cut off pile up, and arrive much
 // later, out of order and repeated. Then the faults end. Returns how many promotions there were
 // before that, and how many servers had quarantined a primary's writes.
-fn run_hostile(seed: Int, has_rebuilds: Bool = false) -> Upheaval {
+fn run_hostile(seed: Int, has_rebuilds: Bool = false, has_preference: Bool = false) -> Upheaval {
   var rng = random.new(seed)
   count = rng.between(2, 6)
   var layout = layout_of(count, acks: rng.between(1, count - 1), monitors: rng.between(1, 4))
   layout.is_promotable[rng.between(1, count - 1)] = rng.chance(0.5)
   layout.auto_rebuild = has_rebuilds and rng.chance(0.5)
+  if has_preference {
+    layout.preferred = random_preference(edit rng, List.filled_by(count, id => ServerId(id)))
+  }
 
   var cluster = Cluster(layout), audit = Audit(cluster, has_operator: has_rebuilds)
   var reigns = Set<Int>(), now = 0s
@@ -163,4 +166,10 @@ test "the same holds with rebuilds among the faults, and each request is met onc
   set_time_limit(120s)
   runs = List.filled_by(300, seed => run_hostile(seed, has_rebuilds: true))
   expect runs.count(run => run.promotions >= 3 and run.quarantines > 0) >= 30
+}
+
+test "the same holds with preferred successors" {
+  set_time_limit(120s)
+  runs = List.filled_by(300, seed => run_hostile(seed, seed % 2 == 0, has_preference: true))
+  expect runs.count(run => run.promotions >= 3) >= 50
 }

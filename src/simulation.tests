@@ -326,3 +326,29 @@ test "with auto-rebuild, a quick failover on an uneven network doesn't stall the
   // Without it, most of these do.
   expect stalls > 10
 }
+
+test "a preference alone never disturbs a healthy primary" {
+  faults = each("", "at 1s cut db1 m1", "at 1s crash db3\nat 3s restart db3")
+  run = play("{three}prefer db3 db2\n{faults}\nend 6s")
+  expect run.shape() == "1 1 1" and not run.has_event(event => event is :stood(_, _, _))
+  expect run.acknowledged_by(1) == "e0:1-119"
+}
+
+test "a preferred server's answer isn't enough while the old primary keeps enough replicas" {
+  run = play("{five}prefer db5\nat 1s isolate db1 db2 db3\nend 10s")
+  expect run.shape() == "1 1 1 barred barred" and run.acknowledged_by(1) == "e0:1-199"
+}
+
+test "a preferred server that dies at any point in a failover doesn't hold up the next" {
+  at = 2s + 50ms * each(0..16)
+  run = play("{five}prefer db5 db4\nat 1s crash db1\nat {at} crash db5\nend 7s")
+  expect run.shape() == "down 4 4 4 down"
+}
+
+test "a failover with a preference finishes, and stays finished, at any delay up to 1s" {
+  set_time_limit(120s)
+  for seed in 0..60 {
+    line = ["prefer c", "prefer b c", "prefer a c"][seed % 3]
+    expect keeps_writing("{line}\n{slow_failover(seed)}", 40s, seed)
+  }
+}

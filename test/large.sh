@@ -26,3 +26,14 @@ grep -q 'b holds them all' out
 [ "$(grep -c 'is rebuilt beneath db2, and quarantines 1 stray local write$' out)" = 250 ]
 [ "$(grep -c '^  db[0-9]*: 1 stray local write$' out)" = 250 ]
 tail -n 1 out | grep -q '^The last was at 4\.9'
+
+# Every server is preferred, last first, and the best 249 are passed over.
+{
+  cat wide
+  echo "prefer $(seq -f 'db%g' -s ' ' 500 -1 1)"
+  echo "never-promote $(seq -f 'db%g' -s ' ' 252 500)"
+} > preferences
+"$PROGRAM" run preferences > out
+grep -q "chose db251 in epoch 1, as it's preferred:$" out
+[ "$(grep -c 'is rewired beneath db251$' out)" = 498 ]
+grep -q 'db251 holds them all' out
