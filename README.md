@@ -45,6 +45,7 @@ Lines may come in any order, and `#` starts a comment. A node is a server or a m
 | `servers db1 db2 db3` | Required. The first is the primary. |
 | `monitors m1 m2 m3` | Required. |
 | `never-promote db3` | Replicas that may never be the primary. |
+| `prefer db3 db2` | The servers that you'd like as the next primary, best first. |
 | `acks 2` | How many replicas must store a write before it's acknowledged. The default is 1. A failover has to bar all but this many of the servers. |
 | `at 1s crash db1`, `at 2s restart db1` | Stops or starts a node. |
 | `at 1s cut db1 m1`, `at 2s mend db1 m1` | Breaks or mends one link, both ways. |
@@ -55,6 +56,21 @@ Lines may come in any order, and `#` starts a comment. A node is a server or a m
 | `at 0s lose 10%`, `at 0s repeat 5%` | The share of messages that are lost, or arrive twice. |
 | `at 0s delay 1ms 80ms` | How long messages take. The default is 1ms to 10ms. |
 | `end 10s` | When to stop. The default is 10s after the last action. |
+
+## Preferring a successor
+A leader normally chooses the fit server with the fewest gaps. With `prefer c b`, it chooses the earliest
+on that line that has answered and is fit, however many gaps it has to fetch:
+
+    x chose c in epoch 1, as it's preferred:
+      a: didn't answer in time
+      b: fit, lacking nothing
+      c: fit, lacking e0:10-19
+
+A preferred server is still passed over if it's never promotable or has strays. Once the first on the
+line has answered and is fit, and enough servers are barred, the leader doesn't wait for slow ones.
+
+The line applies to every failover, and may name the first primary. It never starts a failover, so a
+preferred server that comes back is a replica like any other.
 
 ## Rebuilding a server
 A rebuild makes a server a replica again, and moves its strays to a *quarantine* for a person to look
@@ -81,7 +97,10 @@ down never hears it. With `auto-rebuild`, only a server with local writes needs 
   a quick network, and 15s at the limit.
 - A quick failover doesn't wait longer for slow servers. So when delays vary widely, as with
   `delay 1ms 1s`, a running primary is often set aside, which stalls a cluster that has no server to
-  spare. The remedy is `auto-rebuild`.
+  spare. As `prefer` can cut the wait to 100ms, with it that happens even at `delay 1ms 80ms`. The remedy
+  is `auto-rebuild`.
+- A successor that most monitors can't reach is voted down in turn. If it's preferred, it's chosen again
+  whenever it answers a leader, so failovers can repeat for as long as those links are cut.
 - A rebuild needs a primary, so it can't help a cluster in which no server is fit to be one.
 - Runs with thousands of failovers are slow, and print a lot, as each transaction set lists every epoch.
 
@@ -110,8 +129,11 @@ disk and a monitor's votes survive a crash. A transaction is only its id, with n
 - **A monitor only votes while it suspects the primary,** both that it's down and in an election. It only
   stands once it has counted a majority of different monitors' votes against that primary. When it
   should suspect it, and how long a vote lasts, are only tested.
-- **Given enough reports, a fit server is chosen if there is one.** No other fit one has fewer gaps, and a
-  tie goes to the first that's listed. Counting those gaps, and how long a leader waits, are only tested.
+- **Given enough reports, a fit server is chosen if there is one.** It's the earliest fit one on the
+  `prefer` line. If none there is fit, no other fit one has fewer gaps, and a tie goes to the first that's
+  listed. Counting those gaps is only tested.
+- **A leader only cuts its wait short for the first preferred server,** or if every server has answered.
+  It then chooses at the first tick that it can. How long the wait is otherwise is only tested.
 
 The proofs rule out harm, and don't show that a failover ever finishes. They stop at the nodes and their
 messages: who is down or cut off is up to the simulation.
@@ -124,6 +146,8 @@ messages: who is down or cut off is up to the simulation.
   majority. That's tried on 200 random scenarios, with delays of up to 1s.
 - That a rebuild happens when it's due, and that the server then catches up. That's tried on hand-written
   faults, 100 random scenarios and 300 more runs in a hostile order.
+- That a preference changes nothing until a leader chooses, and that the cluster still recovers with one.
+  That's tried on hand-written faults, 160 random scenarios and 300 more runs in a hostile order.
 - The timers, and the order in which monitors stand.
 - The simulated network, and that a node which is down does nothing.
 - Reading a scenario, and all that's printed.
