@@ -146,8 +146,8 @@ messages: who is down or cut off is up to the simulation.
   majority. That's tried on 200 random scenarios, with delays of up to 1s.
 - That a rebuild happens when it's due, and that the server then catches up. That's tried on hand-written
   faults, 100 random scenarios and 300 more runs in a hostile order.
-- That a preference changes nothing until a leader chooses, and that the cluster still recovers with one.
-  That's tried on hand-written faults, 160 random scenarios and 300 more runs in a hostile order.
+- That the cluster recovers with a preference too. That's tried on hand-written faults, 160 random scenarios
+  and 300 more runs in a hostile order. On 50 scenarios, it changes nothing until a leader chooses.
 - The timers, and the order in which monitors stand.
 - The simulated network, and that a node which is down does nothing.
 - Reading a scenario, and all that's printed.
