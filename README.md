@@ -109,6 +109,9 @@ These hold for the nodes that the command runs, in a cluster of any size, whatev
 whenever they restart, and however messages are lost, delayed or repeated. They take it that a server's
 disk and a monitor's votes survive a crash. A transaction is only its id, with no rows.
 
+A server's *strays* are its local writes, and any old primary's writes that a failover leaves out. It's
+*fit* if its answer to the leader shows no strays, and it isn't marked never promotable.
+
 - **No acknowledged write is lost.** The server that's shown as the primary holds it, and so does each
   later primary and each replica that has joined one. No step or fault takes an acknowledgment back.
 - **A server only holds writes that reached it.** A write starts at its epoch's primary, and spreads only
@@ -117,23 +120,29 @@ disk and a monitor's votes survive a crash. A transaction is only its id, with n
 - **Promotion waits for barring.** Once a server is promoted, too few still listen to any earlier
   primary to acknowledge a new write of its.
 - **A never-promotable replica is never the primary.**
-- **A server with strays is never promoted,** and only joins a new primary by being rebuilt.
+- **A server with strays is never promoted,** and only joins a new primary by being rebuilt. But each
+  failover decides afresh which unacknowledged writes to leave out. So a server that one failover set
+  aside for such writes may be promoted by a later one, and bring them back.
 - **No acknowledged write is ever quarantined,** whether it's acknowledged before the rebuild or after.
 - **Nothing is erased.** Every write that a server ever had, local or not, it still holds or has in
-  quarantine. Only a rebuild moves one there, and the quarantine only grows. Local writes are only a count.
+  quarantine. Only a rebuild moves one there, and the quarantine only grows. Local writes have no ids,
+  so it's their number that's kept.
 - **A rebuild needs an operator's request,** or else `auto-rebuild` and no local writes. It quarantines
   just the strays, and never happens beneath a primary that the server is barred from, or by its own
   promotion. That it happens when it's due is only tested.
 - **A failover needs a majority.** No server is barred, promoted or rewired in an epoch unless a majority
   elected a leader for it, and no epoch has two primaries.
-- **A monitor only votes while it suspects the primary,** both that it's down and in an election. It only
-  stands once it has counted a majority of different monitors' votes against that primary. When it
-  should suspect it, and how long a vote lasts, are only tested.
-- **Given enough reports, a fit server is chosen if there is one.** It's the earliest fit one on the
-  `prefer` line. If none there is fit, no other fit one has fewer gaps, and a tie goes to the first that's
-  listed. Counting those gaps is only tested.
-- **A leader only cuts its wait short for the first preferred server,** or if every server has answered.
-  It then chooses at the first tick that it can. How long the wait is otherwise is only tested.
+- **A monitor only votes while it suspects the primary.** That goes for voting it down, and for electing
+  a leader. It only stands for election once a majority of the monitors have voted that primary down.
+  When it should suspect the primary, and how long a vote lasts, are only tested.
+- **Once enough servers are barred, a fit one is chosen if there is one.** It's the earliest fit server on
+  the `prefer` line. If none there is fit, it's the fit server with the fewest gaps, and a tie goes to the
+  first on the `servers` line. Counting those gaps is only tested.
+- **A leader only stops waiting early to choose the first preferred server,** or if every server has
+  answered. How long it waits otherwise is only tested.
+
+Those last two go by the answers that the leader has recorded. That it records each answer that comes in
+time, and acts on them at its next tick, is only tested.
 
 The proofs rule out harm, and don't show that a failover ever finishes. They stop at the nodes and their
 messages: who is down or cut off is up to the simulation.
