@@ -51,3 +51,63 @@ README.md or NOTES.md names each of these gaps, and each could hurt a user. All 
 
 The open question in NOTES.md costs little on a quick network: with `prefer c b; never-promote c;
 at 1s crash a`, b is chosen 200ms later than with `prefer b`.
+
+## 2027-01-07, a second review, at 6d47568
+Three small bugs: two wrong reasons, and an exit code. I found no lost write, wrong choice or panic.
+The code is as the first review saw it, so that review's bug still stands.
+
+### What I tried
+- 6,000 random scenarios without `prefer`, and 500 seeds of `chaos`, against the build from before the
+  ticket (b3d13f4). All print the same.
+- 12,000 random scenarios, each with its lines shuffled and commented, and each stopped just after up to
+  three of its events. A separate script checked the reason for an unfinished failover against the timeline.
+- 5,000 with lasting cuts and 3 to 13 monitors, of which one could finish. All promoted a server.
+- 4,000 whose only fault is a changing delay of up to 1s.
+- 24h with loss, repeats or no primary, 1,000 servers, 201 monitors and 100,000 actions. The slowest took 22s.
+- Odd times and numbers, an escape in a name, a link, a pipe, a name that isn't UTF-8, and closed streams.
+
+### Bugs
+**1. The report explains an outage by a failover from an earlier one, which ended long before.**
+
+    servers a b c; monitors x y z; at 1s isolate x y z; at 4.15s crash y; at 4.15s heal
+    at 10m crash x; at 10m crash a
+
+- *Right answer:* only that a is down and 1 of 3 monitors is running. Epoch 1 barred nobody and was given up
+  at 4.1s, and a then served for ten minutes. With `end 10m` in place of the second line, the report rightly
+  has no unfinished failover.
+- *What it did:* on each of 100 seeds, it first says "The failover of epoch 1 is unfinished: with 0 barred
+  and 2 needed, it can't rule out a write that the rest acknowledged." That points an operator at b and c,
+  which are running and reachable, and which no monitor has tried to bar since a crashed.
+
+**2. A leader is said to be waiting for slow servers when every server has answered.**
+
+    servers a b c; monitors x y z; at 1s isolate x y z; at 4s heal; end 8s
+
+- *Right answer:* x gives up because its turn ran out before it chose. The timeline shows that it had
+  barred all three servers by 4.013s, so none was slow.
+- *What it did:* on each of 100 seeds, "4.100s x gives up epoch 1: it's waiting a moment for slow servers".
+  With `end 4.05s`, the report gives the same reason, beneath three rows that all say barred.
+
+**3. Lost help text has the wrong exit code.** `tmp/main --help > /dev/full` exits with 101. README.md says
+3 if output was lost, which is what `tmp/main chaos > /dev/full` gives.
+
+### For the owner to decide
+README.md or NOTES.md names the rule behind each of these, and each could hurt a user.
+
+1. **Should a failover that can't finish be able to stop a working cluster?** `servers a b c d e;
+   monitors x y z; at 0s crash d; at 0s crash e; at 1s isolate x y z; at 2.2s heal; end 60s`. a and two
+   replicas are serving, and only the monitors are cut off, for 1.2s. On each of 100 seeds a leader then bars
+   all three, needs four, and nothing is acknowledged for as long as d and e are down. Without the
+   `isolate`, writes never stop.
+2. **Should one monitor depose a healthy primary because the network is slow?** `servers a b; monitors m;
+   at 0s delay 400ms 800ms; end 60s` has no other fault. Servers are barred on 98 of 100 seeds, and on 45
+   one is set aside and writes stall to the end. With three monitors, none is barred. Limits warns of
+   barring a healthy primary only beyond 1s each way, but here `delay 500ms 500ms` is enough for that.
+3. **Should a successor that no replica can reach stay the primary?** `servers a b c d; monitors x y z;
+   at 1s cut b c; at 1s cut b d; at 1s crash a; end 60s`. b is promoted and never gets a write
+   acknowledged, though c and d are fit and reach each other. The report says that writes are stalled,
+   but no line lets an operator ask for another failover, short of faulting b.
+4. **Should the quarantine say which of its writes are live again?** `servers a b c d; monitors x y z;
+   acks 3; auto-rebuild; at 1s isolate a d; at 4s crash d; at 4s heal; at 5s crash a; at 5s crash b;
+   at 5s crash c; at 5s restart d; at 8s restart a; at 8s restart b; at 8s restart c; end 12s`. It lists
+   e0:20-80 for a, while every server holds e0:20-79. Someone who replayed the list would make 60 writes twice.
