@@ -818,3 +818,139 @@ test "a preference applies to every failover, and may name the first primary" wi
       """
   })
 }
+
+test "monitors that reach too few servers leave a working cluster alone" with scenarios {
+  with_tool(() => {
+    text = """
+      servers a b c d e
+      monitors x y z
+      at 0s delay 5ms 5ms
+      at 0s crash d
+      at 0s crash e
+      at 1s isolate x y z
+      at 2.2s heal
+      end 8s
+      """
+    expect output_for(text) == """
+      0.000s  *  messages take 5ms to 5ms
+      0.000s  *  d crashes
+      0.000s  *  e crashes
+      1.000s  *  the network cuts off x, y, z
+      2.000s  x  votes that a is down: it hasn't answered for 1s
+      2.000s  y  votes that a is down: it hasn't answered for 1s
+      2.000s  z  votes that a is down: it hasn't answered for 1s
+      2.200s  *  every link is mended
+      2.300s  x  takes back its vote: a answers again
+      2.300s  y  takes back its vote: a answers again
+      2.300s  z  takes back its vote: a answers again
+
+      Topology at 8.000s
+      a     e0:1-159  primary in epoch 0
+      ├─ b  e0:1-159  replica
+      ├─ c  e0:1-159  replica
+      ├─ d  nothing   replica; down
+      └─ e  nothing   replica; down
+
+      Nobody was promoted.
+
+      Acknowledged: 159 writes (e0:1-159). a holds them all.
+      The last was at 7.960s, and the longest pause before then was 0.060s.
+
+      """
+  })
+}
+
+test "a monitor stands once enough servers answer it" with scenarios {
+  with_tool(() => {
+    text = """
+      servers a b c
+      monitors x y z
+      at 0s delay 5ms 5ms
+      at 500ms crash c
+      at 1s crash a
+      at 5s restart c
+      end 7s
+      """
+    expect output_for(text) == """
+      0.000s  *  messages take 5ms to 5ms
+      0.500s  *  c crashes
+      1.000s  *  a crashes
+      2.000s  x  votes that a is down: it hasn't answered for 1s
+      2.000s  y  votes that a is down: it hasn't answered for 1s
+      2.000s  z  votes that a is down: it hasn't answered for 1s
+      5.000s  *  c restarts
+      5.100s  x  stands for epoch 1: 3 of 3 monitors say a is down
+      5.200s  x  is elected to lead epoch 1, by 3 of 3
+      5.210s  x  has barred b, which holds e0:1-19
+      5.210s  x  has barred c, which holds e0:1-9
+      5.500s  x  chooses b, with 2 barred and 2 needed
+                   a: didn't answer in time
+                   b: fit, lacking nothing
+                   c: fit, lacking e0:10-19
+      5.505s  b  is promoted in epoch 1, holding e0:1-19
+      5.525s  c  is rewired beneath b
+
+      Topology at 7.000s
+      b     e0:1-19 e1:1-29  primary in epoch 1
+      └─ c  e0:1-19 e1:1-29  replica
+      a     e0:1-19          former primary, which hasn't heard of the failover; down
+
+      x chose b in epoch 1, as the first fit server with the fewest gaps:
+        a: didn't answer in time
+        b: fit, lacking nothing
+        c: fit, lacking e0:10-19
+
+      Acknowledged: 48 writes (e0:1-19 e1:1-29). b holds them all.
+      The last was at 6.960s, and the longest pause before then was 4.600s.
+
+      """
+  })
+}
+
+test "a monitor that can't reach the servers doesn't take a turn" with scenarios {
+  with_tool(() => {
+    text = """
+      servers a b c
+      monitors x y z
+      at 0s delay 5ms 5ms
+      at 1s crash x
+      at 1s cut y b
+      at 1s cut y c
+      at 1s crash a
+      end 5s
+      """
+    expect output_for(text) == """
+      0.000s  *  messages take 5ms to 5ms
+      1.000s  *  x crashes
+      1.000s  *  the link between y and b is cut
+      1.000s  *  the link between y and c is cut
+      1.000s  *  a crashes
+      2.000s  y  votes that a is down: it hasn't answered for 1s
+      2.000s  z  votes that a is down: it hasn't answered for 1s
+      2.700s  z  stands for epoch 1: 2 of 3 monitors say a is down
+      2.800s  z  is elected to lead epoch 1, by 2 of 3
+      2.810s  z  has barred b, which holds e0:1-19
+      2.810s  z  has barred c, which holds e0:1-19
+      3.100s  z  chooses b, with 2 barred and 2 needed
+                   a: didn't answer in time
+                   b: fit, lacking nothing
+                   c: fit, lacking nothing
+      3.105s  b  is promoted in epoch 1, holding e0:1-19
+      3.225s  c  is rewired beneath b
+
+      Topology at 5.000s
+      b     e0:1-19 e1:1-37  primary in epoch 1
+      └─ c  e0:1-19 e1:1-37  replica
+      a     e0:1-19          former primary, which hasn't heard of the failover; down
+
+      z chose b in epoch 1, as the first fit server with the fewest gaps:
+        a: didn't answer in time
+        b: fit, lacking nothing
+        c: fit, lacking nothing
+
+      Acknowledged: 56 writes (e0:1-19 e1:1-37). b holds them all.
+      The last was at 4.960s, and the longest pause before then was 2.300s.
+
+      """
+  })
+}
