@@ -1,6 +1,6 @@
 import random
 import ./audit { Audit }
-import ./helpers { set_of }
+import ./helpers { random_outage, set_of }
 
 const three = "servers db1 db2 db3\nmonitors m1 m2 m3\n"
 const five = "servers db1 db2 db3 db4 db5\nmonitors m1 m2 m3\nacks 2\n"
@@ -351,4 +351,76 @@ test "a failover with a preference finishes, and stays finished, at any delay up
     line = ["prefer c", "prefer b c", "prefer a c"][seed % 3]
     expect keeps_writing("{line}\n{slow_failover(seed)}", 40s, seed)
   }
+}
+
+// This goes by the links and the crashes, and not by what any monitor has recorded.
+test "a monitor only stands if enough servers to finish were in its reach within the last 1s" {
+  set_time_limit(120s)
+  var bids = 0
+  for seed in 0..200 {
+    var run = Simulation(scenario.parse(random_outage(seed)), seed)
+    var last_reached = Map<(Node, Int), Duration>()
+    servers = run.cluster.servers.size
+    while run.now < run.scenario.end {
+      seen = run.timeline.size
+      run.run_until(run.now + 100ms)
+      for entry in run.timeline[seen..] {
+        :event(monitor, :stood(_, _, _)) = entry.happening else continue
+        reached = last_reached.count((link, at) => link.0 == monitor and entry.at - at <= 1s)
+        expect servers - reached <= run.scenario.layout.acks
+        bids += 1
+      }
+
+      for id in 0..run.cluster.monitors.size {
+        for server in 0..servers {
+          if run.network.connects(:monitor(id), :server(server))
+              and not run.down.has(:server(server)) {
+            last_reached[(:monitor(id), server)] = run.now
+          }
+        }
+      }
+    }
+  }
+
+  expect bids >= 300
+}
+
+test "while too few servers run for a failover, no fault of the monitors stops the writes" {
+  set_time_limit(120s)
+  for seed in 0..60 {
+    var rng = random.new(seed), at = 0s
+    servers = List.filled_by(rng.between(4, 7), id => "db{id}")
+    monitors = List.filled_by(rng.between(1, 5), id => "m{id}")
+    acks = rng.between(1, (servers.size - 2) / 2)
+    var text = "servers {servers.join(" ")}\nmonitors {monitors.join(" ")}\nacks {acks}\n"
+    for server in servers.last_items(acks + 1) { text.add("at 0s crash {server}\n") }
+    for _ in 0..12 {
+      at += 1ms * rng.between(0, 1500)
+      monitor = monitors[rng.below(monitors.size)]
+      actions: List<Text> = [
+        "heal",
+        "isolate {monitors.join(" ")}",
+        "cut {monitor} db0",
+        "restart {monitor}",
+      ]
+      text.add("at {at} {actions[rng.below(actions.size)]}\n")
+    }
+
+    result = run(scenario.parse("{text}end {at + 3s}"), seed)
+    expect max(result.longest_pause, result.current_pause()) < 100ms
+  }
+}
+
+test "a monitor that can't reach the servers only holds up a failover by its gap" {
+  count = each(2..=7)
+  able = each(0..count)
+  var text = cluster_with(count) + "at 0s delay 5ms 5ms\nat 1s crash a\n"
+  crashes = each(0, (count - 1) / 2)
+  for distance in 1..count {
+    other = "m{(able + distance) % count}"
+    text.add(if distance <= crashes { "at 1s crash {other}\n" } else { "at 1s cut {other} c\n" })
+  }
+
+  // With no other fault, the first monitor promotes b at 2.505s.
+  expect run(scenario.parse("{text}end {2505ms + 300ms * able}"), 1).cluster.latest_primary() == 1
 }
