@@ -29,6 +29,7 @@
 11. A server is only rebuilt if an operator asked, or under `auto-rebuild` if it has no local writes.
     It's never rebuilt beneath a primary that it's barred from, or by its own promotion.
 12. A preference alone never disturbs a healthy primary.
+13. No monitor stands unless enough servers to finish a failover have lately answered it.
 
 ## Other rules
 - A client writes every 50ms to each server that takes itself for the primary. Writes are independent,
@@ -38,6 +39,10 @@
   a failover has barred some server and hasn't finished.
 - Each monitor times the network by its probes and votes, and keeps a moving average of the round trip.
   One of over 2s counts as 2s. Its timers follow that average, and never the number of failed attempts.
+- A monitor only stands if as many servers as a failover has to bar have answered it, fit or not, less
+  than 1s ago. Any message from a server counts. Its gap starts once it has both those answers and a
+  majority against the primary, and again if either lapses. It needs no answers to vote, or to go on with
+  a bid or a failover that it has begun.
 - Monitors stand for election one gap apart, in an order that rotates with each epoch. A candidate that
   this moves to the back waits one gap more. The gap is 300ms, or for a retry 1.5 round trips and 150ms
   if that's longer.

@@ -48,7 +48,7 @@ fn run_hostile(seed: Int, has_rebuilds: Bool = false, has_preference: Bool = fal
   var cluster = Cluster(layout), audit = Audit(cluster, has_operator: has_rebuilds)
   var reigns = Set<Int>(), now = 0s
   var is_cut_off = List.filled(count + layout.monitor_count, false)
-  for round in 0..150 {
+  for round in 0..225 {
     if round % 15 == 0 {
       is_cut_off = List.filled_by(is_cut_off.size, _ => rng.chance(0.25))
     }

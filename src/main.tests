@@ -80,7 +80,7 @@ test "the sample scenarios show what they say" with scenarios {
       Topology at 5.000s
       """)
     expect output_for(split_brain).contains("82 writes (e0:1-19 e1:1-63). db3 holds them all.\n")
-    expect output_for(too_few_barred).contains("Nobody was promoted.\nThe failover of epoch 3 is")
+    expect output_for(too_few_barred).contains("Nobody was promoted.\n\nAcknowledged: 139 writes")
     expect output_for(rebuild)
       .contains("6.025s  a  is rebuilt beneath b, and quarantines e0:20-80\n")
   })
@@ -150,7 +150,7 @@ test "the whole output when every message is lost" with scenarios {
 
 test "retries on a slow network print the same each time" with scenarios {
   with_tool(() => {
-    text = "servers a b c\nmonitors x y z\nat 0s delay 1ms 1s\nat 2s isolate a b\nend 30s"
+    text = "servers a b c\nmonitors x y z\nnever-promote b c\nat 0s delay 1ms 1s\nat 2s isolate a\nend 30s"
     first = output_for(text)
     expect first.contains("stands for epoch 3") and output_for(text) == first
   })

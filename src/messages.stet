@@ -33,6 +33,14 @@ pub type ToMonitor =
   | canvass(candidate: MonitorId, epoch: Epoch, reign: Reign)
   | support(voter: MonitorId, epoch: Epoch)
 
+// The server that sent it, unless a monitor did.
+pub fn ToMonitor.server(self) -> ServerId? {
+  match self {
+    :status(server, _, _, _) | :barred(server, _, _) | :supplied(server, _) => server
+    :down_vote(_, _, _, _) | :canvass(_, _, _) | :support(_, _) => none
+  }
+}
+
 // Whether the write itself travels in this message. Every other set in a message only names writes,
 // so nobody can come to hold one from it.
 pub spec fn Message.carries(self, t: Transaction) -> Bool {

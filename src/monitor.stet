@@ -1,5 +1,5 @@
 // The rules that a monitor follows. It watches the primary, stands for election once a majority
-// says that the primary is down, and runs the failover if it wins.
+// says that the primary is down and enough servers answer it, and runs the failover if it wins.
 import ./election { Election }
 import ./events { Event }
 import ./failover { Failover }
@@ -19,7 +19,8 @@ pub type Monitor {
   latest_epoch: Epoch = 0,       // The latest that it has heard of.
   turn_began: Duration? = none,  // When it heard of that epoch.
   verdict_since: Duration? = none,
-  suspected: Reign? = none,  // What it last voted down, so that the log only shows changes.
+  ready_since: Duration? = none,  // Since when it has had both a verdict and enough answers.
+  suspected: Reign? = none,       // What it last voted down, so that the log only shows changes.
   // The successor that it chose in each epoch.
   pub readonly appointed: ProofOnly<SpecMap<Epoch, ServerId>> = proof_only(SpecMap()),
 }
@@ -177,6 +178,7 @@ pub fn Monitor.restart(edit self, now: Duration) {
   @task = :watching
   @watch.start_over(now)
   @verdict_since = none
+  @ready_since = none
   @suspected = none
 }
 
@@ -210,6 +212,8 @@ pub fn Monitor.receive(
   claim if @election.epoch != old @election.epoch {
     @watch.suspicion(now) is not none and message is :canvass(_, _, reign) and reign == @watch.reign
   }
+
+  if message.server() is some(server) { @watch.note_answer(server, now) }
 
   match message {
     :status(server, reign, barrier, probed_at) => {
@@ -307,15 +311,25 @@ fn Monitor.end_task_if_over(edit self, now: Duration, edit log: List<Event>) {
 fn Monitor.stand_if_due(edit self, now: Duration, edit log: List<Event>) {
   down_votes = @watch.verdict(now) else {
     @verdict_since = none
+    @ready_since = none
     return
   }
 
   verdict_since = @verdict_since else now
   @verdict_since = verdict_since
 
+  // A failover that can't finish would use up a turn, and may bar servers that are still working.
+  if not @watch.hears_enough(now) {
+    @ready_since = none
+    return
+  }
+
+  ready_since = @ready_since else now
+  @ready_since = ready_since
+
   // A first attempt starts promptly on any network, even if an earlier failover had a long turn.
   timers = if @is_retrying(verdict_since) { @pace.timers() } else { shortest_timers }
-  due = max(verdict_since, @turn_ends(timers.turn)) + timers.stagger * @place()
+  due = max(ready_since, @turn_ends(timers.turn)) + timers.stagger * @place()
   if @task is not :watching or now < due { return }
 
   @election.stand(@latest_epoch)
@@ -331,7 +345,7 @@ fn Monitor.is_retrying(self, verdict_since: Duration) -> Bool {
 }
 
 // How many staggers it waits before it stands. The order rotates with each epoch, so a monitor that
-// can't reach the servers doesn't always lead.
+// can't finish a failover doesn't always lead.
 fn Monitor.place(self) -> Int {
   count = @election.layout.monitor_count
   place = (@id() - @latest_epoch).floor_mod(count)

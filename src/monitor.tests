@@ -1,4 +1,4 @@
-import ./helpers { layout_of }
+import ./helpers { layout_of, set_of }
 import ./pace { Postmark }
 
 const untimed = Postmark { sent_at: 0s, lag: none }
@@ -14,10 +14,18 @@ fn Monitor.events_at(edit self, now: Duration) -> ignorable List<Event> {
   log
 }
 
+// Both replicas answer, which is just enough to finish a failover. These answers aren't timed.
+fn Monitor.hear_replicas(edit self, now: Duration) {
+  for server in 0..3 {
+    if server != @watch.reign.primary { @tell(:supplied(server, set_of([])), now) }
+  }
+}
+
 fn leader() -> Monitor {
   var monitor = Monitor(0, layout_of(3))
   expect monitor.events_at(1s) == [:suspected(0, :silent)]
   monitor.tell(:down_vote(1, first_reign, 0, untimed), 1s)
+  monitor.hear_replicas(1s)
   expect monitor.events_at(1.1s) == [:stood(1, 0, 2)]
   expect monitor.events_at(1.2s).is_empty()
   monitor.tell(:support(2, 1), 1.2s)
@@ -48,6 +56,7 @@ test "a restart ends a failover, but doesn't free the vote" {
 test "a monitor on its own never stands, and takes its vote back if the primary answers" {
   var monitor = Monitor(0, layout_of(3))
   monitor.events_at(1s)
+  monitor.hear_replicas(1h)
   expect monitor.events_at(1h).is_empty()
   monitor.tell(:status(0, first_reign, 0, 1h), 1h)
   expect monitor.events_at(1h) == [:reassured(0)]
@@ -104,11 +113,12 @@ test "any monitor rewires a server that's behind" {
   expect monitor.tell(:status(0, first_reign, 0, 2s), 2s) == [:to_server(0, :follow(reign))]
 }
 
-// Ticks it every 100ms, with another monitor's vote against the primary before each tick. Returns
-// when it stood, and for which epoch.
+// Ticks it every 100ms, with the replicas' answers and another monitor's vote against the primary
+// before each tick. Returns when it stood, and for which epoch.
 fn Monitor.next_bid(edit self, from: Duration) -> (Duration, Epoch)? {
   for tenths in 0..50 {
     now = from + 100ms * tenths
+    @hear_replicas(now)
     @tell(:down_vote((@id() + 1) % 3, @watch.reign, 0, untimed), now)
     for event in @events_at(now) {
       if event is :stood(epoch, _, _) { return (now, epoch) }
@@ -138,6 +148,7 @@ test "monitors stand 300ms apart, in an order that rotates, once the last candid
 test "a monitor waits for its place again if the verdict lapsed" {
   var monitor = Monitor(1, layout_of(3))
   monitor.tell(:down_vote(0, first_reign, 0, untimed), 1s)
+  monitor.hear_replicas(1s)
   monitor.events_at(1s)
   expect monitor.events_at(1.6s).is_empty()
   expect monitor.next_bid(5s) == (5.3s, 1)
@@ -146,11 +157,31 @@ test "a monitor waits for its place again if the verdict lapsed" {
 test "a restarted monitor suspects the primary afresh, and waits for its place again" {
   var monitor = Monitor(1, layout_of(3))
   monitor.tell(:down_vote(0, first_reign, 0, untimed), 1s)
+  monitor.hear_replicas(1s)
   monitor.events_at(1s)
   monitor.restart(1.1s)
+  monitor.hear_replicas(2.1s)
   monitor.tell(:down_vote(0, first_reign, 0, untimed), 2.1s)
   expect monitor.events_at(2.1s) == [:suspected(0, :silent)]
   expect monitor.next_bid(2.2s) == (2.4s, 1)
+}
+
+test "a monitor's gap starts once it has enough answers, and again if they lapse" {
+  var monitor = Monitor(2, layout_of(3))
+  if each(false, true) { monitor.hear_replicas(500ms) }
+  for tenths in 10..50 {
+    monitor.tell(:down_vote(0, first_reign, 0, untimed), 100ms * tenths)
+    monitor.events_at(100ms * tenths)
+    expect monitor.task is :watching
+  }
+
+  expect monitor.next_bid(5s) == (5.6s, 1)
+}
+
+test "a monitor that hears no server still votes, and supports a candidate" {
+  var monitor = Monitor(0, layout_of(3))
+  expect monitor.down_votes_at(1s).size == 2
+  expect monitor.tell(:canvass(1, 1, first_reign), 1s) == [:to_monitor(1, :support(0, 1))]
 }
 
 fn candidate() -> Monitor {
@@ -223,4 +254,15 @@ test "a bid from long ago doesn't make a retry, even for a monitor that never he
   monitor.slow_down(1s)
   monitor.tell(:down_vote(0, first_reign, 1, untimed), 1s)
   expect monitor.next_bid(60s) == (60.3s, 2)
+}
+
+test "a retry that had to wait for answers still has a retry's gap" {
+  var monitor = Monitor(2, layout_of(3))
+  monitor.slow_down(1s)
+  for tenths in 10..100 {
+    monitor.tell(:down_vote(0, first_reign, 1, untimed), 100ms * tenths)
+    monitor.events_at(100ms * tenths)
+  }
+
+  expect monitor.next_bid(10s) == (11.1s, 2)
 }

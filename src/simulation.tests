@@ -67,13 +67,21 @@ test "a primary that keeps too few replicas is replaced" {
   expect run.shape() == "1 1 3 3 3" and run.acknowledged_by(1) == "e0:1-19"
 }
 
-test "promotion waits while the old primary keeps enough replicas" {
+test "nobody is barred while the old primary keeps enough replicas out of the monitors' reach" {
   run = play("{five}at 1s isolate db1 db2 db3\nend 10s")
+  expect run.shape() == "1 1 1 1 1" and run.acknowledged_by(1) == "e0:1-199"
+}
+
+// The monitors lose db1 first, so db2 and db3 have lately answered the one that stands.
+const late_partition = "at 0s cut db1 m1\nat 0s cut db1 m2\nat 1s isolate db1 db2 db3\n"
+
+test "promotion waits while the old primary keeps enough replicas" {
+  run = play("{five}{late_partition}end 10s")
   expect run.shape() == "1 1 1 barred barred" and run.acknowledged_by(1) == "e0:1-199"
   expect run.has_event(event => event == :gave_up(1, :too_few_barred(2)))
 
   // The old primary is the most current, so it takes over from itself.
-  healed = play("{five}at 1s isolate db1 db2 db3\nat 10s heal")
+  healed = play("{five}{late_partition}at 10s heal")
   expect healed.shape() == "1 1 1 1 1" and healed.cluster.servers[0].reign.epoch > 0
 }
 
@@ -186,6 +194,21 @@ test "whichever monitor can reach the servers gets to lead, at any delay up to 2
   expect run(scenario.parse(text), 1).shape() == "down 2 2"
 }
 
+test "monitors that reach enough servers, but none that's fit, make way for the one that does" {
+  set_time_limit(120s)
+  count = each(2..=5)
+  able = each(0..count)
+  delay = each(10ms, 150ms, 250ms, 1s)
+  monitors = List.filled_by(count, id => "m{id}")
+  var text = "servers a b c\nmonitors {monitors.join(" ")}\nacks 2\nnever-promote c\n"
+  text.add("at 0s delay {delay} {delay}\nat 5s crash a\nend {10s + 15s * count}\n")
+  for distance in 1..count {
+    text.add("at 0s cut {monitors[(able + distance) % count]} b\n")
+  }
+
+  expect run(scenario.parse(text), 1).cluster.latest_primary() == 1
+}
+
 // From `start` to the end of the run, the primary stays the same and every second brings an
 // acknowledgment.
 fn keeps_writing(text: Str, start: Duration, seed: Int = 1) -> Bool {
@@ -287,7 +310,11 @@ test "recovery is as quick after a long outage as after a short one" {
   set_time_limit(120s)
   back = each(5s, 61s, 600s)
   faults = "at 1s crash a\nat 1s crash b\nat {back} restart b\nend {back + 30s}"
-  expect keeps_writing("servers a b c\nmonitors x y z\n{faults}", back + 3s)
+
+  // In the first nobody stands until b is back, and in the second one leader after another gives
+  // up.
+  servers = each("servers a b c", "servers a b c d\nacks 2\nnever-promote c d")
+  expect keeps_writing("{servers}\nmonitors x y z\n{faults}", back + 3s)
 }
 
 test "on a slow, uneven network, a running primary isn't set aside for answering last" {
@@ -335,7 +362,7 @@ test "a preference alone never disturbs a healthy primary" {
 }
 
 test "a preferred server's answer isn't enough while the old primary keeps enough replicas" {
-  run = play("{five}prefer db5\nat 1s isolate db1 db2 db3\nend 10s")
+  run = play("{five}prefer db5\n{late_partition}end 10s")
   expect run.shape() == "1 1 1 barred barred" and run.acknowledged_by(1) == "e0:1-199"
 }
 
@@ -357,7 +384,7 @@ test "a failover with a preference finishes, and stays finished, at any delay up
 test "a monitor only stands if enough servers to finish were in its reach within the last 1s" {
   set_time_limit(120s)
   var bids = 0
-  for seed in 0..200 {
+  for seed in 0..600 {
     var run = Simulation(scenario.parse(random_outage(seed)), seed)
     var last_reached = Map<(Node, Int), Duration>()
     servers = run.cluster.servers.size

@@ -43,7 +43,8 @@ test "a run in which nothing happens" {
 
 test "it says why there's no new primary" {
   expect after("at 1s crash a\nat 1s crash m").contains("a majority, and 0 of 1 are running.\n")
-  expect after("at 1s isolate a b").contains("is unfinished: with 1 barred and 2 needed,")
+  expect after("at 0s cut a m\nat 1s isolate a b")
+    .contains("is unfinished: with 1 barred and 2 needed,")
   expect after("never-promote b c\nat 1s crash a").contains(
     "is unfinished: no barred server is fit to be promoted.\n  a: didn't answer in time\n"
   )
@@ -64,9 +65,9 @@ test "it says when a primary has too few replicas" {
 }
 
 test "a failover that barred nobody is forgotten once the primary is back" {
-  text = after("at 1s isolate m\nat 3.95s crash m\nat 5s heal\nat 5s restart m")
+  text = after("at 0s cut a m\nat 1s isolate m\nat 2.95s crash m\nat 5s heal\nat 5s restart m")
   expect text.contains("Nobody was promoted.\n\n")
-  expect after("at 1s isolate m\nat 4.01s crash m\nat 5s heal\nat 5s restart m")
+  expect after("at 0s cut a m\nat 1s isolate m\nat 3.01s crash m\nat 5s heal\nat 5s restart m")
     .contains("Nobody was promoted.\n\n")
 }
 
@@ -93,7 +94,7 @@ test "a failover is only unfinished until its successor takes office" {
 }
 
 test "a crashed leader isn't shown as leading, nor a primary that's out of action as stalled" {
-  down = after("at 1s crash a\nat 1s crash b\nat 2.5s crash m\nend 4s")
+  down = after("at 1s crash a\nat 2s crash b\nat 2.5s crash m\nend 4s")
   expect down.contains("a is down, and no monitor is leading") and not down.contains("stalled")
   barred = after("at 1s cut a m\nat 2.15s mend a m\nat 2.25s crash m\nend 4s")
   expect barred.contains("the last primary, barred in epoch 1\n") and not barred.contains("stalled")
@@ -200,14 +201,15 @@ test "a failover whose leader crashed is shown as unfinished" {
   )
 
   // Epoch 1 was given up with too few barred, and then epoch 2 barred them all.
-  second = after("at 1s isolate a b\nat 4.15s heal\nat 4.25s crash m\nend 9s")
+  second = after("at 0s cut a m\nat 1s isolate a b\nat 4s heal\nat 4.15s crash m\nend 9s")
   expect second.contains("The failover of epoch 2 is unfinished: its leader crashed")
 }
 
 test "a leader that hears from too few doesn't say that the old primary could go on" {
   // Epoch 1 barred both b and c, but only c answers epoch 2.
-  expect after("never-promote c\nat 0s crash a\nat 1.1s crash b\nend 4s")
-    .contains("with 1 barred and 2 needed, it can't rule out a write that the rest acknowledged.\n")
+  expect after(
+    "never-promote c\nat 0s crash a\nat 1.1s crash b\nat 3s restart b\nat 3.05s crash b\nend 4s"
+  ).contains("with 1 barred and 2 needed, it can't rule out a write that the rest acknowledged.\n")
 }
 
 test "the report accounts for every bar, and for a primary that's out of action" {

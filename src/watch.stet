@@ -1,4 +1,4 @@
-// One monitor's view of whether the primary is down, and of how the others vote on that.
+// One monitor's view of which servers answer, whether the primary is down, and how the others vote.
 // Times are counted from the start of the run, and monitors never compare their clocks.
 import ./layout { Layout, MonitorId, Reign, ServerId, first_reign }
 import ./transactions { Epoch }
@@ -16,16 +16,21 @@ pub type Watch {
   pub readonly reign: Reign = first_reign,  // The latest that it has heard of.
   highest_barrier: Epoch = 0,
   last_healthy: Duration = 0s,
+  pub readonly last_answers: List<Duration?>,  // When it last heard from each server.
   // When each other monitor last voted.
   pub readonly down_votes: Map<MonitorId, Duration> = Map(),
 }
 
-pub fn Watch.new(layout: Layout) -> Watch { Watch { layout } }
+pub fn Watch.new(layout: Layout) -> Watch {
+  Watch { layout, last_answers: List.filled(layout.server_count(), none) }
+}
 
 pub fn Watch.start_over(edit self, now: Duration) {
   @last_healthy = now
   @down_votes.clear()
 }
+
+pub fn Watch.note_answer(edit self, server: ServerId, now: Duration) { @last_answers[server] = now }
 
 pub fn Watch.note_status(edit self, server: ServerId, reign: Reign, barrier: Epoch, now: Duration) {
   @note_reign(reign, now)
@@ -57,6 +62,15 @@ pub fn Watch.verdict(self, now: Duration) -> Int? {
   _ = try @suspicion(now)
   votes = 1 + @down_votes.count((_, cast_at) => now - cast_at <= vote_lifetime)
   if @layout.is_majority(votes) { votes } else { none }
+}
+
+// Whether enough servers to finish a failover have answered lately.
+pub fn Watch.hears_enough(self, now: Duration) -> Bool {
+  @last_answers.count(answer => is_recent(answer, now)) >= @layout.bar_quorum()
+}
+
+fn is_recent(answer: Duration?, now: Duration) -> Bool {
+  answer is some(at) and now - at < down_after
 }
 
 // Whether the primary has answered or had a fresh start since then, and no failover is unfinished.

@@ -52,3 +52,13 @@ test "a vote against a newer primary is news of that primary, and clears the old
   watch.note_down_vote(2, reign, 5s)
   expect watch.reign == reign and watch.down_votes.keys() == [2] and watch.suspicion(5.9s) is none
 }
+
+test "it takes answers from enough different servers, and each counts for just under 1s" {
+  var watch = Watch(layout_of(3))
+  expect not watch.hears_enough(0s)
+  watch.note_answer(1, 4s)
+  watch.note_answer(1, 5s)
+  expect not watch.hears_enough(5s)
+  watch.note_answer(each(0, 2), 5.5s)
+  expect watch.hears_enough(5.999s) and not watch.hears_enough(6s)
+}
