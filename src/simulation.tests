@@ -1,6 +1,7 @@
 import random
 import ./audit { Audit }
 import ./helpers { random_outage, set_of }
+import ./layout { ServerId }
 
 const three = "servers db1 db2 db3\nmonitors m1 m2 m3\n"
 const five = "servers db1 db2 db3 db4 db5\nmonitors m1 m2 m3\nacks 2\n"
@@ -450,4 +451,16 @@ test "a monitor that can't reach the servers only holds up a failover by its gap
 
   // With no other fault, the first monitor promotes b at 2.505s.
   expect run(scenario.parse("{text}end {2505ms + 300ms * able}"), 1).cluster.latest_primary() == 1
+}
+
+fn Simulation.promoted(self) -> List<ServerId> {
+  @timeline.filter_map(entry => {
+    if entry.happening is :event(_, :promoted(reign, _)) { reign.primary } else { none }
+  })
+}
+
+test "a server that most monitors can't reach isn't promoted, whether it's preferred or wins the tie" {
+  (line, far, near) = each(("prefer db3", "db3", 1), ("", "db2", 2))
+  run = play("{three}{line}\nat 1s crash db1\nat 1s cut m2 {far}\nat 1s cut m3 {far}\nend 20s")
+  expect run.promoted() == [near]
 }
