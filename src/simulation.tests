@@ -1,6 +1,6 @@
 import random
 import ./audit { Audit }
-import ./helpers { random_outage, set_of }
+import ./helpers { random_outage, random_preference, set_of }
 import ./layout { ServerId }
 
 const three = "servers db1 db2 db3\nmonitors m1 m2 m3\n"
@@ -463,4 +463,69 @@ test "a server that most monitors can't reach isn't promoted, whether it's prefe
   (line, far, near) = each(("prefer db3", "db3", 1), ("", "db2", 2))
   run = play("{three}{line}\nat 1s crash db1\nat 1s cut m2 {far}\nat 1s cut m3 {far}\nend 20s")
   expect run.promoted() == [near]
+}
+
+// The primary crashes, and any of the links between monitors and replicas are cut for good, but one
+// monitor keeps all of its own.
+fn unreachable_replicas(seed: Int) -> Text {
+  var rng = random.new(seed)
+  servers = List.filled_by(rng.between(3, 6), id => "db{id}")
+  monitors = List.filled_by(rng.between(2, 6), id => "m{id}")
+  var text = "servers {servers.join(" ")}\nmonitors {monitors.join(" ")}\n"
+  text.add("acks {rng.between(1, servers.size - 2)}\nat 1s crash db0\nend 12s\n")
+  if rng.chance(0.5) {
+    text.add("prefer {random_preference(edit rng, servers).join(" ")}\n")
+  }
+
+  if rng.chance(0.3) {
+    text.add("never-promote {servers[rng.between(1, servers.size - 1)]}\n")
+  }
+
+  able = rng.below(monitors.size)
+  for server in servers[1..] {
+    is_remote = rng.chance(0.5)
+    for id, monitor in monitors {
+      if id != able and rng.chance(if is_remote { 0.9 } else { 0.1 }) {
+        text.add("at 0s cut {monitor} {server}\n")
+      }
+    }
+  }
+
+  text
+}
+
+// This goes by the links, and not by what any monitor has been told.
+test "a leader promotes a server that the monitors will keep if it can, and otherwise any that's fit" {
+  set_time_limit(120s)
+  var spared = 0, forced = 0
+  for seed in 0..200 {
+    result = run(scenario.parse(unreachable_replicas(seed)), seed)
+    layout = result.scenario.layout
+    choice = result.timeline.first_where(entry => entry.happening is :event(_, :chose(_, _)))
+    some(:event(leader, :chose(reign, _))) = choice?.happening else panic("a server is chosen")
+    fit = List.filled_by(layout.server_count() - 1, at => ServerId(at + 1)).filter(server => {
+      layout.is_promotable[server] and result.network.connects(leader, :server(server))
+    })
+
+    kept = fit.filter(server => {
+      cuts = result.cluster.monitors.count(monitor => {
+        not result.network.connects(:monitor(monitor.election.id), :server(server))
+      })
+
+      cuts <= layout.monitor_count - cuts
+    })
+
+    // No server has gaps, so the rest is down to the order of the lines.
+    candidates = if kept.is_empty() { fit } else { kept }
+    expect (layout.preferred + candidates).first_where(server => candidates.has(server))
+      == reign.primary
+    if kept.is_empty() {
+      forced += 1
+    } else {
+      expect result.promoted() == [reign.primary]
+      spared += Int(kept != fit)
+    }
+  }
+
+  expect spared >= 50 and forced >= 20
 }
