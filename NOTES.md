@@ -1,10 +1,10 @@
 # Notes
 
 ## Open questions
-- What if the first server on the `prefer` line answers, but is never promotable or has strays? The ticket
-  says to choose it, and rules 3 and 4 outrank that. For now it's passed over and the leader sits out the
-  usual wait, even if the next on the line has answered. Choosing that one at once would be quicker, but
-  would set more slow servers aside.
+- How long should a leader wait if the first preferred server is the only fit one so far, and most monitors
+  haven't heard from it? The ticket says that it "chooses as today", which is at once, but a slow server
+  may yet be a successor that the monitors would keep. For now it sits out the usual wait, unless each
+  server that hasn't answered is never promotable, or is one that most monitors haven't heard from either.
 
 ## Rules that must always hold
 1. No acknowledged write is lost: every successor holds it. An acknowledgment is never forgotten, a
@@ -30,6 +30,7 @@
     It's never rebuilt beneath a primary that it's barred from, or by its own promotion.
 12. A preference alone never disturbs a healthy primary.
 13. No monitor stands unless enough servers to finish a failover have lately answered it.
+14. Once enough servers are barred, a fit one is chosen if there is one, whoever has heard from it.
 
 ## Other rules
 - A client writes every 50ms to each server that takes itself for the primary. Writes are independent,
@@ -53,12 +54,18 @@
   From 2s into its turn, that wait is 1.5 round trips if that's longer. A quick failover doesn't wait
   longer for slow servers, so a running primary whose report misses the wait may be set aside.
 - That wait ends at the first tick at which enough servers are barred, and the first on the `prefer` line
-  is among them and is fit. Its strays are judged by the reports that have come by then.
-- A leader chooses the earliest server on the `prefer` line that has answered and is fit, or if there's
-  none, the fit server with the fewest gaps. A tie on gaps goes to the first on the `servers` line.
+  is among them and is fit. Its strays are judged by the reports that have come by then. Whenever it's
+  passed over, for any reason, the leader sits out the usual wait.
+- A leader passes over a fit server, preferred or not, that a majority of all the monitors haven't heard
+  from for 1s. If that would leave none, it passes over none of them, and calls them fit.
+- It goes by what it has heard itself, and by each other monitor's last vote against the primary, for the
+  500ms that the vote lasts. A monitor with no such vote isn't counted against any server.
+- A leader chooses the earliest of the remaining fit servers on the `prefer` line, or if there's none,
+  the one with the fewest gaps. A tie on gaps goes to the first on the `servers` line.
 - It's no mistake to name a server in both `prefer` and `never-promote`. It's always passed over.
 - The old primary counts as barred if it answers, and may be chosen again. A preferred server comes before
-  it, even if it's healthy again by then.
+  it, even if it's healthy again by then. If it has only just come back, the votes may still say that most
+  monitors haven't heard from it, and it's passed over like any other.
 - A server that's never promotable or has local writes still acknowledges writes while it's a replica,
   counts as barred, and supplies the successor's gaps. Local writes are never copied.
 - The old primary may acknowledge a write after the promotion, but only one that enough replicas stored

@@ -172,7 +172,7 @@ pub fn Cluster.apply(edit self, step: Step, now: Duration, edit log: List<Event>
   // A monitor only votes while it suspects the primary.
   claim every ticket, message in @in_flight {
     if (old @in_flight).get(ticket) != message
-        and message is :to_monitor(_, :down_vote(voter, _, _, _) | :support(voter, _)) {
+        and message is :to_monitor(_, :down_vote(voter, _, _, _, _) | :support(voter, _)) {
       voter < @monitors.size and @monitors[voter].watch.suspicion(now) is not none
     }
   }

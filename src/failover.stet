@@ -2,7 +2,7 @@
 import ./events { Event, Holdup }
 import ./layout { Layout, MonitorId, Reign, ServerId }
 import ./messages { Message }
-import ./succession { Plan, Report, Standing }
+import ./succession { Decision, Plan, Report, Standing }
 import ./transactions { Epoch, Transaction, TransactionSet }
 
 pub type Failover {
@@ -11,13 +11,16 @@ pub type Failover {
   pub readonly epoch: Epoch,
   started: Duration,
   pub readonly reports: List<Report?>,
-  pub readonly plan: Plan? = none,  // Once it's made it never changes, and nor do the reports.
+  silent: Set<ServerId> = Set(),  // The servers that most monitors haven't heard from.
+  pub readonly plan: Plan? = none,  // Once it's made it never changes, and nor do the two above.
   missing: TransactionSet = TransactionSet(),  // The successor's gaps that are still to be fetched.
   pub readonly fill: TransactionSet = TransactionSet(),  // Those that have been.
 }
   claim @reports.size == @layout.server_count()
   claim if @plan is some(plan) { succession.is_sound(plan, @layout, @reports) }
-  claim if @plan is some(plan) { succession.decide(@layout, @reports) == :promote(plan) }
+  claim if @plan is some(plan) {
+    succession.decide(@layout, @reports, @silent) == :promote(plan)
+  }
 
   // None of the successor's gaps is overlooked.
   claim if @plan is some(plan) {
@@ -96,6 +99,7 @@ pub fn Failover.tick(
   edit self,
   now: Duration,
   grace: Duration,
+  silent: Set<ServerId>,
   edit log: List<Event>,
 ) -> List<Message> {
   claim every message in result { @may_send(message) }
@@ -103,12 +107,20 @@ pub fn Failover.tick(
   // It chooses as soon as it can, but waits for slow servers unless it has the first preference.
   claim if old @plan is none {
     (@plan is not none)
-      == (succession.decide(@layout, @reports) is :promote(plan)
+      == (succession.decide(@layout, @reports, silent) is :promote(plan)
         and (now - @started >= grace
           or not @reports.any(report => report is none)
-          or @layout.preferred.get(0) == plan.successor))
+          or (@layout.preferred.get(0) == plan.successor
+            and (not silent.has(plan.successor) or every server, report in @reports {
+              report is not none or silent.has(server) or not @layout.is_promotable[server]
+            }))))
   }
 
+  claim if old @plan is none and @plan is some(plan) {
+    succession.decide(@layout, @reports, silent) == :promote(plan)
+  }
+
+  if @plan is none { @silent = silent }
   has_waited = now - @started >= grace or @reports.all(report => report is not none)
   if @plan is none and (has_waited or @can_choose_favorite()) { @choose(edit log) }
 
@@ -127,7 +139,7 @@ pub fn Failover.holdup(self) -> Holdup {
     }
   }
 
-  match succession.decide(@layout, @reports) {
+  match @decision() {
     :too_few_barred => :too_few_barred(succession.barred_count(@reports))
     :nobody_fit => :nobody_fit(@standings())
     :promote(_) => :still_collecting
@@ -138,11 +150,24 @@ pub fn Failover.holdup(self) -> Holdup {
 // passed over, a slow server may still be the best successor.
 fn Failover.can_choose_favorite(self) -> Bool {
   favorite = @layout.preferred.first() else return false
-  succession.decide(@layout, @reports) is :promote(plan) and plan.successor == favorite
+  @decision() is :promote(plan)
+    and plan.successor == favorite
+    and not (@silent.has(favorite) and @awaits_better())
 }
 
+// Whether a slow server could still be chosen over a silent one.
+fn Failover.awaits_better(self) -> Bool {
+  for server, report in @reports {
+    if report is none and @layout.is_promotable[server] and not @silent.has(server) { return true }
+  }
+
+  false
+}
+
+fn Failover.decision(self) -> Decision { succession.decide(@layout, @reports, @silent) }
+
 fn Failover.choose(edit self, edit log: List<Event>) {
-  :promote(plan) = succession.decide(@layout, @reports) else return
+  :promote(plan) = @decision() else return
   report = @reports[plan.successor] else panic("a successor has reported")
   @missing = plan.history.without(report.held)
   @plan = plan
@@ -150,10 +175,7 @@ fn Failover.choose(edit self, edit log: List<Event>) {
 }
 
 fn Failover.standings(self) -> List<Standing> {
-  history = succession.history_of(@reports)
-  List.filled_by(@reports.size, server => {
-    succession.standing_of(@reports[server], @layout.is_promotable[server], history)
-  })
+  succession.standings_of(@layout, @reports, @silent, succession.history_of(@reports))
 }
 
 fn Failover.bars(self) -> List<Message> {

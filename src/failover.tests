@@ -1,4 +1,4 @@
-import ./helpers { layout_of, set_of }
+import ./helpers { layout_of, servers_of, set_of }
 
 const grace = 300ms
 
@@ -9,17 +9,17 @@ fn holding(numbers: [Int]) -> Report {
 test "a failover bars, fills the successor's gaps and only then promotes it" {
   var failover = Failover(0, layout_of(3), 1, 0s), log = List<Event>()
   failover.note_report(1, 1, holding([1, 2, 3]), edit log)
-  expect failover.tick(1s, grace, edit log)
+  expect failover.tick(1s, grace, Set(), edit log)
     == [:to_server(0, :bar(0, 1)), :to_server(2, :bar(0, 1))]
   expect failover.holdup() == :too_few_barred(1)
 
   failover.note_report(2, 1, holding([1, 4]), edit log)
-  expect failover.tick(1.1s, grace, edit log) == [:to_server(2, :fetch(0, set_of([4])))]
+  expect failover.tick(1.1s, grace, Set(), edit log) == [:to_server(2, :fetch(0, set_of([4])))]
   expect failover.holdup() == :gaps_unfilled(set_of([4]))
 
   failover.note_supply(2, set_of([4, 9]), edit log)
   reign = Reign { epoch: 1, primary: 1 }
-  expect failover.tick(1.2s, grace, edit log)
+  expect failover.tick(1.2s, grace, Set(), edit log)
     == [:to_server(1, :promote(reign, set_of([1, 2, 3, 4]), set_of([4])))]
   expect failover.holdup() == :successor_silent(1)
 }
@@ -27,25 +27,25 @@ test "a failover bars, fills the successor's gaps and only then promotes it" {
 test "a report to another epoch's failover doesn't count" {
   var failover = Failover(0, layout_of(2), 2, 0s), log = List<Event>()
   failover.note_report(1, each(1, 3), holding([1]), edit log)
-  _ = failover.tick(1s, grace, edit log)
+  _ = failover.tick(1s, grace, Set(), edit log)
   expect failover.holdup() == :too_few_barred(0)
 }
 
 test "it waits a while for slow servers, and then keeps to its choice" {
   var failover = Failover(0, layout_of(3, acks: 2), 1, 0s), log = List<Event>()
   failover.note_report(2, 1, holding([1]), edit log)
-  _ = failover.tick(299ms, grace, edit log)
+  _ = failover.tick(299ms, grace, Set(), edit log)
   expect failover.holdup() == :still_collecting and failover.plan is none
-  _ = failover.tick(300ms, grace, edit log)
+  _ = failover.tick(300ms, grace, Set(), edit log)
   failover.note_report(1, 1, holding([1, 2]), edit log)
-  _ = failover.tick(400ms, grace, edit log)
+  _ = failover.tick(400ms, grace, Set(), edit log)
   expect failover.plan == Plan { successor: 2, history: set_of([1]) }
 }
 
 test "it goes on barring while nobody is fit" {
   var failover = Failover(0, layout_of(3, acks: 2), 1, 0s), log = List<Event>()
   failover.note_report(1, 1, Report { ..holding([1]), local_writes: 1 }, edit log)
-  expect failover.tick(1s, grace, edit log).size == 2
+  expect failover.tick(1s, grace, Set(), edit log).size == 2
   expect failover.holdup() is :nobody_fit(_)
 }
 
@@ -54,11 +54,12 @@ test "it asks every donor for the gaps, for as long as any is missing" {
   failover.note_report(0, 1, holding([1, 2]), edit log)
   failover.note_report(1, 1, holding([3]), edit log)
   failover.note_report(2, 1, holding([3, 4]), edit log)
-  expect failover.tick(0s, grace, edit log)
+  expect failover.tick(0s, grace, Set(), edit log)
     == [:to_server(1, :fetch(0, set_of([3]))), :to_server(2, :fetch(0, set_of([3, 4])))]
 
   failover.note_supply(1, set_of([3]), edit log)
-  expect failover.tick(each(1s, 1h), grace, edit log) == [:to_server(2, :fetch(0, set_of([4])))]
+  expect failover.tick(each(1s, 1h), grace, Set(), edit log)
+    == [:to_server(2, :fetch(0, set_of([4])))]
 }
 
 // A failover among four servers, of which two have to be barred.
@@ -67,9 +68,9 @@ fn preferring(preferred: [ServerId], is_last_promotable: Bool = true) -> Failove
   Failover(0, Layout { ..layout_of(4, acks: 2), is_promotable, preferred }, 1, 0s)
 }
 
-fn Failover.choice_at(edit self, now: Duration) -> ServerId? {
+fn Failover.choice_at(edit self, now: Duration, silent: [ServerId] = []) -> ServerId? {
   var log = List<Event>()
-  _ = @tick(now, grace, edit log)
+  _ = @tick(now, grace, servers_of(silent), edit log)
   @plan?.successor
 }
 
@@ -96,4 +97,29 @@ test "it waits as usual if the first preferred server is passed over" {
   for server in 1..=2 { failover.note_report(server, 1, holding([1]), edit log) }
   expect failover.choice_at(299ms) is none
   expect failover.choice_at(300ms) == 2
+}
+
+test "it waits as usual if the first preferred server is silent to most monitors" {
+  var failover = preferring([3, 2]), log = List<Event>()
+  for server in 1..=3 { failover.note_report(server, 1, holding([1]), edit log) }
+  expect failover.choice_at(299ms, silent: [0, 3]) is none
+  expect failover.choice_at(300ms, silent: [0, 3]) == 2
+
+  // What the monitors hear later doesn't change the choice.
+  expect failover.choice_at(400ms, silent: [2]) == 2
+}
+
+test "it only settles early for a silent favorite if no slow server could be better" {
+  var failover = preferring([3]), log = List<Event>()
+  failover.note_report(3, 1, holding([1]), edit log)
+  failover.note_report(2, 1, Report { ..holding([1]), local_writes: 1 }, edit log)
+  expect failover.choice_at(100ms, silent: [0, 3]) is none
+
+  var answered = copy failover
+  answered.note_report(1, 1, holding([1]), edit log)
+  expect answered.choice_at(300ms, silent: [0, 3]) == 1
+
+  var unanswered = copy failover
+  expect unanswered.choice_at(300ms, silent: [0, 3]) == 3
+  expect failover.choice_at(200ms, silent: [0, 1, 3]) == 3
 }

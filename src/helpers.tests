@@ -1,5 +1,5 @@
 import random
-import ./layout { Layout }
+import ./layout { Layout, ServerId }
 import ./transactions { Epoch, Transaction, TransactionSet }
 
 pub fn set_of(numbers: [Int], epoch: Epoch = 0) -> TransactionSet {
@@ -7,6 +7,8 @@ pub fn set_of(numbers: [Int], epoch: Epoch = 0) -> TransactionSet {
   for number in numbers { set.add(Transaction { epoch, number }) }
   set
 }
+
+pub fn servers_of(ids: [ServerId]) -> Set<ServerId> { Set.of(ids) }
 
 pub fn layout_of(servers: Int, acks: Int = 1, monitors: Int = 3) -> Layout {
   Layout { is_promotable: List.filled(servers, true), acks, monitor_count: monitors }

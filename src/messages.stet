@@ -27,8 +27,15 @@ pub type ToMonitor =
   | status(server: ServerId, reign: Reign, barrier: Epoch, probed_at: Duration)
   | barred(server: ServerId, epoch: Epoch, report: Report)
   | supplied(donor: ServerId, transactions: TransactionSet)
-  // `latest_epoch` tells the others which epochs are used up.
-  | down_vote(voter: MonitorId, reign: Reign, latest_epoch: Epoch, postmark: Postmark)
+  // `latest_epoch` tells the others which epochs are used up, and `silent` which servers the voter
+  // hasn't heard from lately.
+  | down_vote(
+    voter: MonitorId,
+    reign: Reign,
+    latest_epoch: Epoch,
+    postmark: Postmark,
+    silent: Frozen<Set<ServerId>>,
+  )
   // Elect me to replace this reign's primary.
   | canvass(candidate: MonitorId, epoch: Epoch, reign: Reign)
   | support(voter: MonitorId, epoch: Epoch)
@@ -37,7 +44,7 @@ pub type ToMonitor =
 pub fn ToMonitor.server(self) -> ServerId? {
   match self {
     :status(server, _, _, _) | :barred(server, _, _) | :supplied(server, _) => server
-    :down_vote(_, _, _, _) | :canvass(_, _, _) | :support(_, _) => none
+    :down_vote(_, _, _, _, _) | :canvass(_, _, _) | :support(_, _) => none
   }
 }
 

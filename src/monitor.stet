@@ -88,16 +88,16 @@ pub spec fn Monitor.has_reports_from(self, before: Monitor, cause: ToMonitor?) -
 // The reign that it watches is the same as before, or the one that this message told it of.
 pub spec fn Monitor.has_reign_from(self, before: Monitor, cause: ToMonitor?) -> Bool {
   @watch.reign == before.watch.reign
-    or (cause is some(:status(_, reign, _, _) | :down_vote(_, reign, _, _))
+    or (cause is some(:status(_, reign, _, _) | :down_vote(_, reign, _, _, _))
       and @watch.reign == reign)
 }
 
 // Each vote that it counts against the primary is one that it had against the same reign, or the
 // one in this message.
 pub spec fn Monitor.has_down_votes_from(self, before: Monitor, cause: ToMonitor?) -> Bool {
-  every voter, cast_at in @watch.down_votes {
-    (before.watch.reign == @watch.reign and before.watch.down_votes.get(voter) == cast_at)
-      or (cause is some(:down_vote(sender, reign, _, _))
+  every voter, vote in @watch.down_votes {
+    (before.watch.reign == @watch.reign and before.watch.down_votes.get(voter) == vote)
+      or (cause is some(:down_vote(sender, reign, _, _, _))
         and sender == voter
         and reign == @watch.reign)
   }
@@ -105,7 +105,7 @@ pub spec fn Monitor.has_down_votes_from(self, before: Monitor, cause: ToMonitor?
 
 // If this is a vote, that the primary is down or in an election, it suspects the primary.
 pub spec fn Monitor.may_vote(self, message: Message, now: Duration) -> Bool {
-  if message is :to_monitor(_, :down_vote(_, _, _, _) | :support(_, _)) {
+  if message is :to_monitor(_, :down_vote(_, _, _, _, _) | :support(_, _)) {
     @watch.suspicion(now) is not none
   }
 }
@@ -134,7 +134,7 @@ spec fn Monitor.may_say(self, message: Message) -> Bool {
       @task is :leading(failover) and failover.may_send(message)
     :to_monitor(candidate, :support(voter, epoch)) =>
       voter == @election.id and @election.votes.get(epoch) == candidate
-    :to_monitor(to, :down_vote(voter, reign, _, _)) =>
+    :to_monitor(to, :down_vote(voter, reign, _, _, _)) =>
       voter == @election.id and to != voter and reign == @watch.reign
     :to_server(_, :follow(reign)) => reign == @watch.reign
     :to_server(_, :stored(_, _) | :welcome(_, _)) => false
@@ -224,10 +224,10 @@ pub fn Monitor.receive(
       // Any monitor rewires a server that's behind, so that this outlasts the failover's leader.
       if reign.epoch < @watch.reign.epoch { return [:to_server(server, :follow(@watch.reign))] }
     }
-    :down_vote(voter, reign, latest_epoch, postmark) => {
+    :down_vote(voter, reign, latest_epoch, postmark, silent) => {
       @pace.note_postmark(voter, postmark, now)
       @note_epoch(latest_epoch, now)
-      @watch.note_down_vote(voter, reign, now)
+      @watch.note_down_vote(voter, reign, silent, now)
     }
     :canvass(candidate, epoch, reign) => {
       @note_epoch(epoch, now)
@@ -287,7 +287,8 @@ fn Monitor.vote_on_primary(edit self, now: Duration, edit log: List<Event>) -> L
 
   if @suspected != reign { log.push(:suspected(reign.primary, suspicion)) }
   @suspected = reign
-  @tell_others(other => :down_vote(@id(), reign, @latest_epoch, @pace.postmark(other, now)))
+  silent = Frozen.of(@watch.silent(now))
+  @tell_others(other => :down_vote(@id(), reign, @latest_epoch, @pace.postmark(other, now), silent))
 }
 
 fn Monitor.end_task_if_over(edit self, now: Duration, edit log: List<Event>) {
@@ -373,7 +374,7 @@ fn Monitor.work(edit self, now: Duration, edit log: List<Event>) -> List<Message
     :watching => []
     :campaigning => @tell_others(_ => :canvass(@id(), @election.epoch, @watch.reign))
     :leading(failover) => {
-      messages = failover.tick(now, grace, edit log)
+      messages = failover.tick(now, grace, @watch.silent_to_most(now), edit log)
       if failover.plan is some(plan) {
         @appointed = proof_only(@appointed.with_entry(failover.epoch, plan.successor))
       }

@@ -1,7 +1,10 @@
-import ./helpers { layout_of, set_of }
+import ./helpers { layout_of, servers_of, set_of }
 import ./pace { Postmark }
 
-const untimed = Postmark { sent_at: 0s, lag: none }
+// A vote from a monitor that hears every server, which doesn't time the network.
+fn vote_from(voter: MonitorId, latest_epoch: Epoch = 0, reign: Reign = first_reign) -> ToMonitor {
+  :down_vote(voter, reign, latest_epoch, Postmark { sent_at: 0s, lag: none }, Frozen.of(Set()))
+}
 
 fn Monitor.tell(edit self, message: ToMonitor, now: Duration) -> ignorable List<Message> {
   var log = List<Event>()
@@ -24,7 +27,7 @@ fn Monitor.hear_replicas(edit self, now: Duration) {
 fn leader() -> Monitor {
   var monitor = Monitor(0, layout_of(3))
   expect monitor.events_at(1s) == [:suspected(0, :silent)]
-  monitor.tell(:down_vote(1, first_reign, 0, untimed), 1s)
+  monitor.tell(vote_from(1), 1s)
   monitor.hear_replicas(1s)
   expect monitor.events_at(1.1s) == [:stood(1, 0, 2)]
   expect monitor.events_at(1.2s).is_empty()
@@ -64,7 +67,7 @@ test "a monitor on its own never stands, and takes its vote back if the primary 
 
 fn Monitor.down_votes_at(edit self, now: Duration) -> List<Message> {
   var log = List<Event>()
-  @tick(now, edit log).filter(message => message is :to_monitor(_, :down_vote(_, _, _, _)))
+  @tick(now, edit log).filter(message => message is :to_monitor(_, :down_vote(_, _, _, _, _)))
 }
 
 test "a monitor votes the primary down from 1s after its last answer, until its next" {
@@ -73,8 +76,10 @@ test "a monitor votes the primary down from 1s after its last answer, until its 
   expect monitor.down_votes_at(5.999s).is_empty()
 
   // It says so on every tick, since a vote may be lost, and expires.
+  monitor.tell(:supplied(2, set_of([])), 5.5s)
+  silent = Frozen.of(servers_of([0, 1]))
   for now in [6s, 6.1s] {
-    vote = ToMonitor.down_vote(1, first_reign, 0, Postmark { sent_at: now, lag: none })
+    vote = ToMonitor.down_vote(1, first_reign, 0, Postmark { sent_at: now, lag: none }, silent)
     expect monitor.down_votes_at(now) == [:to_monitor(0, vote), :to_monitor(2, vote)]
   }
 
@@ -85,9 +90,7 @@ test "a monitor votes the primary down from 1s after its last answer, until its 
 test "the others' votes don't make a monitor vote down a primary that it hears" {
   var monitor = Monitor(0, layout_of(3))
   monitor.tell(:status(0, first_reign, 0, 5s), 5s)
-  for voter in 1..3 {
-    expect monitor.tell(:down_vote(voter, first_reign, 0, untimed), 5.1s).is_empty()
-  }
+  for voter in 1..3 { expect monitor.tell(vote_from(voter), 5.1s).is_empty() }
 
   expect monitor.down_votes_at(5.2s).is_empty() and monitor.task is :watching
 }
@@ -119,7 +122,7 @@ fn Monitor.next_bid(edit self, from: Duration) -> (Duration, Epoch)? {
   for tenths in 0..50 {
     now = from + 100ms * tenths
     @hear_replicas(now)
-    @tell(:down_vote((@id() + 1) % 3, @watch.reign, 0, untimed), now)
+    @tell(vote_from((@id() + 1) % 3, reign: @watch.reign), now)
     for event in @events_at(now) {
       if event is :stood(epoch, _, _) { return (now, epoch) }
     }
@@ -136,10 +139,7 @@ test "monitors stand 300ms apart, in an order that rotates, once the last candid
   // It may hear of an epoch from a server or from a monitor.
   var second = Monitor(id, layout_of(3))
   second.tell(
-    each(
-      ToMonitor.status(1, first_reign, 1, 1s),
-      :down_vote((id + 1) % 3, first_reign, 1, untimed),
-    ),
+    each(ToMonitor.status(1, first_reign, 1, 1s), vote_from((id + 1) % 3, latest_epoch: 1)),
     1s,
   )
   expect second.next_bid(1s) == ([3.6s, 3s, 3.3s][id], 2)
@@ -147,7 +147,7 @@ test "monitors stand 300ms apart, in an order that rotates, once the last candid
 
 test "a monitor waits for its place again if the verdict lapsed" {
   var monitor = Monitor(1, layout_of(3))
-  monitor.tell(:down_vote(0, first_reign, 0, untimed), 1s)
+  monitor.tell(vote_from(0), 1s)
   monitor.hear_replicas(1s)
   monitor.events_at(1s)
   expect monitor.events_at(1.6s).is_empty()
@@ -156,12 +156,12 @@ test "a monitor waits for its place again if the verdict lapsed" {
 
 test "a restarted monitor suspects the primary afresh, and waits for its place again" {
   var monitor = Monitor(1, layout_of(3))
-  monitor.tell(:down_vote(0, first_reign, 0, untimed), 1s)
+  monitor.tell(vote_from(0), 1s)
   monitor.hear_replicas(1s)
   monitor.events_at(1s)
   monitor.restart(1.1s)
   monitor.hear_replicas(2.1s)
-  monitor.tell(:down_vote(0, first_reign, 0, untimed), 2.1s)
+  monitor.tell(vote_from(0), 2.1s)
   expect monitor.events_at(2.1s) == [:suspected(0, :silent)]
   expect monitor.next_bid(2.2s) == (2.4s, 1)
 }
@@ -170,7 +170,7 @@ test "a monitor's gap starts once it has enough answers, and again if they lapse
   var monitor = Monitor(2, layout_of(3))
   if each(false, true) { monitor.hear_replicas(500ms) }
   for tenths in 10..50 {
-    monitor.tell(:down_vote(0, first_reign, 0, untimed), 100ms * tenths)
+    monitor.tell(vote_from(0), 100ms * tenths)
     monitor.events_at(100ms * tenths)
     expect monitor.task is :watching
   }
@@ -245,14 +245,14 @@ test "on a slow network, monitors stand further apart, but only for a retry" {
   var retrying = copy first
   expect first.next_bid(1s) == ([1s, 1.3s, 1.6s][id], 1)
 
-  retrying.tell(:down_vote((id + 1) % 3, first_reign, 1, untimed), 1s)
+  retrying.tell(vote_from((id + 1) % 3, latest_epoch: 1), 1s)
   expect retrying.next_bid(4s) == ([6.7s, 4.6s, 5.7s][id], 2)
 }
 
 test "a bid from long ago doesn't make a retry, even for a monitor that never hears the primary" {
   var monitor = Monitor(2, layout_of(3))
   monitor.slow_down(1s)
-  monitor.tell(:down_vote(0, first_reign, 1, untimed), 1s)
+  monitor.tell(vote_from(0, latest_epoch: 1), 1s)
   expect monitor.next_bid(60s) == (60.3s, 2)
 }
 
@@ -260,7 +260,7 @@ test "a retry that had to wait for answers still has a retry's gap" {
   var monitor = Monitor(2, layout_of(3))
   monitor.slow_down(1s)
   for tenths in 10..100 {
-    monitor.tell(:down_vote(0, first_reign, 1, untimed), 100ms * tenths)
+    monitor.tell(vote_from(0, latest_epoch: 1), 100ms * tenths)
     monitor.events_at(100ms * tenths)
   }
 

@@ -97,6 +97,7 @@ fn describe_standing(standing: Standing) -> Text {
     :unheard => "didn't answer in time"
     :has_strays(strays) => "passed over, as {describe_strays(strays)}"
     :never_promotable => "passed over, as it's marked never promotable"
+    :silent_to_most => "passed over, as most monitors haven't heard from it"
     :fit(missing) => "fit, lacking {missing.text()}"
   }
 }

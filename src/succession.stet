@@ -23,7 +23,12 @@ pub fn Report.strays(self, history: TransactionSet) -> Strays? {
   Strays { local_writes: @local_writes, abandoned: @held.without(history) }
 }
 
-pub type Standing = unheard | has_strays(Strays) | never_promotable | fit(missing: TransactionSet)
+pub type Standing =
+  | unheard
+  | has_strays(Strays)
+  | never_promotable
+  | silent_to_most  // It would be fit, but the monitors would vote it down.
+  | fit(missing: TransactionSet)
 
 pub data Plan {
   successor: ServerId,
@@ -32,8 +37,9 @@ pub data Plan {
 
 pub type Decision = too_few_barred | nobody_fit | promote(Plan)
 
-// `reports` has an entry for each server, which is none until that server is barred.
-pub fn decide(layout: Layout, reports: [Report?]) -> Decision {
+// `reports` has an entry for each server, which is none until that server is barred. `silent`
+// has the servers that most monitors haven't heard from.
+pub fn decide(layout: Layout, reports: [Report?], silent: Set<ServerId>) -> Decision {
   require reports.size == layout.server_count()
 
   // It waits exactly as long as the servers that aren't barred could be a primary and its acks.
@@ -45,20 +51,27 @@ pub fn decide(layout: Layout, reports: [Report?]) -> Decision {
     plan.successor < reports.size and is_fit(layout, reports, plan.successor, plan.history)
   }
 
-  // A preferred server that's fit only loses to one that's earlier on the line.
+  // It's only a silent one if every fit server is.
+  claim if result is :promote(plan) and silent.has(plan.successor) {
+    every other in 0..reports.size {
+      if is_fit(layout, reports, other, plan.history) { silent.has(other) }
+    }
+  }
+
+  // A preferred server that's a candidate only loses to one that's earlier on the line.
   claim if result is :promote(plan) {
     every place, server in layout.preferred {
-      if is_fit(layout, reports, server, plan.history) {
+      if is_candidate(layout, reports, silent, server, plan.history) {
         layout.preferred[..place + 1].has(plan.successor)
       }
     }
   }
 
-  // If the successor isn't preferred, any other fit server has more gaps, or as many and is listed
+  // If the successor isn't preferred, any other candidate has more gaps, or as many and is listed
   // later.
   claim if result is :promote(plan) and not layout.preferred.has(plan.successor) {
     every other in 0..reports.size {
-      if is_fit(layout, reports, other, plan.history) {
+      if is_candidate(layout, reports, silent, other, plan.history) {
         (gap_count(reports[plan.successor], plan.history), plan.successor)
           <= (gap_count(reports[other], plan.history), other)
       }
@@ -72,28 +85,27 @@ pub fn decide(layout: Layout, reports: [Report?]) -> Decision {
   if barred_count(reports) < layout.bar_quorum() { return :too_few_barred }
 
   history = history_of(reports)
+  standings = standings_of(layout, reports, silent, history)
   for server in layout.preferred {
-    if standing_of(reports[server], layout.is_promotable[server], history) is :fit(_) {
-      return :promote(Plan { successor: server, history })
-    }
+    if standings[server] is :fit(_) { return :promote(Plan { successor: server, history }) }
   }
 
   var best: ServerId? = none, fewest_missing = 0
-  for server, report in reports {
+  for server, standing in standings {
     invariant if best is some(chosen) {
       chosen < server
-        and is_fit(layout, reports, chosen, history)
+        and standings[chosen] is :fit(_)
         and fewest_missing == gap_count(reports[chosen], history)
     }
 
     invariant every other in 0..server {
-      if is_fit(layout, reports, other, history) {
+      if standings[other] is :fit(_) {
         best is some(chosen)
           and (fewest_missing, chosen) <= (gap_count(reports[other], history), other)
       }
     }
 
-    :fit(missing) = standing_of(report, layout.is_promotable[server], history) else continue
+    :fit(missing) = standing else continue
     if best is none or missing.count() < fewest_missing {
       best = server
       fewest_missing = missing.count()
@@ -137,6 +149,20 @@ spec fn is_fit(layout: Layout, reports: [Report?], server: Int, history: Transac
     and history.includes(report.held)
 }
 
+// It's fit, and isn't passed over for a fit server that more monitors hear.
+spec fn is_candidate(
+  layout: Layout,
+  reports: [Report?],
+  silent: Set<ServerId>,
+  server: ServerId,
+  history: TransactionSet,
+) -> Bool {
+  is_fit(layout, reports, server, history)
+    and (not silent.has(server) or every other in 0..reports.size {
+      if is_fit(layout, reports, other, history) { silent.has(other) }
+    })
+}
+
 fn gap_count(entry: Report?, history: TransactionSet) -> Int {
   if entry is some(report) { history.without(report.held).count() } else { history.count() }
 }
@@ -174,7 +200,29 @@ pub fn latest_reign(reports: [Report?]) -> Epoch {
   latest
 }
 
-pub fn standing_of(entry: Report?, is_promotable: Bool, history: TransactionSet) -> Standing {
+// A silent server is only passed over if that leaves a fit one.
+pub fn standings_of(
+  layout: Layout,
+  reports: [Report?],
+  silent: Set<ServerId>,
+  history: TransactionSet,
+) -> List<Standing> {
+  usual = List.filled_by(reports.size, server => {
+    standing_of(reports[server], layout.is_promotable[server], history)
+  })
+
+  strict = List.filled_by(usual.size, server => {
+    if usual[server] is :fit(_) and silent.has(server) {
+      Standing.silent_to_most
+    } else {
+      usual[server]
+    }
+  })
+
+  if strict.any(standing => standing is :fit(_)) { strict } else { usual }
+}
+
+fn standing_of(entry: Report?, is_promotable: Bool, history: TransactionSet) -> Standing {
   report = entry else return :unheard
   if report.strays(history) is some(strays) { return :has_strays(strays) }
   if not is_promotable { return :never_promotable }

@@ -11,14 +11,18 @@ pub table Suspicion   | reason: Str {
   unfinished_failover | "a failover has barred servers from it, and hasn't finished"
 }
 
+pub data DownVote {
+  heard_at: Duration,
+  silent: Frozen<Set<ServerId>>,  // The servers that the voter hadn't heard from lately.
+}
+
 pub type Watch {
   pub readonly layout: Layout,
   pub readonly reign: Reign = first_reign,  // The latest that it has heard of.
   highest_barrier: Epoch = 0,
   last_healthy: Duration = 0s,
   pub readonly last_answers: List<Duration?>,  // When it last heard from each server.
-  // When each other monitor last voted.
-  pub readonly down_votes: Map<MonitorId, Duration> = Map(),
+  pub readonly down_votes: Map<MonitorId, DownVote> = Map(),  // Each other monitor's last.
 }
 
 pub fn Watch.new(layout: Layout) -> Watch {
@@ -41,9 +45,15 @@ pub fn Watch.note_status(edit self, server: ServerId, reign: Reign, barrier: Epo
   if server == @reign.primary and not @is_unfinished() { @last_healthy = now }
 }
 
-pub fn Watch.note_down_vote(edit self, voter: MonitorId, reign: Reign, now: Duration) {
+pub fn Watch.note_down_vote(
+  edit self,
+  voter: MonitorId,
+  reign: Reign,
+  silent: Frozen<Set<ServerId>>,
+  now: Duration,
+) {
   @note_reign(reign, now)
-  if reign == @reign { @down_votes[voter] = now }
+  if reign == @reign { @down_votes[voter] = DownVote { heard_at: now, silent } }
 }
 
 pub fn Watch.suspicion(self, now: Duration) -> Suspicion? {
@@ -55,12 +65,12 @@ pub fn Watch.suspicion(self, now: Duration) -> Suspicion? {
 pub fn Watch.verdict(self, now: Duration) -> Int? {
   claim if result is not none {
     @suspicion(now) is not none
-      and 2 * (1 + @down_votes.count((_, cast_at) => now - cast_at <= vote_lifetime))
+      and 2 * (1 + @down_votes.count((_, vote) => now - vote.heard_at <= vote_lifetime))
         > @layout.monitor_count
   }
 
   _ = try @suspicion(now)
-  votes = 1 + @down_votes.count((_, cast_at) => now - cast_at <= vote_lifetime)
+  votes = 1 + @down_votes.count((_, vote) => vote.is_live(now))
   if @layout.is_majority(votes) { votes } else { none }
 }
 
@@ -68,6 +78,31 @@ pub fn Watch.verdict(self, now: Duration) -> Int? {
 pub fn Watch.hears_enough(self, now: Duration) -> Bool {
   @last_answers.count(answer => is_recent(answer, now)) >= @layout.bar_quorum()
 }
+
+// The servers that it hasn't heard from lately.
+pub fn Watch.silent(self, now: Duration) -> Set<ServerId> {
+  @servers_where(server => not is_recent(@last_answers[server], now))
+}
+
+// The servers that a majority of the monitors haven't heard from lately, as far as it knows. Such a
+// server would only be voted down if it were promoted.
+pub fn Watch.silent_to_most(self, now: Duration) -> Set<ServerId> {
+  @servers_where(server => {
+    others = @down_votes.count((_, vote) => vote.is_live(now) and vote.silent.has(server))
+    @layout.is_majority(others + Int(not is_recent(@last_answers[server], now)))
+  })
+}
+
+fn Watch.servers_where(self, matches: fn(ServerId) -> Bool) -> Set<ServerId> {
+  var servers = Set<ServerId>()
+  for server in 0..@layout.server_count() {
+    if matches(server) { servers.add(server) }
+  }
+
+  servers
+}
+
+fn DownVote.is_live(self, now: Duration) -> Bool { now - @heard_at <= vote_lifetime }
 
 fn is_recent(answer: Duration?, now: Duration) -> Bool {
   answer is some(at) and now - at < down_after

@@ -1,4 +1,4 @@
-import ./helpers { layout_of }
+import ./helpers { layout_of, servers_of }
 
 test "only the primary's own answer keeps it from suspicion" {
   var watch = Watch(layout_of(3))
@@ -10,17 +10,20 @@ test "only the primary's own answer keeps it from suspicion" {
 
 test "a verdict takes a majority of different monitors, and their votes expire" {
   var watch = Watch(layout_of(3, monitors: 4))
-  watch.note_down_vote(1, first_reign, 1s)
-  watch.note_down_vote(1, first_reign, 1s)
+  watch.note_down_vote(1, first_reign, Frozen.of(Set()), 1s)
+  watch.note_down_vote(1, first_reign, Frozen.of(Set()), 1s)
   expect watch.verdict(1s) is none
-  watch.note_down_vote(2, first_reign, 1.2s)
+  watch.note_down_vote(2, first_reign, Frozen.of(Set()), 1.2s)
   expect watch.verdict(1.5s) == 3
   expect watch.verdict(1.6s) is none
 }
 
 test "a monitor that hears the primary has no verdict" {
   var watch = Watch(layout_of(3))
-  for voter in 1..3 { watch.note_down_vote(voter, first_reign, 500ms) }
+  for voter in 1..3 {
+    watch.note_down_vote(voter, first_reign, Frozen.of(Set()), 500ms)
+  }
+
   expect watch.verdict(500ms) is none
 }
 
@@ -28,7 +31,7 @@ test "a new primary gets a fresh start, and votes on the old one don't count" {
   var watch = Watch(layout_of(3))
   watch.note_status(2, Reign { epoch: 1, primary: 1 }, 1, 5s)
   expect watch.reign.primary == 1 and watch.suspicion(5.9s) is none
-  watch.note_down_vote(1, first_reign, 6s)
+  watch.note_down_vote(1, first_reign, Frozen.of(Set()), 6s)
   expect watch.suspicion(6s) == :silent and watch.verdict(6s) is none
 }
 
@@ -41,15 +44,15 @@ test "a primary whose replica is barred is suspected, though it answers" {
 
 test "a vote lasts exactly 500ms" {
   var watch = Watch(layout_of(3))
-  watch.note_down_vote(1, first_reign, 1s)
+  watch.note_down_vote(1, first_reign, Frozen.of(Set()), 1s)
   expect watch.verdict(1.5s) == 2 and watch.verdict(1.501s) is none
 }
 
 test "a vote against a newer primary is news of that primary, and clears the older votes" {
   var watch = Watch(layout_of(3))
-  watch.note_down_vote(1, first_reign, 5s)
+  watch.note_down_vote(1, first_reign, Frozen.of(Set()), 5s)
   reign = Reign { epoch: 1, primary: 1 }
-  watch.note_down_vote(2, reign, 5s)
+  watch.note_down_vote(2, reign, Frozen.of(Set()), 5s)
   expect watch.reign == reign and watch.down_votes.keys() == [2] and watch.suspicion(5.9s) is none
 }
 
@@ -61,4 +64,22 @@ test "it takes answers from enough different servers, and each counts for just u
   expect not watch.hears_enough(5s)
   watch.note_answer(each(0, 2), 5.5s)
   expect watch.hears_enough(5.999s) and not watch.hears_enough(6s)
+}
+
+test "a server is silent to most by its own answers and the others' votes, while those last" {
+  var watch = Watch(layout_of(4, monitors: 4))
+  for server in 1..4 { watch.note_answer(server, 4.1s) }
+  watch.note_down_vote(1, first_reign, Frozen.of(servers_of([0, 1, 2, 3])), 4.7s)
+  watch.note_down_vote(2, first_reign, Frozen.of(servers_of([0, 1, 2])), 5s)
+  watch.note_down_vote(3, first_reign, Frozen.of(servers_of([1])), 5s)
+
+  // Half of the monitors aren't a majority.
+  expect watch.silent(5.099s) == servers_of([0])
+  expect watch.silent_to_most(5.099s) == servers_of([0, 1])
+  expect watch.silent_to_most(5.1s) == servers_of([0, 1, 2])
+  expect watch.silent_to_most(5.201s) == servers_of([1])
+
+  // A later vote replaces what its voter said before.
+  watch.note_down_vote(3, first_reign, Frozen.of(servers_of([0])), 5.3s)
+  expect watch.silent_to_most(5.3s) == servers_of([0])
 }
