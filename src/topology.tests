@@ -1,5 +1,6 @@
 import random
 import ./audit { members }
+import ./helpers { random_outage }
 import ./scenario
 import ./transactions { Transaction }
 
@@ -160,7 +161,9 @@ fn random_faults(seed: Int) -> Text {
 
 // Checks the report against the run that it describes, every 250ms of many runs.
 fn check_reports(check: fn(Simulation, Str)) {
-  for text in List.filled_by(200, seed => random_faults(seed)) + [Text(writes_come_back)] {
+  texts = List.filled_by(200, seed => random_faults(seed))
+    + List.filled_by(200, seed => random_outage(seed))
+  for text in texts + [Text(writes_come_back)] {
     var run = Simulation(scenario.parse(text), 1)
     while run.now < run.scenario.end {
       run.run_until(run.now + 250ms)
@@ -212,7 +215,7 @@ test "a leader that hears from too few doesn't say that the old primary could go
   ).contains("with 1 barred and 2 needed, it can't rule out a write that the rest acknowledged.\n")
 }
 
-test "the report accounts for every bar, and for a primary that's out of action" {
+test "the report accounts for every bar" {
   set_time_limit(120s)
   check_reports((run, report) => {
     primary = run.cluster.servers[run.cluster.latest_primary()]
@@ -220,14 +223,48 @@ test "the report accounts for every bar, and for a primary that's out of action"
       if server.barrier <= primary.reign.epoch { continue }
       expect unfinished_epoch(report) is some(epoch) and epoch >= server.barrier
     }
-
-    is_led = run.cluster.monitors.any(monitor => {
-      monitor.task is :leading(_) and not run.down.has(:monitor(monitor.election.id))
-    })
-
-    is_out_of_action = not primary.is_primary() or run.down.has(:server(primary.id))
-    expect report.contains("no monitor is leading") == (is_out_of_action and not is_led)
   })
+}
+
+test "if the monitors have lost the primary and none leads, the report says what stands in the way" {
+  set_time_limit(120s)
+  var cut_off = 0, out_of_reach = 0
+  check_reports((run, report) => {
+    layout = run.scenario.layout
+    primary = run.cluster.servers[run.cluster.latest_primary()]
+    is_out_of_action = not primary.is_primary() or run.down.has(:server(primary.id))
+    var running = 0, is_led = false, reaches = List<Int>()
+    for id, monitor in run.cluster.monitors {
+      if run.down.has(:monitor(id)) { continue }
+      running += 1
+      if monitor.task is :leading(_) { is_led = true }
+      reached = run.cluster.servers.map(server => server.id).filter(server => {
+        not run.down.has(:server(server)) and run.network.connects(:monitor(id), :server(server))
+      })
+
+      if is_out_of_action or not reached.has(primary.id) { reaches.push(reached.size) }
+    }
+
+    line = report.lines().first_where(line => line.contains("no monitor is leading"))
+    expect (line is not none) == (not is_led and (is_out_of_action or 2 * reaches.size > running))
+    (cause, some(obstacle)) = (line else return).cut_text(
+      ", and no monitor is leading a failover. "
+    ) else panic("the line has two sentences")
+    expect cause.ends_with(" is cut off from most running monitors") == not is_out_of_action
+    cut_off += Int(not is_out_of_action)
+
+    needed = layout.server_count() - layout.acks
+    if 2 * reaches.size > layout.monitor_count and reaches.max() is some(most) and most < needed {
+      servers = if needed == 1 { "server" } else { "servers" }
+      expect obstacle == "That has to bar {needed} {servers}, and would reach at most {most}."
+      out_of_reach += 1
+    } else {
+      expect obstacle
+        == "That takes the votes of a majority, and {running} of {layout.monitor_count} are running."
+    }
+  })
+
+  expect cut_off >= 1000 and out_of_reach >= 1000
 }
 
 fn unfinished_epoch(report: Str) -> Int? {
