@@ -98,6 +98,11 @@
   says that writes are stalled.
 - The topology shows each server's strays as they are at the end. The timeline and the reasons for the
   choice show them as they were at the time.
+- The report says that no monitor is leading a failover if none is, and the primary is down, is barred, or
+  has no link to more than half of the running monitors. It gives the first of those that applies.
+- A running monitor has lost the primary if it has no link to it, or the primary is down or barred. If those
+  are a majority of all the monitors, and none of them has links to enough running servers, that line says
+  how many a failover has to bar, and the most that one of them reaches. Otherwise it counts the monitors.
 - If too few replicas are running, joined and linked, the report calls writes stalled at once, and gives
   that reason. Otherwise it gives the time since the last acknowledgment, or since the start.
 - Actions with the same time happen in the order of their lines.

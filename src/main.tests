@@ -80,7 +80,8 @@ test "the sample scenarios show what they say" with scenarios {
       Topology at 5.000s
       """)
     expect output_for(split_brain).contains("82 writes (e0:1-19 e1:1-63). db3 holds them all.\n")
-    expect output_for(too_few_barred).contains("Nobody was promoted.\n\nAcknowledged: 139 writes")
+    expect output_for(too_few_barred)
+      .contains("That has to bar 2 servers, and would reach at most 1.\n")
     expect output_for(rebuild)
       .contains("6.025s  a  is rebuilt beneath b, and quarantines e0:20-80\n")
   })

@@ -3,6 +3,7 @@ import unicode
 import ./events { Holdup }
 import ./failover { Failover }
 import ./narration { seconds }
+import ./scenario { Node }
 import ./server { Server }
 import ./simulation { Simulation }
 import ./transactions { Epoch, TransactionSet }
@@ -155,13 +156,38 @@ fn running_failovers(run: Simulation) -> List<Failover> {
 }
 
 fn missing_leader(run: Simulation, primary: Server) -> Text {
-  if is_in_action(run, primary) or not running_failovers(run).is_empty() { return "" }
+  if not running_failovers(run).is_empty() { return "" }
 
-  state = if is_down(run, primary) { "down" } else { "barred" }
-  running = run.cluster.monitors.count(monitor => not run.down.has(:monitor(monitor.election.id)))
-  total = run.cluster.monitors.size
-  "{name(run, primary)} is {state}, and no monitor is leading a failover. That takes the votes of "
-    + "a majority, and {running} of {total} are running.\n"
+  running = List
+    .filled_by(run.cluster.monitors.size, id => Node.monitor(id))
+    .filter(monitor => not run.down.has(monitor))
+  lost = running.filter(monitor => primary.is_barred() or not reaches(run, monitor, primary))
+  state = if is_down(run, primary) {
+    "down"
+  } else if primary.is_barred() {
+    "barred"
+  } else if 2 * lost.size > running.size {
+    "cut off from most running monitors"
+  } else {
+    return ""
+  }
+
+  "{name(run, primary)} is {state}, and no monitor is leading a failover. {obstacle(run, lost, running.size)}\n"
+}
+
+// What a failover needs. `lost` is the running monitors that have lost the primary.
+fn obstacle(run: Simulation, lost: [Node], running: Int) -> Text {
+  layout = run.scenario.layout
+  reach = lost.map(monitor => run.cluster.servers.count(server => reaches(run, monitor, server)))
+  if layout.is_majority(lost.size) and reach.max() is some(most) and most < layout.bar_quorum() {
+    return "That has to bar {layout.bar_quorum().with_noun("server", "servers")}, and would reach at most {most}."
+  }
+
+  "That takes the votes of a majority, and {running} of {layout.monitor_count} are running."
+}
+
+fn reaches(run: Simulation, monitor: Node, server: Server) -> Bool {
+  not is_down(run, server) and run.network.connects(monitor, :server(server.id))
 }
 
 fn quarantined(run: Simulation) -> Text {

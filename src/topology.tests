@@ -1,7 +1,6 @@
 import random
 import ./audit { members }
 import ./helpers { random_outage }
-import ./scenario
 import ./transactions { Transaction }
 
 fn after(faults: Str) -> Text {
