@@ -341,3 +341,55 @@ test "the quarantine is listed though no write was acknowledged" {
   expect after("acks 2\nat 0s crash b\nat 0s stray c\nat 0s rebuild c\nend 1s")
     .contains("promoted.\n\nQuarantined:\n  c: 1 stray local write\n\nNo write was acknowledged.\n")
 }
+
+// A failover meets trouble just as it starts. Later the primary may crash, with or without the
+// monitors for another.
+fn two_outages(seed: Int) -> Text {
+  var rng = random.new(seed), at = 2s + 50ms * rng.between(2, 7)
+  var text = "servers a b c\nmonitors x y z\nat 0s delay 5ms 5ms\nat 1s isolate a\n"
+  troubles = ["isolate x", "isolate x c", "crash x", "restart x"]
+  if rng.chance(0.7) { text.add("at {at - 50ms * rng.below(2)} heal\n") }
+  text.add("at {at} {troubles[rng.below(troubles.size)]}\n")
+
+  actions = [
+    "heal", "crash a", "crash a", "restart a", "crash x", "crash y", "restart x", "isolate y",
+  ]
+  for _ in 0..6 {
+    at += 50ms * rng.between(0, 40)
+    text.add("at {at} {actions[rng.below(actions.size)]}\n")
+  }
+
+  text + "end {at + 2s}"
+}
+
+// This watches the nodes themselves, and doesn't use the timeline.
+test "a failover is only blamed while it runs, if it barred a server, or until a write gets through" {
+  set_time_limit(120s)
+  var forgotten = 0
+  for seed in 0..300 {
+    var run = Simulation(scenario.parse(two_outages(seed)), seed)
+    var has_barred = Set<Epoch>(), count_at_end = Map<Epoch, Int>(), led = Set<Epoch>()
+
+    // Each step then ends just after the faults and the ticks, and before any message arrives.
+    run.run_until(1ms)
+    while run.now < run.scenario.end {
+      run.run_until(run.now + 50ms)
+      count = run.cluster.servers.sum(server => server.acknowledged.count())
+      for server in run.cluster.servers { has_barred.add(server.barrier) }
+      were_led = replace(edit led, Set.of(running_failovers(run).map(failover => failover.epoch)))
+      for epoch in were_led.union(led) { count_at_end[epoch] = count }
+
+      primary = run.cluster.servers[run.cluster.latest_primary()]
+      epochs = count_at_end.keys().filter(epoch => epoch > primary.reign.epoch)
+      to_blame = epochs.filter(epoch => has_barred.has(epoch) or count_at_end.get(epoch) == count)
+      blamed = unfinished_epoch(describe(run))
+      if blamed is some(epoch) { expect to_blame.has(epoch) }
+      if is_down(run, primary) {
+        expect blamed == to_blame.max()
+        forgotten += Int(blamed != epochs.max())
+      }
+    }
+  }
+
+  expect forgotten >= 1000
+}
