@@ -98,6 +98,9 @@
   says that writes are stalled.
 - The topology shows each server's strays as they are at the end. The timeline and the reasons for the
   choice show them as they were at the time.
+- The report names the latest unfinished failover, but skips one that barred nobody if a write has been
+  acknowledged since it ended. It ends when its leader gives up, crashes or is restarted. A server counts as
+  barred even if its answer was lost. An earlier failover that did bar a server is still named.
 - The report says that no monitor is leading a failover if none is, and the primary is down, is barred, or
   has no link to more than half of the running monitors. It gives the first of those that applies.
 - A running monitor has lost the primary if it has no link to it, or the primary is down or barred. If those

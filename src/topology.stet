@@ -128,13 +128,8 @@ fn latest_holdup(run: Simulation, primary: Server) -> (Epoch, Holdup)? {
   // One that stopped before it barred anyone has left nothing to mend.
   if is_down(run, primary)
       or run.cluster.servers.any(server => server.barrier > primary.reign.epoch) {
-    for entry in run.timeline {
-      match entry.happening {
-        // A leader that crashes says nothing, so this stands unless it gave up or is still at work.
-        :event(_, :elected(epoch, _)) => holdups[epoch] = :leader_stopped
-        :event(_, :gave_up(epoch, holdup)) => holdups[epoch] = holdup
-        else => {}
-      }
+    for ending in endings(run) {
+      if not is_bygone(run, ending) { holdups[ending.epoch] = ending.holdup }
     }
   }
 
@@ -142,6 +137,37 @@ fn latest_holdup(run: Simulation, primary: Server) -> (Epoch, Holdup)? {
 
   latest = try holdups.keys().max()
   (latest, try holdups.get(latest))
+}
+
+data Ending { epoch: Epoch, at: Duration, holdup: Holdup }
+
+// When and why each leader gave up or stopped.
+fn endings(run: Simulation) -> List<Ending> {
+  var found = List<Ending>(), led = Map<Node, Epoch>()
+  for entry in run.timeline {
+    (node, holdup) = match entry.happening {
+      :event(leader, :elected(epoch, _)) => {
+        led[leader] = epoch
+        continue
+      }
+      :event(leader, :gave_up(_, reason)) => (leader, reason)
+      // A leader that crashes says nothing.
+      :action(:crash(stopped) | :restart(stopped)) => (stopped, Holdup.leader_stopped)
+      else => continue
+    }
+
+    if led.swap_remove(node) is some(epoch) { found.push(Ending { epoch, at: entry.at, holdup }) }
+  }
+
+  found
+}
+
+// It left no server barred, and the cluster has worked since, so it explains no later outage. The
+// servers are asked, as a leader may bar one and never hear back.
+fn is_bygone(run: Simulation, ending: Ending) -> Bool {
+  not run.cluster.servers.any(server => server.barrier == ending.epoch)
+    and run.last_acknowledgment is some(last)
+    and last > ending.at
 }
 
 fn running_failovers(run: Simulation) -> List<Failover> {

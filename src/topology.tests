@@ -350,6 +350,7 @@ fn two_outages(seed: Int) -> Text {
   troubles = ["isolate x", "isolate x c", "crash x", "restart x"]
   if rng.chance(0.7) { text.add("at {at - 50ms * rng.below(2)} heal\n") }
   text.add("at {at} {troubles[rng.below(troubles.size)]}\n")
+  if rng.chance(0.5) { text.add("at {at} crash z\n") }
 
   actions = [
     "heal", "crash a", "crash a", "restart a", "crash x", "crash y", "restart x", "isolate y",
@@ -391,5 +392,13 @@ test "a failover is only blamed while it runs, if it barred a server, or until a
     }
   }
 
-  expect forgotten >= 1000
+  expect forgotten >= 400
+}
+
+test "a failover that barred a server is still named, though its leader never heard back" {
+  faults =
+    "at 1s isolate a\nat 2.15s heal\nat 2.15s cut x a\nat 2.15s cut x b\nat 2.207s isolate x\n"
+      + "at 2.207s crash y\nat 9s crash a\nend 12s"
+  report = steady_report(faults)
+  expect report.contains("epoch 1 is unfinished: with 0 barred") and report.contains("at 8.960s")
 }
