@@ -402,3 +402,9 @@ test "a failover that barred a server is still named, though its leader never he
   report = steady_report(faults)
   expect report.contains("epoch 1 is unfinished: with 0 barred") and report.contains("at 8.960s")
 }
+
+test "a leader that every server has answered is about to choose" {
+  faults = each("at 2.15s heal\nend 2.25s", "at 2.15s isolate x\nat 4s heal\nend 4.05s")
+  expect steady_report("at 1s isolate a\n{faults}")
+    .contains("The failover of epoch 1 is unfinished: it's about to choose.\n")
+}
