@@ -131,6 +131,9 @@ pub fn Failover.tick(
 }
 
 pub fn Failover.holdup(self) -> Holdup {
+  // It only blames slow servers if one of them hasn't answered.
+  claim if result is :still_collecting { @reports.any(report => report is none) }
+
   if @plan is some(plan) {
     return if @missing.is_empty() {
       :successor_silent(plan.successor)

@@ -408,3 +408,38 @@ test "a leader that every server has answered is about to choose" {
   expect steady_report("at 1s isolate a\n{faults}")
     .contains("The failover of epoch 1 is unfinished: it's about to choose.\n")
 }
+
+// The servers answer the leader just before its turn ends, or before it hears of a later one.
+fn late_answers(seed: Int) -> Text {
+  var rng = random.new(seed)
+  text = "servers a b c\nmonitors x y z\nat 0s delay 5ms 5ms\nat 1s isolate a\nat 2.15s isolate x\n"
+  faults = ["", "at 1s crash a", "at 0s stray b", "never-promote b c\nat 1s crash a", "prefer c"]
+  "{text}{faults[rng.below(faults.size)]}\nat {rng.between(3500, 4100)}ms heal\nend 5s"
+}
+
+test "a leader is only said to wait while it leads and a server hasn't answered" {
+  set_time_limit(120s)
+  var reasons = Set<Text>()
+  for seed in 0..200 {
+    text = if seed % 2 == 0 { late_answers(seed) } else { random_outage(seed) }
+    var run = Simulation(scenario.parse(text), seed)
+    while run.now < run.scenario.end {
+      run.run_until(run.now + 50ms)
+      report = describe(run)
+      epoch = unfinished_epoch(report) else continue
+      failover = running_failovers(run).first_where(failover => failover.epoch == epoch)
+      unanswered = failover.map(running => running.reports.count(entry => entry is none))
+      if report.contains("waiting a moment") { expect unanswered is some(count) and count > 0 }
+      if report.contains("about to choose") { expect unanswered == 0 and failover?.plan is none }
+      if report.contains("turn ended") { expect failover is none }
+      for reason in ["waiting a moment", "about to choose", "turn ended"] {
+        if report.contains(reason) { reasons.add(reason) }
+      }
+    }
+
+    timeline = narration.timeline(run.timeline, run.scenario)
+    expect not timeline.contains("waiting a moment") and not timeline.contains("about to choose")
+  }
+
+  expect reasons.size == 3
+}
