@@ -98,6 +98,9 @@
   says that writes are stalled.
 - The topology shows each server's strays as they are at the end. The timeline and the reasons for the
   choice show them as they were at the time.
+- A leader that gives up when it could have chosen says that its turn ended before it chose, even if it was
+  a later epoch that ended it. One that could choose and is still leading is about to choose if every server
+  has answered, and is otherwise waiting for slow servers. One that can't choose says why not.
 - The report names the latest unfinished failover, but skips one that barred nobody if a write has been
   acknowledged since it ended. It ends when its leader gives up, crashes or is restarted. A server counts as
   barred even if its answer was lost. An earlier failover that did bar a server is still named.

@@ -27,6 +27,8 @@ pub type Event =
 pub type Holdup =
   | too_few_barred(barred: Int)
   | still_collecting
+  | about_to_choose
+  | turn_ended
   | nobody_fit(standings: List<Standing>)
   | gaps_unfilled(missing: TransactionSet)
   | successor_silent(successor: ServerId)

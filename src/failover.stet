@@ -121,7 +121,7 @@ pub fn Failover.tick(
   }
 
   if @plan is none { @silent = silent }
-  has_waited = now - @started >= grace or @reports.all(report => report is not none)
+  has_waited = now - @started >= grace or @has_every_report()
   if @plan is none and (has_waited or @can_choose_favorite()) { @choose(edit log) }
 
   plan = @plan else return @bars()
@@ -145,9 +145,17 @@ pub fn Failover.holdup(self) -> Holdup {
   match @decision() {
     :too_few_barred => :too_few_barred(succession.barred_count(@reports))
     :nobody_fit => :nobody_fit(@standings())
-    :promote(_) => :still_collecting
+    :promote(_) => if @has_every_report() { :about_to_choose } else { :still_collecting }
   }
 }
+
+// Why it didn't finish, for a leader that's giving up.
+pub fn Failover.final_holdup(self) -> Holdup {
+  holdup = @holdup()
+  if holdup is :still_collecting | :about_to_choose { :turn_ended } else { holdup }
+}
+
+fn Failover.has_every_report(self) -> Bool { @reports.all(report => report is not none) }
 
 // Whether the first preferred server would be chosen now. An answer from it isn't enough: if it's
 // passed over, a slow server may still be the best successor.

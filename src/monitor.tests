@@ -1,5 +1,6 @@
 import ./helpers { layout_of, servers_of, set_of }
 import ./pace { Postmark }
+import ./succession { Report }
 
 // A vote from a monitor that hears every server, which doesn't time the network.
 fn vote_from(voter: MonitorId, latest_epoch: Epoch = 0, reign: Reign = first_reign) -> ToMonitor {
@@ -265,4 +266,12 @@ test "a retry that had to wait for answers still has a retry's gap" {
   }
 
   expect monitor.next_bid(10s) == (11.1s, 2)
+}
+
+test "a leader that could have chosen says that its turn ended, even if a later epoch ends it" {
+  var monitor = leader()
+  report = Report { reign_epoch: 0, held: set_of([]), local_writes: 0 }
+  for server in each(0, 1)..3 { monitor.tell(:barred(server, 1, report), 1.35s) }
+  monitor.tell(:canvass(1, 2, first_reign), 1.35s)
+  expect monitor.events_at(1.4s) == [:gave_up(1, :turn_ended)]
 }

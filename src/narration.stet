@@ -77,6 +77,8 @@ pub fn describe_holdup(holdup: Holdup, scenario: Scenario) -> Text {
   match holdup {
     :too_few_barred(barred) => "with {barred} barred and {scenario.layout.bar_quorum()} needed, it can't rule out a write that the rest acknowledged"
     :still_collecting => "it's waiting a moment for slow servers"
+    :about_to_choose => "it's about to choose"
+    :turn_ended => "its turn ended before it chose"
     :nobody_fit(_) => "no barred server is fit to be promoted"
     :gaps_unfilled(missing) => "nobody has supplied {missing.text()}"
     :successor_silent(server) => "{scenario.names.servers[server]} hasn't confirmed its promotion"
