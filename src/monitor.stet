@@ -164,6 +164,7 @@ pub fn Monitor.new(id: MonitorId, layout: Layout) -> Monitor {
   claim every epoch: Epoch { not result.has_led(epoch) }
   claim every supports in result.election.supporters { not supports }
   claim result.watch.reign == first_reign and result.watch.down_votes.is_empty()
+  claim every answer in result.watch.last_answers { answer is none }
 
   Monitor { election: Election(id, layout), watch: Watch(layout) }
 }
@@ -174,6 +175,7 @@ fn Monitor.id(self) -> MonitorId { @election.id }
 // running.
 pub fn Monitor.restart(edit self, now: Duration) {
   claim @is_step_from(old self, none, [])
+  claim @watch.last_answers == old @watch.last_answers
 
   @task = :watching
   @watch.start_over(now)
@@ -191,6 +193,13 @@ pub fn Monitor.tick(edit self, now: Duration, edit log: List<Event>) -> List<Mes
 
   // It only stands while it holds that the primary is down, and has heard a majority say so.
   claim if @election.epoch != old @election.epoch { @watch.verdict(now) is not none }
+
+  // And only if the servers that haven't answered in the last 1s are too few to be a primary and
+  // its acks, so that it could finish without them.
+  claim if @election.epoch != old @election.epoch {
+    @watch.last_answers.count(answer => answer is some(at) and now - at < 1s) + @watch.layout.acks
+      >= @watch.last_answers.size
+  }
 
   votes = @vote_on_primary(now, edit log)
   @end_task_if_over(now, edit log)
@@ -211,6 +220,18 @@ pub fn Monitor.receive(
   // It only votes in an election while it holds that the primary to be replaced is down.
   claim if @election.epoch != old @election.epoch {
     @watch.suspicion(now) is not none and message is :canvass(_, _, reign) and reign == @watch.reign
+  }
+
+  // No message makes it stand, and it only takes a server to have answered if this is from that
+  // server.
+  claim if @task is :campaigning { old @task is :campaigning }
+  claim every server, answer in @watch.last_answers {
+    if message is :status(sender, _, _, _) | :barred(sender, _, _) | :supplied(sender, _)
+        and sender == server {
+      answer == now
+    } else {
+      answer == (old @watch.last_answers)[server]
+    }
   }
 
   if message.server() is some(server) { @watch.note_answer(server, now) }

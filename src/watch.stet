@@ -24,6 +24,7 @@ pub type Watch {
   pub readonly last_answers: List<Duration?>,  // When it last heard from each server.
   pub readonly down_votes: Map<MonitorId, DownVote> = Map(),  // Each other monitor's last.
 }
+  claim @last_answers.size == @layout.server_count()
 
 pub fn Watch.new(layout: Layout) -> Watch {
   Watch { layout, last_answers: List.filled(layout.server_count(), none) }
