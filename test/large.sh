@@ -37,3 +37,13 @@ tail -n 1 out | grep -q '^The last was at 4\.9'
 grep -q "chose db251 in epoch 1, as it's preferred:$" out
 [ "$(grep -c 'is rewired beneath db251$' out)" = 498 ]
 grep -q 'db251 holds them all' out
+
+# Most of the monitors have no link to the first 200 replicas.
+{
+  cat wide
+  for monitor in $(seq 13 25); do seq -f "at 0s cut m$monitor db%g" 2 201; done
+} > unreachable
+"$PROGRAM" run unreachable > out
+grep -q 'chose db202 in epoch 1, as the first fit server' out
+[ "$(grep -c "^  db[0-9]*: passed over, as most monitors haven't heard from it$" out)" = 200 ]
+[ "$(grep -c 'is rewired beneath db202$' out)" = 498 ]
