@@ -32,10 +32,22 @@ The first of those prints a timeline, and then:
 
 Each attempt at a failover has its own *epoch*, and `e1:1-39` means writes 1 to 39 of epoch 1's
 primary. The same scenario and seed always print the same. It exits with 0 however the cluster fares,
-1 for a mistake in the scenario, 2 for a wrong option or an unreadable file, and 3 if output was lost.
+1 for a mistake in the scenario, 2 for a wrong option or an unreadable file, and 3 if a report or a
+scenario couldn't be written.
 
 If the primary is running and isn't barred, but has too few replicas or nothing has been acknowledged for
 1s, the report ends by saying that writes are stalled.
+
+## When a failover starts
+A monitor stands for election once a majority says that the primary is down, and enough servers to finish
+a failover have answered it within the last 1s. If the primary is down, barred or cut off from most running
+monitors, and none of them is leading, the report says what a failover needs. For
+scenarios/too-few-barred.txt, that's:
+
+    db1 is cut off from most running monitors, and no monitor is leading a failover. That has to bar 2 servers, and would reach at most 1.
+
+A leader passes over a fit server that a majority of the monitors haven't heard from for 1s, as they would
+vote it down in turn. But if that would leave no fit server, it chooses as if they had heard them all.
 
 ## Scenarios
 Lines may come in any order, and `#` starts a comment. A node is a server or a monitor.
@@ -66,8 +78,9 @@ on that line that has answered and is fit, however many gaps it has to fetch:
       b: fit, lacking nothing
       c: fit, lacking e0:10-19
 
-A preferred server is still passed over if it's never promotable or has strays. Once the first on the
-line has answered and is fit, and enough servers are barred, the leader doesn't wait for slow ones.
+A preferred server is still passed over if it's never promotable, has strays, or most monitors haven't
+heard from it. Once the first on the line has answered and is fit, and enough servers are barred, the
+leader doesn't wait for slow ones. If that one is passed over, it sits out the usual wait.
 
 The line applies to every failover, and may name the first primary. It never starts a failover, so a
 preferred server that comes back is a replica like any other.
@@ -93,14 +106,24 @@ down never hears it. With `auto-rebuild`, only a server with local writes needs 
 - **Failovers finish while messages take up to 1s each way.** Monitors time the network, and give each
   attempt from 2s on a quick one to 12s at that limit, however long the outage has lasted. On a slower
   network, a failover may bar a healthy primary, and not finish until messages are quicker.
-- Monitors that can't reach the servers get their turns too. Each can hold up a failover by about 2.5s on
-  a quick network, and 15s at the limit.
+- **A failover that can't finish may still stop a working cluster.** A monitor goes by answers that are up
+  to 1s old, and doesn't know which servers are fit. So it may bar some, and then find that the rest have
+  just failed or that none is fit, or it may fail itself. Writes can then stop until a later failover finishes.
+- A monitor that reaches too few servers never stands, but keeps its place in the order, which costs 300ms
+  on a quick network. One that reaches enough, but no fit one, still takes turns. Each turn lasts 2s, or 12s
+  at the limit, and it may take several in a row if those ahead of it are down or can't stand.
+- When most messages are lost, a monitor's answers keep lapsing, so a failover takes longer to start.
 - A quick failover doesn't wait longer for slow servers. So when delays vary widely, as with
   `delay 1ms 1s`, a running primary is often set aside, which stalls a cluster that has no server to
   spare. As `prefer` can cut the wait to 100ms, with it that happens even at `delay 1ms 80ms`. The remedy
   is `auto-rebuild`.
-- A successor that most monitors can't reach is voted down in turn. If it's preferred, it's chosen again
-  whenever it answers a leader, so failovers can repeat for as long as those links are cut.
+- **A server that most monitors can't reach may still be chosen.** That happens if every fit server that
+  answers the leader is like that, if the links were cut less than 1s before, or if the leader lacks those
+  monitors' votes, which are how it learns what they hear. The server is then replaced in turn, if one of
+  them reaches enough servers to stand. While the leaders have no better choice, or still lack those votes,
+  failovers can repeat for as long as the links are cut.
+- A leader doesn't know which servers reach each other. A successor that no replica can reach stays the
+  primary, and writes stall.
 - A rebuild needs a primary, so it can't help a cluster in which no server is fit to be one.
 - Runs with thousands of failovers are slow, and print a lot, as each transaction set lists every epoch.
 
@@ -135,11 +158,16 @@ A server's *strays* are its local writes, and any old primary's writes that a fa
 - **A monitor only votes while it suspects the primary.** That goes for voting it down, and for electing
   a leader. It only stands for election once a majority of the monitors have voted that primary down.
   When it should suspect the primary, and how long a vote lasts, are only tested.
-- **Once enough servers are barred, a fit one is chosen if there is one.** It's the earliest fit server on
-  the `prefer` line. If none there is fit, it's the fit server with the fewest gaps, and a tie goes to the
-  first on the `servers` line. Counting those gaps is only tested.
+- **A monitor only stands if enough servers to finish have answered it within the last 1s,** and only a
+  server's own message counts as its answer. That it does stand then is only tested.
+- **Once enough servers are barred, a fit one is chosen if there is one.** One that the leader takes most
+  monitors not to have heard from is only chosen if every fit server is like that, and is otherwise passed
+  over. Of the fit servers that remain, it's the earliest on the `prefer` line. If none is there, it's the
+  one with the fewest gaps, and a tie goes to the first on the `servers` line. Counting those gaps, and
+  working out which servers most monitors haven't heard from, are only tested.
 - **A leader only stops waiting early to choose the first preferred server,** or if every server has
-  answered. How long it waits otherwise is only tested.
+  answered. If most monitors haven't heard from that one, it waits for any promotable server that they may
+  have heard from. How long it waits otherwise is only tested.
 
 Those last two go by the answers that the leader has recorded. That it records each answer that comes in
 time, and acts on them at its next tick, is only tested.
@@ -157,6 +185,8 @@ messages: who is down or cut off is up to the simulation.
   faults, 100 random scenarios and 300 more runs in a hostile order.
 - That the cluster recovers with a preference too. That's tried on hand-written faults, 160 random scenarios
   and 300 more runs in a hostile order. On 50 scenarios, it changes nothing until a leader chooses.
+- That monitors which reach too few servers leave a working cluster alone, and that a successor which most
+  monitors reach is promoted just once. That's tried on 60 and 200 random scenarios.
 - The timers, and the order in which monitors stand.
 - The simulated network, and that a node which is down does nothing.
 - Reading a scenario, and all that's printed.
