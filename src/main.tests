@@ -39,53 +39,27 @@ test "chaos prints a scenario that run can play" with scenarios {
   })
 }
 
-const three_in_the_morning: [u8] = embed "../scenarios/three-in-the-morning.txt"
-const split_brain: [u8] = embed "../scenarios/split-brain.txt"
-const too_few_barred: [u8] = embed "../scenarios/too-few-barred.txt"
-const rebuild: [u8] = embed "../scenarios/rebuild.txt"
-
 fn output_for(scenario_text: [u8]) -> Text {
   run_command("run -", input: scenario_text.utf8_lossy()).stdout
 }
 
-test "the sample scenarios show what they say" with scenarios {
+// Each NAME.txt in the folder is a scenario, and NAME.out is all that it has to print.
+fn expect_outputs(folder: [(Str, Str)]) {
+  name = each(folder.filter_map(((file, _)) => file.strip_suffix(".txt")))
   with_tool(() => {
-    expect output_for(three_in_the_morning).starts_with("""
-      0.500s  *    someone tries a write straight on db4
-      1.000s  *    the link between db1 and db2 is cut
-      1.100s  *    the link between db1 and db3 is cut
-      1.200s  *    the link between db1 and db3 is mended
-      1.400s  *    db1 crashes
-      2.400s  m1   votes that db1 is down: it hasn't answered for 1s
-      2.400s  m2   votes that db1 is down: it hasn't answered for 1s
-      2.400s  m3   votes that db1 is down: it hasn't answered for 1s
-      2.500s  m1   stands for epoch 1: 3 of 3 monitors say db1 is down
-      2.600s  m1   is elected to lead epoch 1, by 3 of 3
-      2.609s  m1   has barred db2, which holds e0:1-19
-      2.610s  m1   has barred db5, which holds e0:1-27
-      2.613s  m1   has barred db4, which holds e0:1-27 and 1 stray local write
-      2.613s  m1   has barred db3, which holds e0:1-21,24-27
-      2.900s  m1   chooses db3, with 4 barred and 4 needed
-                     db1: didn't answer in time
-                     db2: fit, lacking e0:20-27
-                     db3: fit, lacking e0:22-23
-                     db4: passed over, as it holds 1 stray local write
-                     db5: passed over, as it's marked never promotable
-      2.906s  m1   fetches e0:22-23 from db5
-      3.009s  db3  is promoted in epoch 1, holding e0:1-27
-      3.125s  db4  is set aside: it holds 1 stray local write
-      3.133s  db2  is rewired beneath db3
-      3.134s  db5  is rewired beneath db3
-
-      Topology at 5.000s
-      """)
-    expect output_for(split_brain).contains("82 writes (e0:1-19 e1:1-63). db3 holds them all.\n")
-    expect output_for(too_few_barred)
-      .contains("That has to bar 2 servers, and would reach at most 1.\n")
-    expect output_for(rebuild)
-      .contains("6.025s  a  is rebuilt beneath b, and quarantines e0:20-80\n")
+    expect run_command("run -", input: contents(folder, "{name}.txt"))
+      == CommandResult { exit_code: 0, stdout: contents(folder, "{name}.out") }
   })
 }
+
+fn contents(folder: [(Str, Str)], name: Str) -> Text {
+  (_, text) = folder.first_where(((file, _)) => file == name) else panic("{name} is missing")
+  text
+}
+
+const samples: [(Str, Str)] = embed "../scenarios/"
+
+test "each sample scenario prints exactly its output" with scenarios { expect_outputs(samples) }
 
 test "the whole output of a failover that finishes in its first turn" with scenarios {
   with_tool(() => {
@@ -237,58 +211,6 @@ test "a server that's down never hears the request for a rebuild" with scenarios
 
       Acknowledged: 39 writes (e0:1-39). a holds them all.
       The last was at 1.960s, and the longest pause before then was 0.060s.
-
-      """
-  })
-}
-
-test "a server that was set aside is rebuilt, and its strays are listed" with scenarios {
-  with_tool(() => {
-    text = """
-      servers a b c
-      monitors x y z
-      at 0s delay 5ms 5ms
-      at 1s isolate a
-      at 4s heal
-      at 6s rebuild a
-      end 8s
-      """
-    expect output_for(text) == """
-      0.000s  *  messages take 5ms to 5ms
-      1.000s  *  the network cuts off a
-      2.000s  x  votes that a is down: it hasn't answered for 1s
-      2.000s  y  votes that a is down: it hasn't answered for 1s
-      2.000s  z  votes that a is down: it hasn't answered for 1s
-      2.100s  x  stands for epoch 1: 3 of 3 monitors say a is down
-      2.200s  x  is elected to lead epoch 1, by 3 of 3
-      2.210s  x  has barred b, which holds e0:1-19
-      2.210s  x  has barred c, which holds e0:1-19
-      2.500s  x  chooses b, with 2 barred and 2 needed
-                   a: didn't answer in time
-                   b: fit, lacking nothing
-                   c: fit, lacking nothing
-      2.505s  b  is promoted in epoch 1, holding e0:1-19
-      2.525s  c  is rewired beneath b
-      4.000s  *  every link is mended
-      4.025s  a  is set aside: it holds writes that were never acknowledged and were left behind (e0:20-80)
-      6.000s  *  an operator asks to rebuild a
-      6.025s  a  is rebuilt beneath b, and quarantines e0:20-80
-
-      Topology at 8.000s
-      b     e0:1-19 e1:1-109  primary in epoch 1
-      ├─ a  e0:1-19 e1:1-109  replica
-      └─ c  e0:1-19 e1:1-109  replica
-
-      x chose b in epoch 1, as the first fit server with the fewest gaps:
-        a: didn't answer in time
-        b: fit, lacking nothing
-        c: fit, lacking nothing
-
-      Quarantined:
-        a: e0:20-80
-
-      Acknowledged: 128 writes (e0:1-19 e1:1-109). b holds them all.
-      The last was at 7.960s, and the longest pause before then was 1.600s.
 
       """
   })
