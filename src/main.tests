@@ -58,8 +58,13 @@ fn contents(folder: [(Str, Str)], name: Str) -> Text {
 }
 
 const samples: [(Str, Str)] = embed "../scenarios/"
+const rebuilding: [(Str, Str)] = embed "../cases/rebuilding/"
 
 test "each sample scenario prints exactly its output" with scenarios { expect_outputs(samples) }
+
+test "each case of rebuilding prints exactly its output" with scenarios {
+  expect_outputs(rebuilding)
+}
 
 test "the whole output of a failover that finishes in its first turn" with scenarios {
   with_tool(() => {
@@ -128,351 +133,6 @@ test "retries on a slow network print the same each time" with scenarios {
     text = "servers a b c\nmonitors x y z\nnever-promote b c\nat 0s delay 1ms 1s\nat 2s isolate a\nend 30s"
     first = output_for(text)
     expect first.contains("stands for epoch 3") and output_for(text) == first
-  })
-}
-
-test "a server that can't reach the primary waits to be rebuilt" with scenarios {
-  with_tool(() => {
-    text = """
-      servers a b c
-      monitors x y z
-      at 0s delay 5ms 5ms
-      at 1s isolate a
-      at 4s heal
-      at 5s cut a b
-      at 6s rebuild a
-      at 7s rebuild a
-      end 8s
-      """
-    expect output_for(text) == """
-      0.000s  *  messages take 5ms to 5ms
-      1.000s  *  the network cuts off a
-      2.000s  x  votes that a is down: it hasn't answered for 1s
-      2.000s  y  votes that a is down: it hasn't answered for 1s
-      2.000s  z  votes that a is down: it hasn't answered for 1s
-      2.100s  x  stands for epoch 1: 3 of 3 monitors say a is down
-      2.200s  x  is elected to lead epoch 1, by 3 of 3
-      2.210s  x  has barred b, which holds e0:1-19
-      2.210s  x  has barred c, which holds e0:1-19
-      2.500s  x  chooses b, with 2 barred and 2 needed
-                   a: didn't answer in time
-                   b: fit, lacking nothing
-                   c: fit, lacking nothing
-      2.505s  b  is promoted in epoch 1, holding e0:1-19
-      2.525s  c  is rewired beneath b
-      4.000s  *  every link is mended
-      4.025s  a  is set aside: it holds writes that were never acknowledged and were left behind (e0:20-80)
-      5.000s  *  the link between a and b is cut
-      6.000s  *  an operator asks to rebuild a
-      7.000s  *  an operator asks to rebuild a
-
-      Topology at 8.000s
-      b     e0:1-19 e1:1-109  primary in epoch 1
-      └─ c  e0:1-19 e1:1-109  replica
-      a     e0:1-80           set aside, as it holds writes that were never acknowledged and were left behind (e0:20-80); waiting to be rebuilt
-
-      x chose b in epoch 1, as the first fit server with the fewest gaps:
-        a: didn't answer in time
-        b: fit, lacking nothing
-        c: fit, lacking nothing
-
-      Acknowledged: 128 writes (e0:1-19 e1:1-109). b holds them all.
-      The last was at 7.960s, and the longest pause before then was 1.600s.
-
-      """
-  })
-}
-
-test "a server that's down never hears the request for a rebuild" with scenarios {
-  with_tool(() => {
-    text = """
-      servers a b c
-      monitors x y z
-      at 0s delay 5ms 5ms
-      at 500ms stray b
-      at 1s crash b
-      at 1.2s rebuild b
-      at 1.4s restart b
-      end 2s
-      """
-    expect output_for(text) == """
-      0.000s  *  messages take 5ms to 5ms
-      0.500s  *  someone tries a write straight on b
-      1.000s  *  b crashes
-      1.200s  *  an operator asks to rebuild b
-      1.400s  *  b restarts
-
-      Topology at 2.000s
-      a     e0:1-39  primary in epoch 0
-      ├─ b  e0:1-39  replica; has 1 stray local write
-      └─ c  e0:1-39  replica
-
-      Nobody was promoted.
-
-      Acknowledged: 39 writes (e0:1-39). a holds them all.
-      The last was at 1.960s, and the longest pause before then was 0.060s.
-
-      """
-  })
-}
-
-test "a request for a rebuild outlasts a crash and a failover" with scenarios {
-  with_tool(() => {
-    text = """
-      servers a b c
-      monitors x y z
-      at 0s delay 5ms 5ms
-      at 1s isolate a
-      at 4s heal
-      at 5s crash b
-      at 5.2s rebuild a
-      at 5.4s stray a
-      at 5.6s crash a
-      at 5.8s restart a
-      end 8s
-      """
-    expect output_for(text) == """
-      0.000s  *  messages take 5ms to 5ms
-      1.000s  *  the network cuts off a
-      2.000s  x  votes that a is down: it hasn't answered for 1s
-      2.000s  y  votes that a is down: it hasn't answered for 1s
-      2.000s  z  votes that a is down: it hasn't answered for 1s
-      2.100s  x  stands for epoch 1: 3 of 3 monitors say a is down
-      2.200s  x  is elected to lead epoch 1, by 3 of 3
-      2.210s  x  has barred b, which holds e0:1-19
-      2.210s  x  has barred c, which holds e0:1-19
-      2.500s  x  chooses b, with 2 barred and 2 needed
-                   a: didn't answer in time
-                   b: fit, lacking nothing
-                   c: fit, lacking nothing
-      2.505s  b  is promoted in epoch 1, holding e0:1-19
-      2.525s  c  is rewired beneath b
-      4.000s  *  every link is mended
-      4.025s  a  is set aside: it holds writes that were never acknowledged and were left behind (e0:20-80)
-      5.000s  *  b crashes
-      5.200s  *  an operator asks to rebuild a
-      5.400s  *  someone tries a write straight on a
-      5.600s  *  a crashes
-      5.800s  *  a restarts
-      6.000s  x  votes that b is down: it hasn't answered for 1s
-      6.000s  y  votes that b is down: it hasn't answered for 1s
-      6.000s  z  votes that b is down: it hasn't answered for 1s
-      6.100s  y  stands for epoch 2: 3 of 3 monitors say b is down
-      6.200s  y  is elected to lead epoch 2, by 3 of 3
-      6.210s  y  has barred a, which holds e0:1-80 and 1 stray local write
-      6.210s  y  has barred c, which holds e0:1-19 e1:1-49
-      6.500s  y  chooses c, with 2 barred and 2 needed
-                   a: passed over, as it holds 1 stray local write and writes that were never acknowledged and were left behind (e0:20-80)
-                   b: didn't answer in time
-                   c: fit, lacking nothing
-      6.505s  c  is promoted in epoch 2, holding e0:1-19 e1:1-49
-      6.625s  a  is rebuilt beneath c, and quarantines e0:20-80 and 1 stray local write
-
-      Topology at 8.000s
-      c     e0:1-19 e1:1-49 e2:1-29  primary in epoch 2
-      └─ a  e0:1-19 e1:1-49 e2:1-29  replica
-      b     e0:1-19 e1:1-49          former primary, which hasn't heard of the failover; down
-
-      y chose c in epoch 2, as the first fit server with the fewest gaps:
-        a: passed over, as it holds 1 stray local write and writes that were never acknowledged and were left behind (e0:20-80)
-        b: didn't answer in time
-        c: fit, lacking nothing
-
-      Quarantined:
-        a: e0:20-80 and 1 stray local write
-
-      Acknowledged: 97 writes (e0:1-19 e1:1-49 e2:1-29). c holds them all.
-      The last was at 7.960s, and the longest pause before then was 1.700s.
-
-      """
-  })
-}
-
-test "a replica is rebuilt where it stands and later promoted, and sound servers refuse"
-    with scenarios {
-  with_tool(() => {
-    text = """
-      servers a b c
-      monitors x y z
-      at 0s delay 5ms 5ms
-      at 500ms stray b
-      at 600ms stray b
-      at 1s rebuild a
-      at 1s rebuild b
-      at 1s rebuild c
-      at 2s crash a
-      end 5s
-      """
-    expect output_for(text) == """
-      0.000s  *  messages take 5ms to 5ms
-      0.500s  *  someone tries a write straight on b
-      0.600s  *  someone tries a write straight on b
-      1.000s  *  an operator asks to rebuild a
-      1.000s  a  refuses to be rebuilt: it isn't set aside, and has no local writes
-      1.000s  *  an operator asks to rebuild b
-      1.000s  *  an operator asks to rebuild c
-      1.000s  c  refuses to be rebuilt: it isn't set aside, and has no local writes
-      1.005s  b  is rebuilt beneath a, and quarantines 2 stray local writes
-      2.000s  *  a crashes
-      3.000s  x  votes that a is down: it hasn't answered for 1s
-      3.000s  y  votes that a is down: it hasn't answered for 1s
-      3.000s  z  votes that a is down: it hasn't answered for 1s
-      3.100s  x  stands for epoch 1: 3 of 3 monitors say a is down
-      3.200s  x  is elected to lead epoch 1, by 3 of 3
-      3.210s  x  has barred b, which holds e0:1-39
-      3.210s  x  has barred c, which holds e0:1-39
-      3.500s  x  chooses b, with 2 barred and 2 needed
-                   a: didn't answer in time
-                   b: fit, lacking nothing
-                   c: fit, lacking nothing
-      3.505s  b  is promoted in epoch 1, holding e0:1-39
-      3.525s  c  is rewired beneath b
-
-      Topology at 5.000s
-      b     e0:1-39 e1:1-29  primary in epoch 1
-      └─ c  e0:1-39 e1:1-29  replica
-      a     e0:1-39          former primary, which hasn't heard of the failover; down
-
-      x chose b in epoch 1, as the first fit server with the fewest gaps:
-        a: didn't answer in time
-        b: fit, lacking nothing
-        c: fit, lacking nothing
-
-      Quarantined:
-        b: 2 stray local writes
-
-      Acknowledged: 68 writes (e0:1-39 e1:1-29). b holds them all.
-      The last was at 4.960s, and the longest pause before then was 1.600s.
-
-      """
-  })
-}
-
-test "with auto-rebuild, three servers outlast two partitions" with scenarios {
-  with_tool(() => {
-    text = """
-      servers a b c
-      monitors x y z
-      at 0s delay 5ms 5ms
-      auto-rebuild
-      at 1s isolate a
-      at 4s heal
-      at 8s isolate b
-      at 11s heal
-      end 14s
-      """
-    expect output_for(text) == """
-       0.000s  *  messages take 5ms to 5ms
-       1.000s  *  the network cuts off a
-       2.000s  x  votes that a is down: it hasn't answered for 1s
-       2.000s  y  votes that a is down: it hasn't answered for 1s
-       2.000s  z  votes that a is down: it hasn't answered for 1s
-       2.100s  x  stands for epoch 1: 3 of 3 monitors say a is down
-       2.200s  x  is elected to lead epoch 1, by 3 of 3
-       2.210s  x  has barred b, which holds e0:1-19
-       2.210s  x  has barred c, which holds e0:1-19
-       2.500s  x  chooses b, with 2 barred and 2 needed
-                    a: didn't answer in time
-                    b: fit, lacking nothing
-                    c: fit, lacking nothing
-       2.505s  b  is promoted in epoch 1, holding e0:1-19
-       2.525s  c  is rewired beneath b
-       4.000s  *  every link is mended
-       4.025s  a  is rebuilt beneath b, and quarantines e0:20-80
-       8.000s  *  the network cuts off b
-       9.000s  x  votes that b is down: it hasn't answered for 1s
-       9.000s  y  votes that b is down: it hasn't answered for 1s
-       9.000s  z  votes that b is down: it hasn't answered for 1s
-       9.100s  y  stands for epoch 2: 3 of 3 monitors say b is down
-       9.200s  y  is elected to lead epoch 2, by 3 of 3
-       9.210s  y  has barred a, which holds e0:1-19 e1:1-109
-       9.210s  y  has barred c, which holds e0:1-19 e1:1-109
-       9.500s  y  chooses a, with 2 barred and 2 needed
-                    a: fit, lacking nothing
-                    b: didn't answer in time
-                    c: fit, lacking nothing
-       9.505s  a  is promoted in epoch 2, holding e0:1-19 e1:1-109
-       9.525s  c  is rewired beneath a
-      11.000s  *  every link is mended
-      11.025s  b  is rebuilt beneath a, and quarantines e1:110-170
-
-      Topology at 14.000s
-      a     e0:1-19 e1:1-109 e2:1-89  primary in epoch 2
-      ├─ b  e0:1-19 e1:1-109 e2:1-89  replica
-      └─ c  e0:1-19 e1:1-109 e2:1-89  replica
-
-      y chose a in epoch 2, as the first fit server with the fewest gaps:
-        a: fit, lacking nothing
-        b: didn't answer in time
-        c: fit, lacking nothing
-
-      Quarantined:
-        a: e0:20-80
-        b: e1:110-170
-
-      Acknowledged: 217 writes (e0:1-19 e1:1-109 e2:1-89). a holds them all.
-      The last was at 13.960s, and the longest pause before then was 1.600s.
-
-      """
-  })
-}
-
-test "local writes need an operator each time, and a never-promotable server stays so"
-    with scenarios {
-  with_tool(() => {
-    text = """
-      servers a b c
-      monitors x y z
-      at 0s delay 5ms 5ms
-      auto-rebuild
-      never-promote c
-      at 500ms stray c
-      at 1s crash a
-      at 4s rebuild c
-      at 5s stray c
-      at 5.2s rebuild c
-      end 6s
-      """
-    expect output_for(text) == """
-      0.000s  *  messages take 5ms to 5ms
-      0.500s  *  someone tries a write straight on c
-      1.000s  *  a crashes
-      2.000s  x  votes that a is down: it hasn't answered for 1s
-      2.000s  y  votes that a is down: it hasn't answered for 1s
-      2.000s  z  votes that a is down: it hasn't answered for 1s
-      2.100s  x  stands for epoch 1: 3 of 3 monitors say a is down
-      2.200s  x  is elected to lead epoch 1, by 3 of 3
-      2.210s  x  has barred b, which holds e0:1-19
-      2.210s  x  has barred c, which holds e0:1-19 and 1 stray local write
-      2.500s  x  chooses b, with 2 barred and 2 needed
-                   a: didn't answer in time
-                   b: fit, lacking nothing
-                   c: passed over, as it holds 1 stray local write
-      2.505s  b  is promoted in epoch 1, holding e0:1-19
-      2.525s  c  is set aside: it holds 1 stray local write
-      4.000s  *  an operator asks to rebuild c
-      4.025s  c  is rebuilt beneath b, and quarantines 1 stray local write
-      5.000s  *  someone tries a write straight on c
-      5.200s  *  an operator asks to rebuild c
-      5.205s  c  is rebuilt beneath b, and quarantines 1 stray local write
-
-      Topology at 6.000s
-      b     e0:1-19 e1:1-69  primary in epoch 1
-      └─ c  e0:1-19 e1:1-69  replica; never promotable
-      a     e0:1-19          former primary, which hasn't heard of the failover; down
-
-      x chose b in epoch 1, as the first fit server with the fewest gaps:
-        a: didn't answer in time
-        b: fit, lacking nothing
-        c: passed over, as it holds 1 stray local write
-
-      Quarantined:
-        c: 2 stray local writes
-
-      Acknowledged: 88 writes (e0:1-19 e1:1-69). b holds them all.
-      The last was at 5.960s, and the longest pause before then was 3.100s.
-
-      """
   })
 }
 
