@@ -59,6 +59,7 @@ fn contents(folder: [(Str, Str)], name: Str) -> Text {
 
 const samples: [(Str, Str)] = embed "../scenarios/"
 const rebuilding: [(Str, Str)] = embed "../cases/rebuilding/"
+const choosing: [(Str, Str)] = embed "../cases/choosing/"
 
 test "each sample scenario prints exactly its output" with scenarios { expect_outputs(samples) }
 
@@ -66,41 +67,8 @@ test "each case of rebuilding prints exactly its output" with scenarios {
   expect_outputs(rebuilding)
 }
 
-test "the whole output of a failover that finishes in its first turn" with scenarios {
-  with_tool(() => {
-    text = "servers a b c\nmonitors x y z\nat 0s delay 5ms 5ms\nat 1s crash a\nend 5s\n"
-    expect output_for(text) == """
-      0.000s  *  messages take 5ms to 5ms
-      1.000s  *  a crashes
-      2.000s  x  votes that a is down: it hasn't answered for 1s
-      2.000s  y  votes that a is down: it hasn't answered for 1s
-      2.000s  z  votes that a is down: it hasn't answered for 1s
-      2.100s  x  stands for epoch 1: 3 of 3 monitors say a is down
-      2.200s  x  is elected to lead epoch 1, by 3 of 3
-      2.210s  x  has barred b, which holds e0:1-19
-      2.210s  x  has barred c, which holds e0:1-19
-      2.500s  x  chooses b, with 2 barred and 2 needed
-                   a: didn't answer in time
-                   b: fit, lacking nothing
-                   c: fit, lacking nothing
-      2.505s  b  is promoted in epoch 1, holding e0:1-19
-      2.525s  c  is rewired beneath b
-
-      Topology at 5.000s
-      b     e0:1-19 e1:1-49  primary in epoch 1
-      └─ c  e0:1-19 e1:1-49  replica
-      a     e0:1-19          former primary, which hasn't heard of the failover; down
-
-      x chose b in epoch 1, as the first fit server with the fewest gaps:
-        a: didn't answer in time
-        b: fit, lacking nothing
-        c: fit, lacking nothing
-
-      Acknowledged: 68 writes (e0:1-19 e1:1-49). b holds them all.
-      The last was at 4.960s, and the longest pause before then was 1.600s.
-
-      """
-  })
+test "each case of choosing a successor prints exactly its output" with scenarios {
+  expect_outputs(choosing)
 }
 
 test "the whole output when every message is lost" with scenarios {
@@ -133,272 +101,6 @@ test "retries on a slow network print the same each time" with scenarios {
     text = "servers a b c\nmonitors x y z\nnever-promote b c\nat 0s delay 1ms 1s\nat 2s isolate a\nend 30s"
     first = output_for(text)
     expect first.contains("stands for epoch 3") and output_for(text) == first
-  })
-}
-
-test "the earliest preferred server that answers is chosen" with scenarios {
-  with_tool(() => {
-    text = """
-      servers a b c d e
-      monitors x y z
-      acks 2
-      prefer e d c
-      at 0s delay 5ms 5ms
-      at 500ms crash e
-      at 1s crash a
-      end 3s
-      """
-    expect output_for(text) == """
-      0.000s  *  messages take 5ms to 5ms
-      0.500s  *  e crashes
-      1.000s  *  a crashes
-      2.000s  x  votes that a is down: it hasn't answered for 1s
-      2.000s  y  votes that a is down: it hasn't answered for 1s
-      2.000s  z  votes that a is down: it hasn't answered for 1s
-      2.100s  x  stands for epoch 1: 3 of 3 monitors say a is down
-      2.200s  x  is elected to lead epoch 1, by 3 of 3
-      2.210s  x  has barred b, which holds e0:1-19
-      2.210s  x  has barred c, which holds e0:1-19
-      2.210s  x  has barred d, which holds e0:1-19
-      2.500s  x  chooses d, with 3 barred and 3 needed
-                   a: didn't answer in time
-                   b: fit, lacking nothing
-                   c: fit, lacking nothing
-                   d: fit, lacking nothing
-                   e: didn't answer in time
-      2.505s  d  is promoted in epoch 1, holding e0:1-19
-      2.625s  b  is rewired beneath d
-      2.625s  c  is rewired beneath d
-
-      Topology at 3.000s
-      d     e0:1-19 e1:1-9  primary in epoch 1
-      ├─ b  e0:1-19 e1:3-9  replica
-      └─ c  e0:1-19 e1:3-9  replica
-      a     e0:1-19         former primary, which hasn't heard of the failover; down
-      e     e0:1-9          still follows a, as it hasn't heard of the failover; down
-
-      x chose d in epoch 1, as it's preferred:
-        a: didn't answer in time
-        b: fit, lacking nothing
-        c: fit, lacking nothing
-        d: fit, lacking nothing
-        e: didn't answer in time
-
-      Acknowledged: 26 writes (e0:1-19 e1:3-9). d holds them all.
-      The last was at 2.960s, and the longest pause before then was 1.700s.
-
-      """
-  })
-}
-
-test "a preferred server that comes back is a replica like any other" with scenarios {
-  with_tool(() => {
-    text = """
-      servers a b c d e
-      monitors x y z
-      acks 2
-      prefer e
-      at 0s delay 5ms 5ms
-      at 500ms crash e
-      at 1s crash a
-      at 3s restart e
-      end 6s
-      """
-    expect output_for(text) == """
-      0.000s  *  messages take 5ms to 5ms
-      0.500s  *  e crashes
-      1.000s  *  a crashes
-      2.000s  x  votes that a is down: it hasn't answered for 1s
-      2.000s  y  votes that a is down: it hasn't answered for 1s
-      2.000s  z  votes that a is down: it hasn't answered for 1s
-      2.100s  x  stands for epoch 1: 3 of 3 monitors say a is down
-      2.200s  x  is elected to lead epoch 1, by 3 of 3
-      2.210s  x  has barred b, which holds e0:1-19
-      2.210s  x  has barred c, which holds e0:1-19
-      2.210s  x  has barred d, which holds e0:1-19
-      2.500s  x  chooses b, with 3 barred and 3 needed
-                   a: didn't answer in time
-                   b: fit, lacking nothing
-                   c: fit, lacking nothing
-                   d: fit, lacking nothing
-                   e: didn't answer in time
-      2.505s  b  is promoted in epoch 1, holding e0:1-19
-      2.525s  c  is rewired beneath b
-      2.525s  d  is rewired beneath b
-      3.000s  *  e restarts
-      3.025s  e  is rewired beneath b
-
-      Topology at 6.000s
-      b     e0:1-19 e1:1-69  primary in epoch 1
-      ├─ c  e0:1-19 e1:1-69  replica
-      ├─ d  e0:1-19 e1:1-69  replica
-      └─ e  e0:1-19 e1:1-69  replica
-      a     e0:1-19          former primary, which hasn't heard of the failover; down
-
-      x chose b in epoch 1, as the first fit server with the fewest gaps:
-        a: didn't answer in time
-        b: fit, lacking nothing
-        c: fit, lacking nothing
-        d: fit, lacking nothing
-        e: didn't answer in time
-
-      Acknowledged: 88 writes (e0:1-19 e1:1-69). b holds them all.
-      The last was at 5.960s, and the longest pause before then was 1.600s.
-
-      """
-  })
-}
-
-test "the first preferred server is chosen at the tick after it answers" with scenarios {
-  with_tool(() => {
-    text = """
-      servers a b c
-      monitors x y z
-      prefer c b
-      at 0s delay 5ms 5ms
-      at 1s crash a
-      end 3s
-      """
-    expect output_for(text) == """
-      0.000s  *  messages take 5ms to 5ms
-      1.000s  *  a crashes
-      2.000s  x  votes that a is down: it hasn't answered for 1s
-      2.000s  y  votes that a is down: it hasn't answered for 1s
-      2.000s  z  votes that a is down: it hasn't answered for 1s
-      2.100s  x  stands for epoch 1: 3 of 3 monitors say a is down
-      2.200s  x  is elected to lead epoch 1, by 3 of 3
-      2.210s  x  has barred b, which holds e0:1-19
-      2.210s  x  has barred c, which holds e0:1-19
-      2.300s  x  chooses c, with 2 barred and 2 needed
-                   a: didn't answer in time
-                   b: fit, lacking nothing
-                   c: fit, lacking nothing
-      2.305s  c  is promoted in epoch 1, holding e0:1-19
-      2.425s  b  is rewired beneath c
-
-      Topology at 3.000s
-      c     e0:1-19 e1:1-13  primary in epoch 1
-      └─ b  e0:1-19 e1:1-13  replica
-      a     e0:1-19          former primary, which hasn't heard of the failover; down
-
-      x chose c in epoch 1, as it's preferred:
-        a: didn't answer in time
-        b: fit, lacking nothing
-        c: fit, lacking nothing
-
-      Acknowledged: 32 writes (e0:1-19 e1:1-13). c holds them all.
-      The last was at 2.960s, and the longest pause before then was 1.500s.
-
-      """
-  })
-}
-
-test "a preferred server's gaps are fetched as usual" with scenarios {
-  with_tool(() => {
-    text = """
-      servers a b c
-      monitors x y z
-      prefer c
-      at 0s delay 5ms 5ms
-      at 500ms cut a c
-      at 1s crash a
-      end 3s
-      """
-    expect output_for(text) == """
-      0.000s  *  messages take 5ms to 5ms
-      0.500s  *  the link between a and c is cut
-      1.000s  *  a crashes
-      2.000s  x  votes that a is down: it hasn't answered for 1s
-      2.000s  y  votes that a is down: it hasn't answered for 1s
-      2.000s  z  votes that a is down: it hasn't answered for 1s
-      2.100s  x  stands for epoch 1: 3 of 3 monitors say a is down
-      2.200s  x  is elected to lead epoch 1, by 3 of 3
-      2.210s  x  has barred b, which holds e0:1-19
-      2.210s  x  has barred c, which holds e0:1-9
-      2.300s  x  chooses c, with 2 barred and 2 needed
-                   a: didn't answer in time
-                   b: fit, lacking nothing
-                   c: fit, lacking e0:10-19
-      2.310s  x  fetches e0:10-19 from b
-      2.405s  c  is promoted in epoch 1, holding e0:1-19
-      2.525s  b  is rewired beneath c
-
-      Topology at 3.000s
-      c     e0:1-19 e1:1-11  primary in epoch 1
-      └─ b  e0:1-19 e1:3-11  replica
-      a     e0:1-19          former primary, which hasn't heard of the failover; down
-
-      x chose c in epoch 1, as it's preferred:
-        a: didn't answer in time
-        b: fit, lacking nothing
-        c: fit, lacking e0:10-19
-
-      Acknowledged: 28 writes (e0:1-19 e1:3-11). c holds them all.
-      The last was at 2.960s, and the longest pause before then was 1.600s.
-
-      """
-  })
-}
-
-test "a preference applies to every failover, and may name the first primary" with scenarios {
-  with_tool(() => {
-    text = """
-      servers a b c
-      monitors x y z
-      prefer a c
-      at 0s delay 5ms 5ms
-      at 1s crash a
-      at 3s restart a
-      at 4s crash c
-      end 6s
-      """
-    expect output_for(text) == """
-      0.000s  *  messages take 5ms to 5ms
-      1.000s  *  a crashes
-      2.000s  x  votes that a is down: it hasn't answered for 1s
-      2.000s  y  votes that a is down: it hasn't answered for 1s
-      2.000s  z  votes that a is down: it hasn't answered for 1s
-      2.100s  x  stands for epoch 1: 3 of 3 monitors say a is down
-      2.200s  x  is elected to lead epoch 1, by 3 of 3
-      2.210s  x  has barred b, which holds e0:1-19
-      2.210s  x  has barred c, which holds e0:1-19
-      2.500s  x  chooses c, with 2 barred and 2 needed
-                   a: didn't answer in time
-                   b: fit, lacking nothing
-                   c: fit, lacking nothing
-      2.505s  c  is promoted in epoch 1, holding e0:1-19
-      2.625s  b  is rewired beneath c
-      3.000s  *  a restarts
-      3.025s  a  is rewired beneath c
-      4.000s  *  c crashes
-      5.000s  x  votes that c is down: it hasn't answered for 1s
-      5.000s  y  votes that c is down: it hasn't answered for 1s
-      5.000s  z  votes that c is down: it hasn't answered for 1s
-      5.100s  y  stands for epoch 2: 3 of 3 monitors say c is down
-      5.200s  y  is elected to lead epoch 2, by 3 of 3
-      5.210s  y  has barred a, which holds e0:1-19 e1:1-29
-      5.210s  y  has barred b, which holds e0:1-19 e1:1-29
-      5.300s  y  chooses a, with 2 barred and 2 needed
-                   a: fit, lacking nothing
-                   b: fit, lacking nothing
-                   c: didn't answer in time
-      5.305s  a  is promoted in epoch 2, holding e0:1-19 e1:1-29
-      5.325s  b  is rewired beneath a
-
-      Topology at 6.000s
-      a     e0:1-19 e1:1-29 e2:1-13  primary in epoch 2
-      └─ b  e0:1-19 e1:1-29 e2:1-13  replica
-      c     e0:1-19 e1:1-29          former primary, which hasn't heard of the failover; down
-
-      y chose a in epoch 2, as it's preferred:
-        a: fit, lacking nothing
-        b: fit, lacking nothing
-        c: didn't answer in time
-
-      Acknowledged: 61 writes (e0:1-19 e1:1-29 e2:1-13). a holds them all.
-      The last was at 5.960s, and the longest pause before then was 1.700s.
-
-      """
   })
 }
 
@@ -533,54 +235,6 @@ test "a monitor that can't reach the servers doesn't take a turn" with scenarios
 
       Acknowledged: 56 writes (e0:1-19 e1:1-37). b holds them all.
       The last was at 4.960s, and the longest pause before then was 2.300s.
-
-      """
-  })
-}
-
-test "a preferred server that most monitors can't reach is passed over" with scenarios {
-  with_tool(() => {
-    text = """
-      servers a b c
-      monitors x y z
-      at 0s delay 5ms 5ms
-      prefer c
-      at 1s crash a
-      at 1s cut y c
-      at 1s cut z c
-      end 8s
-      """
-    expect output_for(text) == """
-      0.000s  *  messages take 5ms to 5ms
-      1.000s  *  a crashes
-      1.000s  *  the link between y and c is cut
-      1.000s  *  the link between z and c is cut
-      2.000s  x  votes that a is down: it hasn't answered for 1s
-      2.000s  y  votes that a is down: it hasn't answered for 1s
-      2.000s  z  votes that a is down: it hasn't answered for 1s
-      2.100s  x  stands for epoch 1: 3 of 3 monitors say a is down
-      2.200s  x  is elected to lead epoch 1, by 3 of 3
-      2.210s  x  has barred b, which holds e0:1-19
-      2.210s  x  has barred c, which holds e0:1-19
-      2.500s  x  chooses b, with 2 barred and 2 needed
-                   a: didn't answer in time
-                   b: fit, lacking nothing
-                   c: passed over, as most monitors haven't heard from it
-      2.505s  b  is promoted in epoch 1, holding e0:1-19
-      2.625s  c  is rewired beneath b
-
-      Topology at 8.000s
-      b     e0:1-19 e1:1-109  primary in epoch 1
-      └─ c  e0:1-19 e1:1-109  replica
-      a     e0:1-19           former primary, which hasn't heard of the failover; down
-
-      x chose b in epoch 1, as the first fit server with the fewest gaps:
-        a: didn't answer in time
-        b: fit, lacking nothing
-        c: passed over, as most monitors haven't heard from it
-
-      Acknowledged: 128 writes (e0:1-19 e1:1-109). b holds them all.
-      The last was at 7.960s, and the longest pause before then was 1.700s.
 
       """
   })
