@@ -1,0 +1,26 @@
+0.000s  *  messages take 5ms to 5ms
+1.000s  *  the network cuts off a
+2.000s  x  votes that a is down: it hasn't answered for 1s
+2.000s  y  votes that a is down: it hasn't answered for 1s
+2.000s  z  votes that a is down: it hasn't answered for 1s
+2.100s  x  stands for epoch 1: 3 of 3 monitors say a is down
+2.150s  *  the network cuts off x
+2.200s  x  is elected to lead epoch 1, by 3 of 3
+4.000s  *  every link is mended
+4.010s  x  has barred a, which holds e0:1-80
+4.010s  x  has barred b, which holds e0:1-80
+4.010s  x  has barred c, which holds e0:1-80
+4.100s  x  takes back its vote: a answers again
+4.100s  x  gives up epoch 1: its turn ended before it chose
+
+Topology at 4.150s
+a  e0:1-80  the last primary, barred in epoch 1
+b  e0:1-80  barred in epoch 1, and not yet rewired
+c  e0:1-80  barred in epoch 1, and not yet rewired
+
+Nobody was promoted.
+The failover of epoch 1 is unfinished: its turn ended before it chose.
+a is barred, and no monitor is leading a failover. That takes the votes of a majority, and 3 of 3 are running.
+
+Acknowledged: 19 writes (e0:1-19). a holds them all.
+The last was at 0.960s, and the longest pause before then was 0.060s.
