@@ -63,25 +63,18 @@ fn contents(folder: [(Str, Str)], name: Str) -> Text {
 }
 
 const samples: [(Str, Str)] = embed "../scenarios/"
-const rebuilding: [(Str, Str)] = embed "../cases/rebuilding/"
-const choosing: [(Str, Str)] = embed "../cases/choosing/"
 const standing: [(Str, Str)] = embed "../cases/standing/"
-const diagnosing: [(Str, Str)] = embed "../cases/diagnosing/"
+const choosing: [(Str, Str)] = embed "../cases/choosing/"
+const rebuilding: [(Str, Str)] = embed "../cases/rebuilding/"
+const unfinished: [(Str, Str)] = embed "../cases/unfinished/"
+const leaderless: [(Str, Str)] = embed "../cases/leaderless/"
+const stalled: [(Str, Str)] = embed "../cases/stalled/"
 
-test "each sample scenario prints exactly its output" with scenarios { expect_outputs(samples) }
-
-test "each case of rebuilding prints exactly its output" with scenarios {
-  expect_outputs(rebuilding)
-}
-
-test "each case of choosing a successor prints exactly its output" with scenarios {
-  expect_outputs(choosing)
-}
-
-test "each case of standing for election prints exactly its output" with scenarios {
-  expect_outputs(standing)
-}
-
-test "each case of diagnosing an outage prints exactly its output" with scenarios {
-  expect_outputs(diagnosing)
-}
+// A thorough run also plays damaged copies of the scenarios, and each test gets its own share.
+test "the sample scenarios" with scenarios { expect_outputs(samples) }
+test "the cases of standing for election" with scenarios { expect_outputs(standing) }
+test "the cases of choosing a successor" with scenarios { expect_outputs(choosing) }
+test "the cases of rebuilding a server" with scenarios { expect_outputs(rebuilding) }
+test "the cases of an unfinished failover" with scenarios { expect_outputs(unfinished) }
+test "the cases of an outage with no leader" with scenarios { expect_outputs(leaderless) }
+test "the cases of stalled writes" with scenarios { expect_outputs(stalled) }
