@@ -1,10 +1,6 @@
-import ./helpers { layout_of, servers_of, set_of }
+import ./helpers { holding, layout_of, preferring, server_set, set_of }
 
 const grace = 300ms
-
-fn holding(numbers: [Int]) -> Report {
-  Report { reign_epoch: 0, held: set_of(numbers), local_writes: 0 }
-}
 
 test "a failover bars, fills the successor's gaps and only then promotes it" {
   var failover = Failover(0, layout_of(3), 1, 0s), log = List<Event>()
@@ -44,7 +40,7 @@ test "it waits a while for slow servers, and then keeps to its choice" {
 
 test "it goes on barring while nobody is fit" {
   var failover = Failover(0, layout_of(3, acks: 2), 1, 0s), log = List<Event>()
-  failover.note_report(1, 1, Report { ..holding([1]), local_writes: 1 }, edit log)
+  failover.note_report(1, 1, holding([1], local_writes: 1), edit log)
   expect failover.tick(1s, grace, Set(), edit log).size == 2
   expect failover.holdup() is :nobody_fit(_)
 }
@@ -62,20 +58,14 @@ test "it asks every donor for the gaps, for as long as any is missing" {
     == [:to_server(2, :fetch(0, set_of([4])))]
 }
 
-// A failover among four servers, of which two have to be barred.
-fn preferring(preferred: [ServerId], is_last_promotable: Bool = true) -> Failover {
-  is_promotable: List<Bool> = [true, true, true, is_last_promotable]
-  Failover(0, Layout { ..layout_of(4, acks: 2), is_promotable, preferred }, 1, 0s)
-}
-
 fn Failover.choice_at(edit self, now: Duration, silent: [ServerId] = []) -> ServerId? {
   var log = List<Event>()
-  _ = @tick(now, grace, servers_of(silent), edit log)
+  _ = @tick(now, grace, server_set(silent), edit log)
   @plan?.successor
 }
 
 test "it doesn't wait for slow servers once the first preferred one has answered" {
-  var failover = preferring([3, 2]), log = List<Event>()
+  var failover = Failover(0, preferring([3, 2]), 1, 0s), log = List<Event>()
   for server in 1..=2 { failover.note_report(server, 1, holding([1]), edit log) }
   expect failover.choice_at(100ms) is none
   failover.note_report(3, 1, holding([]), edit log)
@@ -83,7 +73,7 @@ test "it doesn't wait for slow servers once the first preferred one has answered
 }
 
 test "it still waits until enough are barred" {
-  var failover = preferring([3]), log = List<Event>()
+  var failover = Failover(0, preferring([3]), 1, 0s), log = List<Event>()
   failover.note_report(3, 1, holding([1]), edit log)
   expect failover.choice_at(100ms) is none
   failover.note_report(1, 1, holding([1]), edit log)
@@ -92,15 +82,15 @@ test "it still waits until enough are barred" {
 
 test "it waits as usual if the first preferred server is passed over" {
   (is_promotable, local_writes) = each((false, 0), (true, 1))
-  var failover = preferring([3, 2], is_promotable), log = List<Event>()
-  failover.note_report(3, 1, Report { ..holding([1]), local_writes }, edit log)
+  var failover = Failover(0, preferring([3, 2], is_promotable), 1, 0s), log = List<Event>()
+  failover.note_report(3, 1, holding([1], local_writes: local_writes), edit log)
   for server in 1..=2 { failover.note_report(server, 1, holding([1]), edit log) }
   expect failover.choice_at(299ms) is none
   expect failover.choice_at(300ms) == 2
 }
 
 test "it waits as usual if the first preferred server is silent to most monitors" {
-  var failover = preferring([3, 2]), log = List<Event>()
+  var failover = Failover(0, preferring([3, 2]), 1, 0s), log = List<Event>()
   for server in 1..=3 { failover.note_report(server, 1, holding([1]), edit log) }
   expect failover.choice_at(299ms, silent: [0, 3]) is none
   expect failover.choice_at(300ms, silent: [0, 3]) == 2
@@ -110,9 +100,9 @@ test "it waits as usual if the first preferred server is silent to most monitors
 }
 
 test "it only settles early for a silent favorite if no slow server could be better" {
-  var failover = preferring([3]), log = List<Event>()
+  var failover = Failover(0, preferring([3]), 1, 0s), log = List<Event>()
   failover.note_report(3, 1, holding([1]), edit log)
-  failover.note_report(2, 1, Report { ..holding([1]), local_writes: 1 }, edit log)
+  failover.note_report(2, 1, holding([1], local_writes: 1), edit log)
   expect failover.choice_at(100ms, silent: [0, 3]) is none
 
   var answered = copy failover

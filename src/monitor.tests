@@ -1,6 +1,5 @@
-import ./helpers { layout_of, servers_of, set_of }
+import ./helpers { holding, layout_of, server_set, set_of }
 import ./pace { Postmark }
-import ./succession { Report }
 
 // A vote from a monitor that hears every server, which doesn't time the network.
 fn vote_from(voter: MonitorId, latest_epoch: Epoch = 0, reign: Reign = first_reign) -> ToMonitor {
@@ -78,7 +77,7 @@ test "a monitor votes the primary down from 1s after its last answer, until its 
 
   // It says so on every tick, since a vote may be lost, and expires.
   monitor.tell(:supplied(2, set_of([])), 5.5s)
-  silent = Frozen.of(servers_of([0, 1]))
+  silent = Frozen.of(server_set([0, 1]))
   for now in [6s, 6.1s] {
     vote = ToMonitor.down_vote(1, first_reign, 0, Postmark { sent_at: now, lag: none }, silent)
     expect monitor.down_votes_at(now) == [:to_monitor(0, vote), :to_monitor(2, vote)]
@@ -270,8 +269,7 @@ test "a retry that had to wait for answers still has a retry's gap" {
 
 test "a leader that could have chosen says that its turn ended, even if a later epoch ends it" {
   var monitor = leader()
-  report = Report { reign_epoch: 0, held: set_of([]), local_writes: 0 }
-  for server in each(0, 1)..3 { monitor.tell(:barred(server, 1, report), 1.35s) }
+  for server in each(0, 1)..3 { monitor.tell(:barred(server, 1, holding([])), 1.35s) }
   monitor.tell(:canvass(1, 2, first_reign), 1.35s)
   expect monitor.events_at(1.4s) == [:gave_up(1, :turn_ended)]
 }

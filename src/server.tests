@@ -1,6 +1,6 @@
 import ./helpers { layout_of, set_of }
 
-fn servers_of(layout: Layout) -> List<Server> {
+fn new_servers(layout: Layout) -> List<Server> {
   List.filled_by(layout.server_count(), id => Server(id, layout))
 }
 
@@ -25,7 +25,7 @@ fn write(edit servers: List<Server>, primary: ServerId, reached: [ServerId]) {
 }
 
 test "a write is acknowledged once enough replicas hold it" {
-  var servers = servers_of(layout_of(4, acks: 2))
+  var servers = new_servers(layout_of(4, acks: 2))
   write(edit servers, 0, reached: [0, 1])
   write(edit servers, 0, reached: [0, 1, 3])
   expect servers[0].held == set_of([1, 2])
@@ -33,14 +33,14 @@ test "a write is acknowledged once enough replicas hold it" {
 }
 
 test "a repeated receipt counts once" {
-  var servers = servers_of(layout_of(3, acks: 2))
+  var servers = new_servers(layout_of(3, acks: 2))
   messages = servers[0].write()
   deliver(edit servers, messages + messages, reached: [0, 1])
   expect servers[0].acknowledged.is_empty()
 }
 
 test "a heartbeat mends the gaps that lost messages left" {
-  var servers = servers_of(layout_of(2))
+  var servers = new_servers(layout_of(2))
   write(edit servers, 0, reached: [])
   write(edit servers, 0, reached: [0, 1])
   expect servers[1].held == set_of([2])
@@ -49,7 +49,7 @@ test "a heartbeat mends the gaps that lost messages left" {
 }
 
 test "a restarted primary takes no writes until a replica answers" {
-  var servers = servers_of(layout_of(2))
+  var servers = new_servers(layout_of(2))
   servers[0].restart()
   expect servers[0].write().is_empty()
   deliver(edit servers, servers[0].heartbeat(), reached: [0, 1])
@@ -57,7 +57,7 @@ test "a restarted primary takes no writes until a replica answers" {
 }
 
 test "a restarted primary goes on numbering its writes from where it stopped" {
-  var servers = servers_of(layout_of(2))
+  var servers = new_servers(layout_of(2))
   write(edit servers, 0, reached: [0, 1])
   servers[0].restart()
   deliver(edit servers, servers[0].heartbeat(), reached: [0, 1])
@@ -65,7 +65,7 @@ test "a restarted primary goes on numbering its writes from where it stopped" {
 }
 
 test "a primary remembers what it acknowledged through a restart, a bar and a new reign" {
-  var servers = servers_of(layout_of(2))
+  var servers = new_servers(layout_of(2))
   write(edit servers, 0, reached: [0, 1])
   servers[0].restart()
   servers[0].tell(:bar(0, 1))
@@ -82,7 +82,7 @@ test "a replica refuses clients, and keeps a local write apart" {
 const second_reign = Reign { epoch: 1, primary: 1 }
 
 test "a barred replica reports what it holds, and takes no more from the old primary" {
-  var servers = servers_of(layout_of(2))
+  var servers = new_servers(layout_of(2))
   write(edit servers, 0, reached: [0, 1])
   report = Report { reign_epoch: 0, held: set_of([1]), local_writes: 0 }
   expect servers[1].tell(:bar(2, 1)) == [:to_monitor(2, :barred(1, 1, report))]
@@ -99,7 +99,7 @@ test "a barred primary takes no more writes" {
 }
 
 test "a donor supplies only what it holds" {
-  var servers = servers_of(layout_of(2))
+  var servers = new_servers(layout_of(2))
   write(edit servers, 0, reached: [1])
   expect servers[1].tell(:fetch(0, set_of([1, 2]))) == [:to_monitor(0, :supplied(1, set_of([1])))]
 }
@@ -138,7 +138,7 @@ test "a candidate refuses a promotion that it isn't fit for" {
 }
 
 test "a replica joins the successor and catches up, and one with strays is set aside" {
-  var servers = servers_of(layout_of(4))
+  var servers = new_servers(layout_of(4))
   write(edit servers, 0, reached: [0, 1])
   write(edit servers, 0, reached: [])
   _ = servers[3].write_locally()
@@ -156,7 +156,7 @@ test "a replica joins the successor and catches up, and one with strays is set a
 }
 
 test "a heartbeat resends only what a replica has no receipt for" {
-  var servers = servers_of(layout_of(3))
+  var servers = new_servers(layout_of(3))
   write(edit servers, 0, reached: [0, 1])
   expect servers[0].heartbeat()
     == [:to_server(1, :replicate(0, set_of([]))), :to_server(2, :replicate(0, set_of([1])))]
@@ -331,7 +331,7 @@ test "a waiting server's own promotion sets it aside, once, and doesn't rebuild 
 }
 
 test "a waiting replica is rebuilt by its primary's next write or heartbeat, and keeps that primary's writes" {
-  var servers = servers_of(layout_of(2))
+  var servers = new_servers(layout_of(2))
   write(edit servers, 0, reached: [1])
   _ = servers[1].write_locally()
   servers[1].ask()

@@ -1,8 +1,4 @@
-import ./helpers { layout_of, servers_of, set_of }
-
-fn holding(numbers: [Int], reign_epoch: Epoch = 0, local_writes: Int = 0) -> Report? {
-  Report { reign_epoch, held: set_of(numbers), local_writes }
-}
+import ./helpers { holding, layout_of, preferring, server_set, set_of }
 
 fn promotes(successor: ServerId, history: [Int]) -> Decision {
   :promote(Plan { successor, history: set_of(history) })
@@ -42,8 +38,6 @@ test "a write that an earlier failover abandoned stays abandoned" {
     == :has_strays(Strays { local_writes: 0, abandoned: set_of([2]) })
 }
 
-fn preferring(preferred: [ServerId]) -> Layout { Layout { ..layout_of(4, acks: 2), preferred } }
-
 test "the earliest preferred server that has answered succeeds, however many gaps it has" {
   reports = [none, holding([1, 2]), holding([1]), holding([])]
   expect decide(preferring([3, 2]), reports, Set()) == promotes(3, [1, 2])
@@ -57,7 +51,7 @@ test "a preferred server is passed over if it's never promotable or has strays" 
   expect decide(preferring([3, 2]), [none, current, current, unfit], Set()) == promotes(2, [1])
   expect decide(preferring([3]), [none, current, current, unfit], Set()) == promotes(1, [1])
 
-  layout = Layout { ..preferring([3, 2]), is_promotable: [true, true, true, false] }
+  layout = preferring([3, 2], is_last_promotable: false)
   expect decide(layout, [none, current, current, current], Set()) == promotes(2, [1])
 }
 
@@ -67,14 +61,14 @@ test "a preferred server isn't chosen until enough are barred" {
 
 test "a server that's silent to most monitors is passed over, however current or preferred it is" {
   reports = [none, holding([1, 2]), holding([1]), holding([])]
-  expect decide(preferring([]), reports, servers_of([0, 1])) == promotes(2, [1, 2])
-  expect decide(preferring([1, 3]), reports, servers_of([1])) == promotes(3, [1, 2])
+  expect decide(preferring([]), reports, server_set([0, 1])) == promotes(2, [1, 2])
+  expect decide(preferring([1, 3]), reports, server_set([1])) == promotes(3, [1, 2])
 }
 
 test "if every fit server is silent, the choice and its reasons are as if none were" {
   layout = each(preferring([]), preferring([1, 3]))
   reports = [none, holding([1, 2], local_writes: 1), holding([1]), holding([])]
-  silent = servers_of([2, 3])
+  silent = server_set([2, 3])
   expect decide(layout, reports, silent) is :promote(_)
   expect decide(layout, reports, silent) == decide(layout, reports, Set())
   expect standings_of(layout, reports, silent, set_of([1, 2]))
@@ -84,6 +78,6 @@ test "if every fit server is silent, the choice and its reasons are as if none w
 test "a silent server that isn't fit keeps its own reason" {
   layout = Layout { ..layout_of(5), is_promotable: [true, true, false, true, true] }
   reports = [none, holding([], local_writes: 1), holding([]), holding([]), holding([])]
-  expect standings_of(layout, reports, servers_of([0, 1, 2, 3]), set_of([]))
+  expect standings_of(layout, reports, server_set([0, 1, 2, 3]), set_of([]))
     is [:unheard, :has_strays(_), :never_promotable, :silent_to_most, :fit(_)]
 }

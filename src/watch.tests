@@ -1,4 +1,4 @@
-import ./helpers { layout_of, servers_of }
+import ./helpers { layout_of, server_set }
 
 test "only the primary's own answer keeps it from suspicion" {
   var watch = Watch(layout_of(3))
@@ -69,17 +69,17 @@ test "it takes answers from enough different servers, and each counts for just u
 test "a server is silent to most by its own answers and the others' votes, while those last" {
   var watch = Watch(layout_of(4, monitors: 4))
   for server in 1..4 { watch.note_answer(server, 4.1s) }
-  watch.note_down_vote(1, first_reign, Frozen.of(servers_of([0, 1, 2, 3])), 4.7s)
-  watch.note_down_vote(2, first_reign, Frozen.of(servers_of([0, 1, 2])), 5s)
-  watch.note_down_vote(3, first_reign, Frozen.of(servers_of([1])), 5s)
+  watch.note_down_vote(1, first_reign, Frozen.of(server_set([0, 1, 2, 3])), 4.7s)
+  watch.note_down_vote(2, first_reign, Frozen.of(server_set([0, 1, 2])), 5s)
+  watch.note_down_vote(3, first_reign, Frozen.of(server_set([1])), 5s)
 
   // Half of the monitors aren't a majority.
-  expect watch.silent(5.099s) == servers_of([0])
-  expect watch.silent_to_most(5.099s) == servers_of([0, 1])
-  expect watch.silent_to_most(5.1s) == servers_of([0, 1, 2])
-  expect watch.silent_to_most(5.201s) == servers_of([1])
+  expect watch.silent(5.099s) == server_set([0])
+  expect watch.silent_to_most(5.099s) == server_set([0, 1])
+  expect watch.silent_to_most(5.1s) == server_set([0, 1, 2])
+  expect watch.silent_to_most(5.201s) == server_set([1])
 
   // A later vote replaces what its voter said before.
-  watch.note_down_vote(3, first_reign, Frozen.of(servers_of([0])), 5.3s)
-  expect watch.silent_to_most(5.3s) == servers_of([0])
+  watch.note_down_vote(3, first_reign, Frozen.of(server_set([0])), 5.3s)
+  expect watch.silent_to_most(5.3s) == server_set([0])
 }
