@@ -32,32 +32,3 @@ pub fn random_preference<T: Copy>(edit rng: random.Rng, servers: [T]) -> List<T>
   preferred.truncate(rng.between(1, servers.size))
   preferred
 }
-
-// A cluster of any small shape, with faults that aren't all mended. They come at multiples of 50ms,
-// and every message takes 5ms, so a test can work out for itself who has heard from whom.
-pub fn random_outage(seed: Int) -> Text {
-  var rng = random.new(seed), at = 1s
-  servers = List.filled_by(rng.between(2, 5), id => "db{id}")
-  monitors = List.filled_by(rng.between(1, 5), id => "m{id}")
-  nodes = servers + monitors
-  var text = "servers {servers.join(" ")}\nmonitors {monitors.join(" ")}\n"
-  text.add("acks {rng.between(1, servers.size - 1)}\nat 0s delay 5ms 5ms\n")
-  for _ in 0..20 {
-    at += 50ms * rng.between(0, 24)
-    server = servers[rng.below(servers.size)]
-    monitor = monitors[rng.below(monitors.size)]
-    node = nodes[rng.below(nodes.size)]
-    actions: List<Text> = [
-      "heal",
-      "crash {node}",
-      "restart {node}",
-      "isolate {node}",
-      "isolate {server}",
-      "isolate {monitors.join(" ")}",
-      "cut {monitor} {server}",
-    ]
-    text.add("at {at} {actions[rng.below(actions.size)]}\n")
-  }
-
-  text + "end {at + 3s}\n"
-}

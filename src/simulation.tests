@@ -1,7 +1,8 @@
 import random
 import ./audit { Audit }
-import ./helpers { random_outage, random_preference, set_of }
+import ./helpers { random_preference, set_of }
 import ./layout { ServerId }
+import ./outages { FaultTimes, random_outage }
 
 const three = "servers db1 db2 db3\nmonitors m1 m2 m3\n"
 const five = "servers db1 db2 db3 db4 db5\nmonitors m1 m2 m3\nacks 2\n"
@@ -413,28 +414,27 @@ test "a monitor only stands if enough servers to finish were in its reach within
   expect bids >= 300
 }
 
+// Enough servers run to acknowledge writes, but too few for a failover, and the faults are all the
+// monitors'.
+fn troubled_monitors(seed: Int) -> Text {
+  var rng = random.new(seed)
+  servers = List.filled_by(rng.between(4, 7), id => "db{id}")
+  monitors = List.filled_by(rng.between(1, 5), id => "m{id}")
+  acks = rng.between(1, (servers.size - 2) / 2)
+  var text = "servers {servers.join(" ")}\nmonitors {monitors.join(" ")}\nacks {acks}\n"
+  for server in servers.last_items(acks + 1) { text.add("at 0s crash {server}\n") }
+
+  times = FaultTimes { count: 12, start: 0s, longest_lull: 1.5s, unit: 1ms, aftermath: 3s }
+  text + times.draw(edit rng, (edit dice) => {
+    monitor = monitors[dice.below(monitors.size)]
+    ["heal", "isolate {monitors.join(" ")}", "cut {monitor} db0", "restart {monitor}"]
+  })
+}
+
 test "while too few servers run for a failover, no fault of the monitors stops the writes" {
   set_time_limit(120s)
   for seed in 0..60 {
-    var rng = random.new(seed), at = 0s
-    servers = List.filled_by(rng.between(4, 7), id => "db{id}")
-    monitors = List.filled_by(rng.between(1, 5), id => "m{id}")
-    acks = rng.between(1, (servers.size - 2) / 2)
-    var text = "servers {servers.join(" ")}\nmonitors {monitors.join(" ")}\nacks {acks}\n"
-    for server in servers.last_items(acks + 1) { text.add("at 0s crash {server}\n") }
-    for _ in 0..12 {
-      at += 1ms * rng.between(0, 1500)
-      monitor = monitors[rng.below(monitors.size)]
-      actions: List<Text> = [
-        "heal",
-        "isolate {monitors.join(" ")}",
-        "cut {monitor} db0",
-        "restart {monitor}",
-      ]
-      text.add("at {at} {actions[rng.below(actions.size)]}\n")
-    }
-
-    result = run(scenario.parse("{text}end {at + 3s}"), seed)
+    result = run(scenario.parse(troubled_monitors(seed)), seed)
     expect max(result.longest_pause, result.current_pause()) < 100ms
   }
 }

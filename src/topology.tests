@@ -1,6 +1,6 @@
 import random
 import ./audit { members }
-import ./helpers { random_outage }
+import ./outages { FaultTimes, outage_with_strays, random_outage }
 import ./transactions { Transaction }
 
 fn after(faults: Str) -> Text {
@@ -135,32 +135,9 @@ test "writes that came back aren't shown as left behind" {
   expect text.contains("barred in epoch 1, and not yet rewired; down\n")
 }
 
-// Unlike `chaos`, this leaves its faults unmended, and makes many local writes.
-fn random_faults(seed: Int) -> Text {
-  var rng = random.new(seed), at = 1s
-  var text = "servers a b c\nmonitors m\nacks {rng.between(1, 2)}\nat 1s isolate a\n"
-  for _ in 0..20 {
-    at += 1ms * rng.between(0, 1200)
-    server = ["a", "b", "c"][rng.below(3)]
-    actions: List<Text> = [
-      "heal",
-      "crash m",
-      "restart m",
-      "cut m {server}",
-      "stray {server}",
-      "isolate {server}",
-      "crash {server}",
-      "restart {server}",
-    ]
-    text.add("at {at} {actions[rng.below(actions.size)]}\n")
-  }
-
-  text + "end {at}"
-}
-
 // Checks the report against the run that it describes, every 250ms of many runs.
 fn check_reports(check: fn(Simulation, Str)) {
-  texts = List.filled_by(200, seed => random_faults(seed))
+  texts = List.filled_by(200, seed => outage_with_strays(seed))
     + List.filled_by(200, seed => random_outage(seed))
   for text in texts + [Text(writes_come_back)] {
     var run = Simulation(scenario.parse(text), 1)
@@ -303,7 +280,7 @@ test "a primary in action is called stalled after 1s without an acknowledgment, 
   set_time_limit(120s)
   troubles = ["lose 0%", "lose 80%", "lose 100%", "delay 900ms 900ms", "delay 1ms 30s"]
   for seed in 0..100 {
-    text = "{random_faults(seed)}\nat 1s heal\nat 1s {troubles[seed % troubles.size]}"
+    text = "{outage_with_strays(seed)}\nat 1s heal\nat 1s {troubles[seed % troubles.size]}"
     var run = Simulation(scenario.parse(text), seed), total = 0, quiet_for = 0s
     while run.now < run.scenario.end {
       run.run_until(run.now + 250ms)
@@ -345,22 +322,18 @@ test "the quarantine is listed though no write was acknowledged" {
 // A failover meets trouble just as it starts. Later the primary may crash, with or without the
 // monitors for another.
 fn two_outages(seed: Int) -> Text {
-  var rng = random.new(seed), at = 2s + 50ms * rng.between(2, 7)
+  var rng = random.new(seed)
+  at = 2s + 50ms * rng.between(2, 7)
   var text = "servers a b c\nmonitors x y z\nat 0s delay 5ms 5ms\nat 1s isolate a\n"
   troubles = ["isolate x", "isolate x c", "crash x", "restart x"]
   if rng.chance(0.7) { text.add("at {at - 50ms * rng.below(2)} heal\n") }
   text.add("at {at} {troubles[rng.below(troubles.size)]}\n")
   if rng.chance(0.5) { text.add("at {at} crash z\n") }
 
-  actions = [
-    "heal", "crash a", "crash a", "restart a", "crash x", "crash y", "restart x", "isolate y",
-  ]
-  for _ in 0..6 {
-    at += 50ms * rng.between(0, 40)
-    text.add("at {at} {actions[rng.below(actions.size)]}\n")
-  }
-
-  text + "end {at + 2s}"
+  times = FaultTimes { count: 6, start: at, longest_lull: 2s, unit: 50ms, aftermath: 2s }
+  text + times.draw(edit rng, _ => {
+    ["heal", "crash a", "crash a", "restart a", "crash x", "crash y", "restart x", "isolate y"]
+  })
 }
 
 // This watches the nodes themselves, and doesn't use the timeline.
