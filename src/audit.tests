@@ -1,7 +1,9 @@
 // Checks the rules in NOTES.md from the outside, on plain sets, by comparing a cluster's states.
 import ./cluster { Cluster }
 import ./layout { ServerId }
+import ./scenario
 import ./server { Server }
+import ./simulation { Simulation }
 import ./transactions { Epoch, TransactionSet }
 
 pub fn members(set: TransactionSet) -> Set<(Int, Int)> {
@@ -11,6 +13,20 @@ pub fn members(set: TransactionSet) -> Set<(Int, Int)> {
   }
 
   all
+}
+
+// Plays a scenario. After each interval it audits the cluster, and makes the caller's own check.
+pub fn play_audited(text: Str, seed: Int, interval: Duration, check: fn(Simulation)) -> Simulation {
+  var run = Simulation(scenario.parse(text), seed)
+  has_operator = run.scenario.cues.any(cue => cue.action is :rebuild(_))
+  var audit = Audit(run.cluster, has_operator)
+  while run.now < run.scenario.end {
+    run.run_until(min(run.now + interval, run.scenario.end))
+    audit.check(run.cluster)
+    check(run)
+  }
+
+  run
 }
 
 pub type Audit {

@@ -1,4 +1,4 @@
-import ./audit { Audit }
+import ./audit { play_audited }
 import ./helpers { random_preference }
 import ./scenario
 import ./simulation { Entry, Simulation }
@@ -6,14 +6,9 @@ import ./topology
 
 // Plays a made-up scenario, with any lines that an operator adds, and audits it as it goes.
 fn survive(seed: Int, operator_lines: Str = "") -> Simulation {
-  var run = Simulation(scenario.parse(write_scenario(seed) + operator_lines), seed)
-  has_operator = run.scenario.cues.any(cue => cue.action is :rebuild(_))
-  var audit = Audit(run.cluster, has_operator)
-  while run.now < run.scenario.end {
-    run.run_until(min(run.now + 250ms, run.scenario.end))
-    audit.check(run.cluster)
-    expect not topology.describe(run).contains("has lost")
-  }
+  run = play_audited(write_scenario(seed) + operator_lines, seed, 250ms, so_far => {
+    expect not topology.describe(so_far).contains("has lost")
+  })
 
   expect_recovered(run)
   run

@@ -1,5 +1,5 @@
 import random
-import ./audit { Audit }
+import ./audit { Audit, play_audited }
 import ./helpers { random_preference, set_of }
 import ./layout { ServerId }
 import ./outages { FaultTimes, random_outage }
@@ -9,15 +9,7 @@ const five = "servers db1 db2 db3 db4 db5\nmonitors m1 m2 m3\nacks 2\n"
 
 // Each of these is played with several seeds, and audited as it goes.
 fn play(text: Str) -> Simulation {
-  var simulation = Simulation(scenario.parse(text), each(1..=3))
-  has_operator = simulation.scenario.cues.any(cue => cue.action is :rebuild(_))
-  var audit = Audit(simulation.cluster, has_operator)
-  while simulation.now < simulation.scenario.end {
-    simulation.run_until(simulation.now + 50ms)
-    audit.check(simulation.cluster)
-  }
-
-  simulation
+  play_audited(text, each(1..=3), 50ms, _ => {})
 }
 
 // Which primary each server is under, counting from 1, or else why it's under none.
