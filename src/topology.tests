@@ -1,14 +1,11 @@
 import random
 import ./audit { members }
 import ./outages { FaultTimes, outage_with_strays, random_outage }
+import ./reports { check_reports, one_monitor, report_of, steady, writes_come_back }
 import ./transactions { Transaction }
 
-fn after(faults: Str) -> Text {
-  describe(simulation.run(scenario.parse("servers a b c\nmonitors m\n{faults}"), 1))
-}
-
 test "a failover's result is shown with its reasons" {
-  expect after("never-promote b\nat 1s cut a c\nat 1.2s crash a\nend 4s") == """
+  expect report_of("{one_monitor}never-promote b\nat 1s cut a c\nat 1.2s crash a\nend 4s") == """
     Topology at 4.000s
     c     e0:1-23 e1:1-27  primary in epoch 1
     └─ b  e0:1-23 e1:1-27  replica; never promotable
@@ -27,57 +24,67 @@ test "a failover's result is shown with its reasons" {
 
 test "the reasons say that a server is preferred only if the chosen one is" {
   faults = "{each("never-promote b", "at 0s stray b")}\nat 1s crash a\nend 4s\n"
-  expect after("{faults}prefer b c").contains("m chose c in epoch 1, as it's preferred:\n")
-  expect after("{faults}prefer b") == after(faults)
+  expect report_of("{one_monitor}{faults}prefer b c")
+    .contains("m chose c in epoch 1, as it's preferred:\n")
+  expect report_of("{one_monitor}{faults}prefer b") == report_of("{one_monitor}{faults}")
 }
 
 test "the count includes what a primary acknowledged before it was restarted" {
   text = "servers a b c\nmonitors x y z\nat 1s crash a\nat 5s restart a\nend 6s"
-  expect describe(simulation.run(scenario.parse(text), 1))
-    .contains("Acknowledged: 88 writes (e0:1-19 e1:1-69). b holds them all.\n")
+  expect report_of(text).contains("Acknowledged: 88 writes (e0:1-19 e1:1-69). b holds them all.\n")
 }
 
 test "a run in which nothing happens" {
-  expect after("end 0s").ends_with("\nNobody was promoted.\n\nNo write was acknowledged.\n")
+  expect report_of("{one_monitor}end 0s")
+    .ends_with("\nNobody was promoted.\n\nNo write was acknowledged.\n")
 }
 
 test "it says why there's no new primary" {
-  expect after("at 1s crash a\nat 1s crash m").contains("a majority, and 0 of 1 are running.\n")
-  expect after("at 0s cut a m\nat 1s isolate a b")
+  expect report_of("{one_monitor}at 1s crash a\nat 1s crash m")
+    .contains("a majority, and 0 of 1 are running.\n")
+  expect report_of("{one_monitor}at 0s cut a m\nat 1s isolate a b")
     .contains("is unfinished: with 1 barred and 2 needed,")
-  expect after("never-promote b c\nat 1s crash a").contains(
+  expect report_of("{one_monitor}never-promote b c\nat 1s crash a").contains(
     "is unfinished: no barred server is fit to be promoted.\n  a: didn't answer in time\n"
   )
 }
 
 test "it says why a server isn't beneath the primary" {
-  expect after("at 0s stray c\nat 1s crash a")
+  expect report_of("{one_monitor}at 0s stray c\nat 1s crash a")
     .contains("set aside, as it holds 1 stray local write\n")
-  expect after("at 1s isolate a\nat 4s heal").contains("were left behind (e0:20-80)\n")
-  expect after("acks 2\nat 1s isolate a c").contains("still follows a, as it hasn't heard")
-  expect after("at 1s crash a\nat 1s cut b c").contains("barred in epoch 1, and not yet rewired\n")
+  expect report_of("{one_monitor}at 1s isolate a\nat 4s heal")
+    .contains("were left behind (e0:20-80)\n")
+  expect report_of("{one_monitor}acks 2\nat 1s isolate a c")
+    .contains("still follows a, as it hasn't heard")
+  expect report_of("{one_monitor}at 1s crash a\nat 1s cut b c")
+    .contains("barred in epoch 1, and not yet rewired\n")
 }
 
 test "it says when a primary has too few replicas" {
-  text = after("at 1s cut a b\nat 1s crash c")
+  text = report_of("{one_monitor}at 1s cut a b\nat 1s crash c")
   expect text.contains("replica; cut off from the primary\n") and text.contains("replica; down\n")
   expect text.ends_with("Writes are stalled: each needs 1 replica, and a can reach 0.\n")
 }
 
 test "a failover that barred nobody is forgotten once the primary is back" {
-  text = after("at 0s cut a m\nat 1s isolate m\nat 2.95s crash m\nat 5s heal\nat 5s restart m")
+  text = report_of(
+    "{one_monitor}at 0s cut a m\nat 1s isolate m\nat 2.95s crash m\nat 5s heal\nat 5s restart m"
+  )
   expect text.contains("Nobody was promoted.\n\n")
-  expect after("at 0s cut a m\nat 1s isolate m\nat 3.01s crash m\nat 5s heal\nat 5s restart m")
-    .contains("Nobody was promoted.\n\n")
+  expect report_of(
+    "{one_monitor}at 0s cut a m\nat 1s isolate m\nat 3.01s crash m\nat 5s heal\nat 5s restart m"
+  ).contains("Nobody was promoted.\n\n")
 }
 
 test "the count includes the writes of every primary along the way" {
-  expect after("at 1s crash a\nat 4s restart a\nat 6s crash b\nend 10s")
+  expect report_of("{one_monitor}at 1s crash a\nat 4s restart a\nat 6s crash b\nend 10s")
     .contains("Acknowledged: 145 writes (e0:1-19 e1:1-73 e2:1-53). a holds them all.\n")
 }
 
 test "a server that was chosen twice is shown with the reasons for the second time" {
-  expect after("at 1s cut a m\nat 2.15s mend a m\nat 5s cut a m\nat 6.15s mend a m\nend 9s")
+  expect report_of(
+    "{one_monitor}at 1s cut a m\nat 2.15s mend a m\nat 5s cut a m\nat 6.15s mend a m\nend 9s"
+  )
     .contains(
       "in epoch 2, as the first fit server with the fewest gaps:\n  a: fit, lacking nothing\n"
         + "  b: fit, lacking e1:75-78\n"
@@ -85,67 +92,40 @@ test "a server that was chosen twice is shown with the reasons for the second ti
 }
 
 test "a replica's stray is shown before any failover" {
-  expect after("at 0s stray b\nend 1s").contains("replica; has 1 stray local write\n")
+  expect report_of("{one_monitor}at 0s stray b\nend 1s")
+    .contains("replica; has 1 stray local write\n")
 }
 
 test "a failover is only unfinished until its successor takes office" {
-  expect after("at 1s crash a\nend 2.25s").contains("is unfinished: it's waiting a moment for slow")
-  expect not after("at 1s crash a\nend 2.35s").contains("unfinished")
+  expect report_of("{one_monitor}at 1s crash a\nend 2.25s")
+    .contains("is unfinished: it's waiting a moment for slow")
+  expect not report_of("{one_monitor}at 1s crash a\nend 2.35s").contains("unfinished")
 }
 
 test "a crashed leader isn't shown as leading, nor a primary that's out of action as stalled" {
-  down = after("at 1s crash a\nat 2s crash b\nat 2.5s crash m\nend 4s")
+  down = report_of("{one_monitor}at 1s crash a\nat 2s crash b\nat 2.5s crash m\nend 4s")
   expect down.contains("a is down, and no monitor is leading") and not down.contains("stalled")
-  barred = after("at 1s cut a m\nat 2.15s mend a m\nat 2.25s crash m\nend 4s")
+  barred = report_of("{one_monitor}at 1s cut a m\nat 2.15s mend a m\nat 2.25s crash m\nend 4s")
   expect barred.contains("the last primary, barred in epoch 1\n") and not barred.contains("stalled")
 }
 
 test "a server that's set aside doesn't count as a replica" {
-  expect after("at 0s stray c\nat 1s crash a\nend 4s")
+  expect report_of("{one_monitor}at 0s stray c\nat 1s crash a\nend 4s")
     .ends_with("Writes are stalled: each needs 1 replica, and b can reach 0.\n")
 }
 
 test "a local write is shown though it came after the server was set aside" {
-  expect after("at 0s stray c\nat 1s crash a\nat 5s stray c\nat 5s stray c\nend 6s")
-    .contains("set aside, as it holds 3 stray local writes\n")
-  expect after("at 1s isolate a\nat 4s heal\nat 5s stray a\nend 6s")
+  expect report_of(
+    "{one_monitor}at 0s stray c\nat 1s crash a\nat 5s stray c\nat 5s stray c\nend 6s"
+  ).contains("set aside, as it holds 3 stray local writes\n")
+  expect report_of("{one_monitor}at 1s isolate a\nat 4s heal\nat 5s stray a\nend 6s")
     .contains("set aside, as it holds 1 stray local write and writes that were never")
 }
 
-// c takes office without e0:20-60, so b is set aside. Then both die, and a brings those writes
-// back.
-const writes_come_back = """
-  servers a b c d e
-  monitors m n o
-  acks 2
-  at 1s isolate a b
-  at 1s cut c d
-  at 1s cut c e
-  at 3s mend b c
-  at 3s mend b m
-  at 4s crash b
-  at 4s crash c
-  at 4s heal
-  end 8s
-  """
-
 test "writes that came back aren't shown as left behind" {
-  text = describe(simulation.run(scenario.parse(writes_come_back), 1))
+  text = report_of(writes_come_back)
   expect not text.contains("left behind")
   expect text.contains("barred in epoch 1, and not yet rewired; down\n")
-}
-
-// Checks the report against the run that it describes, every 250ms of many runs.
-fn check_reports(check: fn(Simulation, Str)) {
-  texts = List.filled_by(200, seed => outage_with_strays(seed))
-    + List.filled_by(200, seed => random_outage(seed))
-  for text in texts + [Text(writes_come_back)] {
-    var run = Simulation(scenario.parse(text), 1)
-    while run.now < run.scenario.end {
-      run.run_until(run.now + 250ms)
-      check(run, describe(run))
-    }
-  }
 }
 
 test "a server's row shows the strays that it has now" {
@@ -173,21 +153,22 @@ test "a server's row shows the strays that it has now" {
 }
 
 test "a failover whose leader crashed is shown as unfinished" {
-  first = after("at 1s cut a m\nat 2.15s mend a m\nat 2.25s crash m\nend 9s")
+  first = report_of("{one_monitor}at 1s cut a m\nat 2.15s mend a m\nat 2.25s crash m\nend 9s")
   expect first.contains(
     "The failover of epoch 1 is unfinished: its leader crashed or was restarted.\n"
       + "a is barred, and no monitor is leading a failover."
   )
 
   // Epoch 1 was given up with too few barred, and then epoch 2 barred them all.
-  second = after("at 0s cut a m\nat 1s isolate a b\nat 4s heal\nat 4.15s crash m\nend 9s")
+  second =
+    report_of("{one_monitor}at 0s cut a m\nat 1s isolate a b\nat 4s heal\nat 4.15s crash m\nend 9s")
   expect second.contains("The failover of epoch 2 is unfinished: its leader crashed")
 }
 
 test "a leader that hears from too few doesn't say that the old primary could go on" {
   // Epoch 1 barred both b and c, but only c answers epoch 2.
-  expect after(
-    "never-promote c\nat 0s crash a\nat 1.1s crash b\nat 3s restart b\nat 3.05s crash b\nend 4s"
+  expect report_of(
+    "{one_monitor}never-promote c\nat 0s crash a\nat 1.1s crash b\nat 3s restart b\nat 3.05s crash b\nend 4s"
   ).contains("with 1 barred and 2 needed, it can't rule out a write that the rest acknowledged.\n")
 }
 
@@ -248,11 +229,6 @@ fn unfinished_epoch(report: Str) -> Int? {
   rest.cut(' ').0.to_int()
 }
 
-fn steady_report(faults: Str) -> Text {
-  text = "servers a b c\nmonitors x y z\nat 0s delay 5ms 5ms\n{faults}"
-  describe(simulation.run(scenario.parse(text), 1))
-}
-
 test "it says when no write has been acknowledged for 1s" {
   (faults, wait) = each(
     ("at 1s lose 100%\nend 5s", "4.040s"),
@@ -260,7 +236,7 @@ test "it says when no write has been acknowledged for 1s" {
     ("at 0s lose 100%\nend 1s", "1.000s"),
     ("at 1s crash a\nat 4s delay 30s 30s\nend 6s", "2.040s"),
   )
-  expect steady_report(faults)
+  expect report_of("{steady}{faults}")
     .ends_with(".\nWrites are stalled: none has been acknowledged for {wait}.\n")
 }
 
@@ -271,7 +247,7 @@ test "it doesn't say so any sooner, or if it has a better reason" {
     "at 1s crash a\nat 1s crash x\nat 1s crash y\nend 5s",
     "at 1s cut a b\nat 1s cut a c\nend 5s",
   )
-  expect not steady_report(faults).contains("none has been acknowledged")
+  expect not report_of("{steady}{faults}").contains("none has been acknowledged")
 }
 
 // This watches the servers' acknowledgments itself, and doesn't use the run's record of their
@@ -299,7 +275,9 @@ test "a primary in action is called stalled after 1s without an acknowledgment, 
 }
 
 test "waiting to be rebuilt is a row's last remark" {
-  expect after("never-promote b\nat 0s stray b\nat 1s cut a b\nat 2s rebuild b\nat 3s crash b")
+  expect report_of(
+    "{one_monitor}never-promote b\nat 0s stray b\nat 1s cut a b\nat 2s rebuild b\nat 3s crash b"
+  )
     .contains(
       "replica; down; never promotable; has 1 stray local write; cut off from the primary; "
         + "waiting to be rebuilt\n"
@@ -309,13 +287,13 @@ test "waiting to be rebuilt is a row's last remark" {
 test "the quarantine lists each server's total, in the order of the servers" {
   faults = "at 0s stray c\nat 0s rebuild c\nat 0.5s stray c\nat 0.5s rebuild c\n"
     + "at 1s isolate a\nat 4s heal\nat 5s stray a\nat 5s rebuild a\nend 6s"
-  expect after(faults).contains(
+  expect report_of("{one_monitor}{faults}").contains(
     "\n\nQuarantined:\n  a: e0:20-80 and 1 stray local write\n  c: 2 stray local writes\n\nAcknowledged: "
   )
 }
 
 test "the quarantine is listed though no write was acknowledged" {
-  expect after("acks 2\nat 0s crash b\nat 0s stray c\nat 0s rebuild c\nend 1s")
+  expect report_of("{one_monitor}acks 2\nat 0s crash b\nat 0s stray c\nat 0s rebuild c\nend 1s")
     .contains("promoted.\n\nQuarantined:\n  c: 1 stray local write\n\nNo write was acknowledged.\n")
 }
 
@@ -324,7 +302,7 @@ test "the quarantine is listed though no write was acknowledged" {
 fn two_outages(seed: Int) -> Text {
   var rng = random.new(seed)
   at = 2s + 50ms * rng.between(2, 7)
-  var text = "servers a b c\nmonitors x y z\nat 0s delay 5ms 5ms\nat 1s isolate a\n"
+  var text = "{steady}at 1s isolate a\n"
   troubles = ["isolate x", "isolate x c", "crash x", "restart x"]
   if rng.chance(0.7) { text.add("at {at - 50ms * rng.below(2)} heal\n") }
   text.add("at {at} {troubles[rng.below(troubles.size)]}\n")
@@ -372,20 +350,20 @@ test "a failover that barred a server is still named, though its leader never he
   faults =
     "at 1s isolate a\nat 2.15s heal\nat 2.15s cut x a\nat 2.15s cut x b\nat 2.207s isolate x\n"
       + "at 2.207s crash y\nat 9s crash a\nend 12s"
-  report = steady_report(faults)
+  report = report_of("{steady}{faults}")
   expect report.contains("epoch 1 is unfinished: with 0 barred") and report.contains("at 8.960s")
 }
 
 test "a leader that every server has answered is about to choose" {
   faults = each("at 2.15s heal\nend 2.25s", "at 2.15s isolate x\nat 4s heal\nend 4.05s")
-  expect steady_report("at 1s isolate a\n{faults}")
+  expect report_of("{steady}at 1s isolate a\n{faults}")
     .contains("The failover of epoch 1 is unfinished: it's about to choose.\n")
 }
 
 // The servers answer the leader just before its turn ends, or before it hears of a later one.
 fn late_answers(seed: Int) -> Text {
   var rng = random.new(seed)
-  text = "servers a b c\nmonitors x y z\nat 0s delay 5ms 5ms\nat 1s isolate a\nat 2.15s isolate x\n"
+  text = "{steady}at 1s isolate a\nat 2.15s isolate x\n"
   faults = ["", "at 1s crash a", "at 0s stray b", "never-promote b c\nat 1s crash a", "prefer c"]
   "{text}{faults[rng.below(faults.size)]}\nat {rng.between(3500, 4100)}ms heal\nend 5s"
 }
