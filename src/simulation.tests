@@ -117,7 +117,7 @@ test "a successor that dies at any point is replaced in turn" {
   expect next >= 3 and run.shape() == "down down {next} {next} {next}"
 }
 
-test "a leader that can't reach the servers doesn't block the others" {
+test "a monitor that can't reach the servers doesn't block the others" {
   expect play("{three}at 1s crash db1\nat 1s cut m1 db2\nat 1s cut m1 db3").shape() == "down 2 2"
 }
 
@@ -163,7 +163,7 @@ test "a failover can't finish while messages take 5s, and does once they're quic
   expect play("{slow}at 20s delay 200ms 200ms").shape() == "down 2 2"
 }
 
-test "on a slow network, a leader that can't reach the servers still makes way for the other" {
+test "on a slow network, a monitor that can't reach the servers leaves the failover to the other" {
   faults = "at 0s delay 150ms 150ms\nat 2s crash db1\nat 2s cut m1 db2\nat 2s cut m1 db3"
   expect play("servers db1 db2 db3\nmonitors m1 m2\n{faults}").shape() == "down 2 2"
 }
