@@ -237,6 +237,11 @@ pub fn Server.is_barred(self) -> Bool { @barrier > @reign.epoch }
 // Whether it takes itself for the primary. It may have been replaced without hearing of it.
 pub fn Server.is_primary(self) -> Bool { @reign.primary == @id and not @is_barred() }
 
+// Whether it's in this primary's reign, and hasn't been barred from it.
+pub fn Server.is_beneath(self, primary: Server) -> Bool {
+  @reign == primary.reign and not @is_barred()
+}
+
 pub fn Server.takes_writes(self) -> Bool { @is_primary() and not @has_just_restarted }
 
 // A primary may have been replaced while it was down, and any write would then be a stray. So it

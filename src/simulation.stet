@@ -2,6 +2,7 @@
 // faults.
 import ./cluster { Cluster, Step }
 import ./events { Event }
+import ./layout { ServerId }
 import ./network { Network }
 import ./scenario { Action, Node, Scenario }
 
@@ -64,6 +65,8 @@ pub fn Simulation.run_until(edit self, end: Duration) {
     }
   }
 }
+
+pub fn Simulation.is_down(self, server: ServerId) -> Bool { @down.has(:server(server)) }
 
 // How long it has been since the last acknowledgment, or since the start if there was none.
 pub fn Simulation.current_pause(self) -> Duration { @now - (@last_acknowledgment else 0s) }

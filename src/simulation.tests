@@ -1,7 +1,6 @@
 import random
 import ./audit { Audit, play_audited }
 import ./helpers { random_preference, set_of }
-import ./layout { ServerId }
 import ./outages { FaultTimes, random_outage }
 
 const three = "servers db1 db2 db3\nmonitors m1 m2 m3\n"

@@ -1,14 +1,10 @@
-// Describes the cluster as a run left it, with the reasons.
+// Lays out the report on the cluster as a run left it. diagnosis.stet works out what's wrong.
 import unicode
-import ./events { Holdup }
-import ./failover { Failover }
+import ./diagnosis { MissingLeader, Unfinished }
 import ./narration { seconds }
-import ./scenario { Node }
 import ./server { Server }
 import ./simulation { Simulation }
-import ./transactions { Epoch, TransactionSet }
-
-const stalled_after = 1s
+import ./transactions { TransactionSet }
 
 pub fn describe(run: Simulation) -> Text {
   primary = run.cluster.servers[run.cluster.latest_primary()]
@@ -24,44 +20,31 @@ pub fn describe(run: Simulation) -> Text {
 
 fn name(run: Simulation, server: Server) -> Text { run.scenario.names.servers[server.id] }
 
-fn is_down(run: Simulation, server: Server) -> Bool { run.down.has(:server(server.id)) }
-
-fn is_in_action(run: Simulation, primary: Server) -> Bool {
-  not primary.is_barred() and not is_down(run, primary)
-}
-
-fn is_linked(run: Simulation, a: Server, b: Server) -> Bool {
-  run.network.connects(:server(a.id), :server(b.id))
-}
-
 fn tree(run: Simulation, primary: Server) -> Text {
   others = run.cluster.servers.filter(server => server.id != primary.id)
-  replicas = others.filter(server => is_beneath(server, primary))
+  replicas = others.filter(server => server.is_beneath(primary))
   var rows: List<List<Text>> = [row(run, "", primary, primary)]
   for at, replica in replicas {
     rows.push(row(run, if at == replicas.size - 1 { "└─ " } else { "├─ " }, replica, primary))
   }
 
   for server in others {
-    if not is_beneath(server, primary) { rows.push(row(run, "", server, primary)) }
+    if not server.is_beneath(primary) { rows.push(row(run, "", server, primary)) }
   }
 
   unicode.format_table(rows, [])
 }
 
-fn is_beneath(server: Server, primary: Server) -> Bool {
-  server.reign == primary.reign and not server.is_barred()
-}
-
 fn row(run: Simulation, branch: Str, server: Server, primary: Server) -> List<Text> {
   var remarks: List<Text> = [role(run, server, primary)]
-  if is_down(run, server) { remarks.push("down") }
+  if run.is_down(server.id) { remarks.push("down") }
   if not run.scenario.layout.is_promotable[server.id] { remarks.push("never promotable") }
   if server.local_writes > 0 and set_aside_reason(server, primary) is none {
     remarks.push("has {narration.local_writes(server.local_writes)}")
   }
 
-  if is_beneath(server, primary) and not is_linked(run, server, primary) {
+  if server.is_beneath(primary)
+      and not run.network.connects(:server(server.id), :server(primary.id)) {
     remarks.push("cut off from the primary")
   }
 
@@ -81,7 +64,7 @@ fn role(run: Simulation, server: Server, primary: Server) -> Text {
     return "barred in epoch {server.barrier}, and not yet rewired"
   }
 
-  if is_beneath(server, primary) { return "replica" }
+  if server.is_beneath(primary) { return "replica" }
   if server.is_primary() { return "former primary, which hasn't heard of the failover" }
   "still follows {run.scenario.names.servers[server.reign.primary]}, as it hasn't heard of the failover"
 }
@@ -113,107 +96,27 @@ fn choice(run: Simulation, primary: Server) -> Text {
 }
 
 fn unfinished_failover(run: Simulation, primary: Server) -> Text {
-  (epoch, holdup) = latest_holdup(run, primary) else return ""
-  if epoch <= primary.reign.epoch { return "" }
-
+  Unfinished { epoch, holdup } = diagnosis.unfinished_failover(run, primary) else return ""
   "The failover of epoch {epoch} is unfinished: {narration.describe_holdup(holdup, run.scenario)}.\n"
     + indented(narration.holdup_details(holdup, run.scenario.names.servers))
 }
 
-// What stopped the latest failover, or holds it up if it's still running. That only means
-// something if it promoted nobody.
-fn latest_holdup(run: Simulation, primary: Server) -> (Epoch, Holdup)? {
-  var holdups = Map<Epoch, Holdup>()
-
-  // One that stopped before it barred anyone has left nothing to mend.
-  if is_down(run, primary)
-      or run.cluster.servers.any(server => server.barrier > primary.reign.epoch) {
-    for ending in endings(run) {
-      if not is_bygone(run, ending) { holdups[ending.epoch] = ending.holdup }
-    }
-  }
-
-  for failover in running_failovers(run) { holdups[failover.epoch] = failover.holdup() }
-
-  latest = try holdups.keys().max()
-  (latest, try holdups.get(latest))
-}
-
-data Ending { epoch: Epoch, at: Duration, holdup: Holdup }
-
-// When and why each leader gave up or stopped.
-fn endings(run: Simulation) -> List<Ending> {
-  var found = List<Ending>(), led = Map<Node, Epoch>()
-  for entry in run.timeline {
-    (node, holdup) = match entry.happening {
-      :event(leader, :elected(epoch, _)) => {
-        led[leader] = epoch
-        continue
-      }
-      :event(leader, :gave_up(_, reason)) => (leader, reason)
-      // A leader that crashes says nothing.
-      :action(:crash(stopped) | :restart(stopped)) => (stopped, Holdup.leader_stopped)
-      else => continue
-    }
-
-    if led.swap_remove(node) is some(epoch) { found.push(Ending { epoch, at: entry.at, holdup }) }
-  }
-
-  found
-}
-
-// It left no server barred, and the cluster has worked since, so it explains no later outage. The
-// servers are asked, as a leader may bar one and never hear back.
-fn is_bygone(run: Simulation, ending: Ending) -> Bool {
-  not run.cluster.servers.any(server => server.barrier == ending.epoch)
-    and run.last_acknowledgment is some(last)
-    and last > ending.at
-}
-
-fn running_failovers(run: Simulation) -> List<Failover> {
-  var failovers = List<Failover>()
-  for id, monitor in run.cluster.monitors {
-    if monitor.task is :leading(failover) and not run.down.has(:monitor(id)) {
-      failovers.push(failover)
-    }
-  }
-
-  failovers
-}
-
 fn missing_leader(run: Simulation, primary: Server) -> Text {
-  if not running_failovers(run).is_empty() { return "" }
-
-  running = List
-    .filled_by(run.cluster.monitors.size, id => Node.monitor(id))
-    .filter(monitor => not run.down.has(monitor))
-  lost = running.filter(monitor => primary.is_barred() or not reaches(run, monitor, primary))
-  state = if is_down(run, primary) {
-    "down"
-  } else if primary.is_barred() {
-    "barred"
-  } else if 2 * lost.size > running.size {
-    "cut off from most running monitors"
-  } else {
-    return ""
+  MissingLeader { loss, obstacle } = diagnosis.missing_leader(run, primary) else return ""
+  state = match loss {
+    :down => "down"
+    :barred => "barred"
+    :cut_off_from_most => "cut off from most running monitors"
   }
 
-  "{name(run, primary)} is {state}, and no monitor is leading a failover. {obstacle(run, lost, running.size)}\n"
-}
-
-// What a failover needs. `lost` is the running monitors that have lost the primary.
-fn obstacle(run: Simulation, lost: [Node], running: Int) -> Text {
   layout = run.scenario.layout
-  reach = lost.map(monitor => run.cluster.servers.count(server => reaches(run, monitor, server)))
-  if layout.is_majority(lost.size) and reach.max() is some(most) and most < layout.bar_quorum() {
-    return "That has to bar {layout.bar_quorum().with_noun("server", "servers")}, and would reach at most {most}."
+  need = match obstacle {
+    :too_few_servers(most) => "That has to bar {layout.bar_quorum().with_noun("server", "servers")}, and would reach at most {most}."
+    :needs_majority(running) =>
+      "That takes the votes of a majority, and {running} of {layout.monitor_count} are running."
   }
 
-  "That takes the votes of a majority, and {running} of {layout.monitor_count} are running."
-}
-
-fn reaches(run: Simulation, monitor: Node, server: Server) -> Bool {
-  not is_down(run, server) and run.network.connects(monitor, :server(server.id))
+  "{name(run, primary)} is {state}, and no monitor is leading a failover. {need}\n"
 }
 
 fn quarantined(run: Simulation) -> Text {
@@ -240,24 +143,16 @@ fn writes(run: Simulation, primary: Server) -> Text {
 }
 
 fn stall(run: Simulation, primary: Server) -> Text {
-  if not is_in_action(run, primary) { return "" }
-
-  acks = run.scenario.layout.acks
-  replicas = run.cluster.servers.count(server => {
-    server.id != primary.id
-      and is_beneath(server, primary)
-      and not is_down(run, server)
-      and is_linked(run, server, primary)
-  })
-
-  if replicas < acks {
-    return "Writes are stalled: each needs {acks.with_noun("replica", "replicas")}, "
-      + "and {name(run, primary)} can reach {replicas}.\n"
+  cause = diagnosis.stall(run, primary) else return ""
+  reason = match cause {
+    :too_few_replicas(reached) => {
+      needed = run.scenario.layout.acks.with_noun("replica", "replicas")
+      "each needs {needed}, and {name(run, primary)} can reach {reached}"
+    }
+    :unacknowledged(pause) => "none has been acknowledged for {seconds(pause)}"
   }
 
-  pause = run.current_pause()
-  if pause < stalled_after { return "" }
-  "Writes are stalled: none has been acknowledged for {seconds(pause)}.\n"
+  "Writes are stalled: {reason}.\n"
 }
 
 fn indented(lines: [Text]) -> Text { lines.map(line => "  {line}\n").join("") }
