@@ -39,8 +39,3 @@ pub fn check_reports(check: fn(Simulation, Str)) {
     }
   }
 }
-
-pub fn unfinished_epoch(report: Str) -> Int? {
-  rest = try report.cut_text("The failover of epoch ").1
-  rest.cut(' ').0.to_int()
-}
