@@ -98,7 +98,7 @@ test "preferences keep the rules under random faults, and each choice follows th
     run = survive(seed, random_prefer_line(seed) + rebuilds)
     for entry in run.timeline {
       :event(_, :chose(reign, standings)) = entry.happening else continue
-      answered = run.scenario.layout.preferred.filter(server => standings[server] is not :unheard)
+      answered = run.scenario.layout.preferred.filter(server => standings[server] is not :no_report)
       best = answered.first_where(server => standings[server] is :fit(_)) else continue
       expect reign.primary == best
       if best == answered[0] { honored += 1 } else { passed_over += 1 }

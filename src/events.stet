@@ -31,5 +31,5 @@ pub type Holdup =
   | turn_ended
   | nobody_fit(standings: List<Standing>)
   | gaps_unfilled(missing: TransactionSet)
-  | successor_silent(successor: ServerId)
+  | promotion_unconfirmed(successor: ServerId)
   | leader_stopped

@@ -11,7 +11,7 @@ pub type Failover {
   pub readonly epoch: Epoch,
   started: Duration,
   pub readonly reports: List<Report?>,
-  silent: Set<ServerId> = Set(),  // The servers that most monitors haven't heard from.
+  unheard_by_most: Set<ServerId> = Set(),  // The servers that most monitors haven't heard from.
   pub readonly plan: Plan? = none,  // Once it's made it never changes, and nor do the two above.
   missing: TransactionSet = TransactionSet(),  // The successor's gaps that are still to be fetched.
   pub readonly fill: TransactionSet = TransactionSet(),  // Those that have been.
@@ -19,7 +19,7 @@ pub type Failover {
   claim @reports.size == @layout.server_count()
   claim if @plan is some(plan) { succession.is_sound(plan, @layout, @reports) }
   claim if @plan is some(plan) {
-    succession.decide(@layout, @reports, @silent) == :promote(plan)
+    succession.decide(@layout, @reports, @unheard_by_most) == :promote(plan)
   }
 
   // None of the successor's gaps is overlooked.
@@ -99,7 +99,7 @@ pub fn Failover.tick(
   edit self,
   now: Duration,
   grace: Duration,
-  silent: Set<ServerId>,
+  unheard_by_most: Set<ServerId>,
   edit log: List<Event>,
 ) -> List<Message> {
   claim every message in result { @may_send(message) }
@@ -107,20 +107,20 @@ pub fn Failover.tick(
   // It chooses as soon as it can, but waits for slow servers unless it has the first preference.
   claim if old @plan is none {
     (@plan is not none)
-      == (succession.decide(@layout, @reports, silent) is :promote(plan)
+      == (succession.decide(@layout, @reports, unheard_by_most) is :promote(plan)
         and (now - @started >= grace
           or not @reports.any(report => report is none)
           or (@layout.preferred.get(0) == plan.successor
-            and (not silent.has(plan.successor) or every server, report in @reports {
-              report is not none or silent.has(server) or not @layout.is_promotable[server]
+            and (not unheard_by_most.has(plan.successor) or every server, report in @reports {
+              report is not none or unheard_by_most.has(server) or not @layout.is_promotable[server]
             }))))
   }
 
   claim if old @plan is none and @plan is some(plan) {
-    succession.decide(@layout, @reports, silent) == :promote(plan)
+    succession.decide(@layout, @reports, unheard_by_most) == :promote(plan)
   }
 
-  if @plan is none { @silent = silent }
+  if @plan is none { @unheard_by_most = unheard_by_most }
   has_waited = now - @started >= grace or @has_every_report()
   if @plan is none and (has_waited or @can_choose_favorite()) { @choose(edit log) }
 
@@ -136,7 +136,7 @@ pub fn Failover.holdup(self) -> Holdup {
 
   if @plan is some(plan) {
     return if @missing.is_empty() {
-      :successor_silent(plan.successor)
+      :promotion_unconfirmed(plan.successor)
     } else {
       :gaps_unfilled(@missing)
     }
@@ -163,19 +163,21 @@ fn Failover.can_choose_favorite(self) -> Bool {
   favorite = @layout.preferred.first() else return false
   @decision() is :promote(plan)
     and plan.successor == favorite
-    and not (@silent.has(favorite) and @awaits_better())
+    and not (@unheard_by_most.has(favorite) and @awaits_better())
 }
 
-// Whether a slow server could still be chosen over a silent one.
+// Whether a slow server could still be chosen over one that most monitors haven't heard from.
 fn Failover.awaits_better(self) -> Bool {
   for server, report in @reports {
-    if report is none and @layout.is_promotable[server] and not @silent.has(server) { return true }
+    if report is none and @layout.is_promotable[server] and not @unheard_by_most.has(server) {
+      return true
+    }
   }
 
   false
 }
 
-fn Failover.decision(self) -> Decision { succession.decide(@layout, @reports, @silent) }
+fn Failover.decision(self) -> Decision { succession.decide(@layout, @reports, @unheard_by_most) }
 
 fn Failover.choose(edit self, edit log: List<Event>) {
   :promote(plan) = @decision() else return
@@ -186,7 +188,7 @@ fn Failover.choose(edit self, edit log: List<Event>) {
 }
 
 fn Failover.standings(self) -> List<Standing> {
-  succession.standings_of(@layout, @reports, @silent, succession.history_of(@reports))
+  succession.standings_of(@layout, @reports, @unheard_by_most, succession.history_of(@reports))
 }
 
 fn Failover.bars(self) -> List<Message> {

@@ -17,7 +17,7 @@ test "a failover bars, fills the successor's gaps and only then promotes it" {
   reign = Reign { epoch: 1, primary: 1 }
   expect failover.tick(1.2s, grace, Set(), edit log)
     == [:to_server(1, :promote(reign, set_of([1, 2, 3, 4]), set_of([4])))]
-  expect failover.holdup() == :successor_silent(1)
+  expect failover.holdup() == :promotion_unconfirmed(1)
 }
 
 test "a report to another epoch's failover doesn't count" {
@@ -58,9 +58,9 @@ test "it asks every donor for the gaps, for as long as any is missing" {
     == [:to_server(2, :fetch(0, set_of([4])))]
 }
 
-fn Failover.choice_at(edit self, now: Duration, silent: [ServerId] = []) -> ServerId? {
+fn Failover.choice_at(edit self, now: Duration, unheard_by_most: [ServerId] = []) -> ServerId? {
   var log = List<Event>()
-  _ = @tick(now, grace, server_set(silent), edit log)
+  _ = @tick(now, grace, server_set(unheard_by_most), edit log)
   @plan?.successor
 }
 
@@ -89,27 +89,27 @@ test "it waits as usual if the first preferred server is passed over" {
   expect failover.choice_at(300ms) == 2
 }
 
-test "it waits as usual if the first preferred server is silent to most monitors" {
+test "it waits as usual if most monitors haven't heard from the first preferred server" {
   var failover = Failover(0, preferring([3, 2]), 1, 0s), log = List<Event>()
   for server in 1..=3 { failover.note_report(server, 1, holding([1]), edit log) }
-  expect failover.choice_at(299ms, silent: [0, 3]) is none
-  expect failover.choice_at(300ms, silent: [0, 3]) == 2
+  expect failover.choice_at(299ms, unheard_by_most: [0, 3]) is none
+  expect failover.choice_at(300ms, unheard_by_most: [0, 3]) == 2
 
   // What the monitors hear later doesn't change the choice.
-  expect failover.choice_at(400ms, silent: [2]) == 2
+  expect failover.choice_at(400ms, unheard_by_most: [2]) == 2
 }
 
-test "it only settles early for a silent favorite if no slow server could be better" {
+test "it only settles early for a server that's unheard by most if no slow one could be better" {
   var failover = Failover(0, preferring([3]), 1, 0s), log = List<Event>()
   failover.note_report(3, 1, holding([1]), edit log)
   failover.note_report(2, 1, holding([1], local_writes: 1), edit log)
-  expect failover.choice_at(100ms, silent: [0, 3]) is none
+  expect failover.choice_at(100ms, unheard_by_most: [0, 3]) is none
 
   var answered = copy failover
   answered.note_report(1, 1, holding([1]), edit log)
-  expect answered.choice_at(300ms, silent: [0, 3]) == 1
+  expect answered.choice_at(300ms, unheard_by_most: [0, 3]) == 1
 
   var unanswered = copy failover
-  expect unanswered.choice_at(300ms, silent: [0, 3]) == 3
-  expect failover.choice_at(200ms, silent: [0, 1, 3]) == 3
+  expect unanswered.choice_at(300ms, unheard_by_most: [0, 3]) == 3
+  expect failover.choice_at(200ms, unheard_by_most: [0, 1, 3]) == 3
 }

@@ -27,14 +27,14 @@ pub type ToMonitor =
   | status(server: ServerId, reign: Reign, barrier: Epoch, probed_at: Duration)
   | barred(server: ServerId, epoch: Epoch, report: Report)
   | supplied(donor: ServerId, transactions: TransactionSet)
-  // `latest_epoch` tells the others which epochs are used up, and `silent` which servers the voter
+  // `latest_epoch` tells the others which epochs are used up, and `unheard` which servers the voter
   // hasn't heard from lately.
   | down_vote(
     voter: MonitorId,
     reign: Reign,
     latest_epoch: Epoch,
     postmark: Postmark,
-    silent: Frozen<Set<ServerId>>,
+    unheard: Frozen<Set<ServerId>>,
   )
   // Elect me to replace this reign's primary.
   | canvass(candidate: MonitorId, epoch: Epoch, reign: Reign)

@@ -245,10 +245,10 @@ pub fn Monitor.receive(
       // Any monitor rewires a server that's behind, so that this outlasts the failover's leader.
       if reign.epoch < @watch.reign.epoch { return [:to_server(server, :follow(@watch.reign))] }
     }
-    :down_vote(voter, reign, latest_epoch, postmark, silent) => {
+    :down_vote(voter, reign, latest_epoch, postmark, unheard) => {
       @pace.note_postmark(voter, postmark, now)
       @note_epoch(latest_epoch, now)
-      @watch.note_down_vote(voter, reign, silent, now)
+      @watch.note_down_vote(voter, reign, unheard, now)
     }
     :canvass(candidate, epoch, reign) => {
       @note_epoch(epoch, now)
@@ -308,8 +308,10 @@ fn Monitor.vote_on_primary(edit self, now: Duration, edit log: List<Event>) -> L
 
   if @suspected != reign { log.push(:suspected(reign.primary, suspicion)) }
   @suspected = reign
-  silent = Frozen.of(@watch.silent(now))
-  @tell_others(other => :down_vote(@id(), reign, @latest_epoch, @pace.postmark(other, now), silent))
+  unheard = Frozen.of(@watch.unheard(now))
+  @tell_others(
+    other => :down_vote(@id(), reign, @latest_epoch, @pace.postmark(other, now), unheard)
+  )
 }
 
 fn Monitor.end_task_if_over(edit self, now: Duration, edit log: List<Event>) {
@@ -395,7 +397,7 @@ fn Monitor.work(edit self, now: Duration, edit log: List<Event>) -> List<Message
     :watching => []
     :campaigning => @tell_others(_ => :canvass(@id(), @election.epoch, @watch.reign))
     :leading(failover) => {
-      messages = failover.tick(now, grace, @watch.silent_to_most(now), edit log)
+      messages = failover.tick(now, grace, @watch.unheard_by_most(now), edit log)
       if failover.plan is some(plan) {
         @appointed = proof_only(@appointed.with_entry(failover.epoch, plan.successor))
       }

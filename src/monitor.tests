@@ -26,7 +26,7 @@ fn Monitor.hear_replicas(edit self, now: Duration) {
 
 fn leader() -> Monitor {
   var monitor = Monitor(0, layout_of(3))
-  expect monitor.events_at(1s) == [:suspected(0, :silent)]
+  expect monitor.events_at(1s) == [:suspected(0, :unresponsive)]
   monitor.tell(vote_from(1), 1s)
   monitor.hear_replicas(1s)
   expect monitor.events_at(1.1s) == [:stood(1, 0, 2)]
@@ -77,9 +77,9 @@ test "a monitor votes the primary down from 1s after its last answer, until its 
 
   // It says so on every tick, since a vote may be lost, and expires.
   monitor.tell(:supplied(2, set_of([])), 5.5s)
-  silent = Frozen.of(server_set([0, 1]))
+  unheard = Frozen.of(server_set([0, 1]))
   for now in [6s, 6.1s] {
-    vote = ToMonitor.down_vote(1, first_reign, 0, Postmark { sent_at: now, lag: none }, silent)
+    vote = ToMonitor.down_vote(1, first_reign, 0, Postmark { sent_at: now, lag: none }, unheard)
     expect monitor.down_votes_at(now) == [:to_monitor(0, vote), :to_monitor(2, vote)]
   }
 
@@ -162,7 +162,7 @@ test "a restarted monitor suspects the primary afresh, and waits for its place a
   monitor.restart(1.1s)
   monitor.hear_replicas(2.1s)
   monitor.tell(vote_from(0), 2.1s)
-  expect monitor.events_at(2.1s) == [:suspected(0, :silent)]
+  expect monitor.events_at(2.1s) == [:suspected(0, :unresponsive)]
   expect monitor.next_bid(2.2s) == (2.4s, 1)
 }
 

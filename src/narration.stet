@@ -56,7 +56,7 @@ fn describe_event(event: Event, scenario: Scenario) -> List<Text> {
       ["has barred {servers[server]}, which holds {report.held.text()}{local}"]
     }
     :chose(reign, standings) => {
-      barred = standings.count(standing => standing is not :unheard)
+      barred = standings.count(standing => standing is not :no_report)
       heading = "chooses {servers[reign.primary]}, with {barred} barred and {scenario.layout.bar_quorum()} needed"
       [heading] + describe_standings(standings, servers)
     }
@@ -81,7 +81,8 @@ pub fn describe_holdup(holdup: Holdup, scenario: Scenario) -> Text {
     :turn_ended => "its turn ended before it chose"
     :nobody_fit(_) => "no barred server is fit to be promoted"
     :gaps_unfilled(missing) => "nobody has supplied {missing.text()}"
-    :successor_silent(server) => "{scenario.names.servers[server]} hasn't confirmed its promotion"
+    :promotion_unconfirmed(server) =>
+      "{scenario.names.servers[server]} hasn't confirmed its promotion"
     :leader_stopped => "its leader crashed or was restarted"
   }
 }
@@ -96,10 +97,10 @@ pub fn describe_standings(standings: [Standing], servers: [Text]) -> List<Text> 
 
 fn describe_standing(standing: Standing) -> Text {
   match standing {
-    :unheard => "didn't answer in time"
+    :no_report => "didn't answer in time"
     :has_strays(strays) => "passed over, as {describe_strays(strays)}"
     :never_promotable => "passed over, as it's marked never promotable"
-    :silent_to_most => "passed over, as most monitors haven't heard from it"
+    :unheard_by_most => "passed over, as most monitors haven't heard from it"
     :fit(missing) => "fit, lacking {missing.text()}"
   }
 }

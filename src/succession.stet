@@ -24,10 +24,10 @@ pub fn Report.strays(self, history: TransactionSet) -> Strays? {
 }
 
 pub type Standing =
-  | unheard
+  | no_report
   | has_strays(Strays)
   | never_promotable
-  | silent_to_most  // It would be fit, but the monitors would vote it down.
+  | unheard_by_most  // It would be fit, but the monitors would vote it down.
   | fit(missing: TransactionSet)
 
 pub data Plan {
@@ -37,9 +37,9 @@ pub data Plan {
 
 pub type Decision = too_few_barred | nobody_fit | promote(Plan)
 
-// `reports` has an entry for each server, which is none until that server is barred. `silent`
-// has the servers that most monitors haven't heard from.
-pub fn decide(layout: Layout, reports: [Report?], silent: Set<ServerId>) -> Decision {
+// `reports` has an entry for each server, which is none until that server is barred.
+// `unheard_by_most` has the servers that most monitors haven't heard from.
+pub fn decide(layout: Layout, reports: [Report?], unheard_by_most: Set<ServerId>) -> Decision {
   require reports.size == layout.server_count()
 
   // It waits exactly as long as the servers that aren't barred could be a primary and its acks.
@@ -51,17 +51,17 @@ pub fn decide(layout: Layout, reports: [Report?], silent: Set<ServerId>) -> Deci
     plan.successor < reports.size and is_fit(layout, reports, plan.successor, plan.history)
   }
 
-  // It's only a silent one if every fit server is.
-  claim if result is :promote(plan) and silent.has(plan.successor) {
+  // It's only one that most monitors haven't heard from if every fit server is.
+  claim if result is :promote(plan) and unheard_by_most.has(plan.successor) {
     every other in 0..reports.size {
-      if is_fit(layout, reports, other, plan.history) { silent.has(other) }
+      if is_fit(layout, reports, other, plan.history) { unheard_by_most.has(other) }
     }
   }
 
   // A preferred server that's a candidate only loses to one that's earlier on the line.
   claim if result is :promote(plan) {
     every place, server in layout.preferred {
-      if is_candidate(layout, reports, silent, server, plan.history) {
+      if is_candidate(layout, reports, unheard_by_most, server, plan.history) {
         layout.preferred[..place + 1].has(plan.successor)
       }
     }
@@ -71,7 +71,7 @@ pub fn decide(layout: Layout, reports: [Report?], silent: Set<ServerId>) -> Deci
   // later.
   claim if result is :promote(plan) and not layout.preferred.has(plan.successor) {
     every other in 0..reports.size {
-      if is_candidate(layout, reports, silent, other, plan.history) {
+      if is_candidate(layout, reports, unheard_by_most, other, plan.history) {
         (gap_count(reports[plan.successor], plan.history), plan.successor)
           <= (gap_count(reports[other], plan.history), other)
       }
@@ -85,7 +85,7 @@ pub fn decide(layout: Layout, reports: [Report?], silent: Set<ServerId>) -> Deci
   if barred_count(reports) < layout.bar_quorum() { return :too_few_barred }
 
   history = history_of(reports)
-  standings = standings_of(layout, reports, silent, history)
+  standings = standings_of(layout, reports, unheard_by_most, history)
   for server in layout.preferred {
     if standings[server] is :fit(_) { return :promote(Plan { successor: server, history }) }
   }
@@ -153,13 +153,13 @@ spec fn is_fit(layout: Layout, reports: [Report?], server: Int, history: Transac
 spec fn is_candidate(
   layout: Layout,
   reports: [Report?],
-  silent: Set<ServerId>,
+  unheard_by_most: Set<ServerId>,
   server: ServerId,
   history: TransactionSet,
 ) -> Bool {
   is_fit(layout, reports, server, history)
-    and (not silent.has(server) or every other in 0..reports.size {
-      if is_fit(layout, reports, other, history) { silent.has(other) }
+    and (not unheard_by_most.has(server) or every other in 0..reports.size {
+      if is_fit(layout, reports, other, history) { unheard_by_most.has(other) }
     })
 }
 
@@ -200,11 +200,11 @@ pub fn latest_reign(reports: [Report?]) -> Epoch {
   latest
 }
 
-// A silent server is only passed over if that leaves a fit one.
+// A server that most monitors haven't heard from is only passed over if that leaves a fit one.
 pub fn standings_of(
   layout: Layout,
   reports: [Report?],
-  silent: Set<ServerId>,
+  unheard_by_most: Set<ServerId>,
   history: TransactionSet,
 ) -> List<Standing> {
   usual = List.filled_by(reports.size, server => {
@@ -212,8 +212,8 @@ pub fn standings_of(
   })
 
   strict = List.filled_by(usual.size, server => {
-    if usual[server] is :fit(_) and silent.has(server) {
-      Standing.silent_to_most
+    if usual[server] is :fit(_) and unheard_by_most.has(server) {
+      Standing.unheard_by_most
     } else {
       usual[server]
     }
@@ -223,7 +223,7 @@ pub fn standings_of(
 }
 
 fn standing_of(entry: Report?, is_promotable: Bool, history: TransactionSet) -> Standing {
-  report = entry else return :unheard
+  report = entry else return :no_report
   if report.strays(history) is some(strays) { return :has_strays(strays) }
   if not is_promotable { return :never_promotable }
   :fit(history.without(report.held))

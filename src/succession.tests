@@ -59,25 +59,25 @@ test "a preferred server isn't chosen until enough are barred" {
   expect decide(preferring([3]), [none, none, none, holding([1])], Set()) == :too_few_barred
 }
 
-test "a server that's silent to most monitors is passed over, however current or preferred it is" {
+test "a server that's unheard by most monitors is passed over, however current or preferred it is" {
   reports = [none, holding([1, 2]), holding([1]), holding([])]
   expect decide(preferring([]), reports, server_set([0, 1])) == promotes(2, [1, 2])
   expect decide(preferring([1, 3]), reports, server_set([1])) == promotes(3, [1, 2])
 }
 
-test "if every fit server is silent, the choice and its reasons are as if none were" {
+test "if every fit server is unheard by most, the choice and its reasons are as if none were" {
   layout = each(preferring([]), preferring([1, 3]))
   reports = [none, holding([1, 2], local_writes: 1), holding([1]), holding([])]
-  silent = server_set([2, 3])
-  expect decide(layout, reports, silent) is :promote(_)
-  expect decide(layout, reports, silent) == decide(layout, reports, Set())
-  expect standings_of(layout, reports, silent, set_of([1, 2]))
+  unheard_by_most = server_set([2, 3])
+  expect decide(layout, reports, unheard_by_most) is :promote(_)
+  expect decide(layout, reports, unheard_by_most) == decide(layout, reports, Set())
+  expect standings_of(layout, reports, unheard_by_most, set_of([1, 2]))
     == standings_of(layout, reports, Set(), set_of([1, 2]))
 }
 
-test "a silent server that isn't fit keeps its own reason" {
+test "a server that's unheard by most, and isn't fit, keeps its own reason" {
   layout = Layout { ..layout_of(5), is_promotable: [true, true, false, true, true] }
   reports = [none, holding([], local_writes: 1), holding([]), holding([]), holding([])]
   expect standings_of(layout, reports, server_set([0, 1, 2, 3]), set_of([]))
-    is [:unheard, :has_strays(_), :never_promotable, :silent_to_most, :fit(_)]
+    is [:no_report, :has_strays(_), :never_promotable, :unheard_by_most, :fit(_)]
 }

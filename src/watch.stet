@@ -7,13 +7,13 @@ const down_after = 1s
 const vote_lifetime = 500ms
 
 pub table Suspicion   | reason: Str {
-  silent              | "it hasn't answered for {down_after}"
+  unresponsive        | "it hasn't answered for {down_after}"
   unfinished_failover | "a failover has barred servers from it, and hasn't finished"
 }
 
 pub data DownVote {
   heard_at: Duration,
-  silent: Frozen<Set<ServerId>>,  // The servers that the voter hadn't heard from lately.
+  unheard: Frozen<Set<ServerId>>,  // The servers that the voter hadn't heard from lately.
 }
 
 pub type Watch {
@@ -50,16 +50,16 @@ pub fn Watch.note_down_vote(
   edit self,
   voter: MonitorId,
   reign: Reign,
-  silent: Frozen<Set<ServerId>>,
+  unheard: Frozen<Set<ServerId>>,
   now: Duration,
 ) {
   @note_reign(reign, now)
-  if reign == @reign { @down_votes[voter] = DownVote { heard_at: now, silent } }
+  if reign == @reign { @down_votes[voter] = DownVote { heard_at: now, unheard } }
 }
 
 pub fn Watch.suspicion(self, now: Duration) -> Suspicion? {
   if now - @last_healthy < down_after { return none }
-  if @is_unfinished() { :unfinished_failover } else { :silent }
+  if @is_unfinished() { :unfinished_failover } else { :unresponsive }
 }
 
 // How many monitors say that the primary is down, if they're a majority and this is one of them.
@@ -81,15 +81,15 @@ pub fn Watch.hears_enough(self, now: Duration) -> Bool {
 }
 
 // The servers that it hasn't heard from lately.
-pub fn Watch.silent(self, now: Duration) -> Set<ServerId> {
+pub fn Watch.unheard(self, now: Duration) -> Set<ServerId> {
   @servers_where(server => not is_recent(@last_answers[server], now))
 }
 
 // The servers that a majority of the monitors haven't heard from lately, as far as it knows. Such a
 // server would only be voted down if it were promoted.
-pub fn Watch.silent_to_most(self, now: Duration) -> Set<ServerId> {
+pub fn Watch.unheard_by_most(self, now: Duration) -> Set<ServerId> {
   @servers_where(server => {
-    others = @down_votes.count((_, vote) => vote.is_live(now) and vote.silent.has(server))
+    others = @down_votes.count((_, vote) => vote.is_live(now) and vote.unheard.has(server))
     @layout.is_majority(others + Int(not is_recent(@last_answers[server], now)))
   })
 }

@@ -5,7 +5,7 @@ test "only the primary's own answer keeps it from suspicion" {
   watch.note_status(0, first_reign, 0, 200ms)
   watch.note_status(1, first_reign, 0, 900ms)
   expect watch.suspicion(1199ms) is none
-  expect watch.suspicion(1200ms) == :silent
+  expect watch.suspicion(1200ms) == :unresponsive
 }
 
 test "a verdict takes a majority of different monitors, and their votes expire" {
@@ -32,7 +32,7 @@ test "a new primary gets a fresh start, and votes on the old one don't count" {
   watch.note_status(2, Reign { epoch: 1, primary: 1 }, 1, 5s)
   expect watch.reign.primary == 1 and watch.suspicion(5.9s) is none
   watch.note_down_vote(1, first_reign, Frozen.of(Set()), 6s)
-  expect watch.suspicion(6s) == :silent and watch.verdict(6s) is none
+  expect watch.suspicion(6s) == :unresponsive and watch.verdict(6s) is none
 }
 
 test "a primary whose replica is barred is suspected, though it answers" {
@@ -66,7 +66,7 @@ test "it takes answers from enough different servers, and each counts for just u
   expect watch.hears_enough(5.999s) and not watch.hears_enough(6s)
 }
 
-test "a server is silent to most by its own answers and the others' votes, while those last" {
+test "a server is unheard by most, going by its own answers and the others' votes, while those last" {
   var watch = Watch(layout_of(4, monitors: 4))
   for server in 1..4 { watch.note_answer(server, 4.1s) }
   watch.note_down_vote(1, first_reign, Frozen.of(server_set([0, 1, 2, 3])), 4.7s)
@@ -74,12 +74,12 @@ test "a server is silent to most by its own answers and the others' votes, while
   watch.note_down_vote(3, first_reign, Frozen.of(server_set([1])), 5s)
 
   // Half of the monitors aren't a majority.
-  expect watch.silent(5.099s) == server_set([0])
-  expect watch.silent_to_most(5.099s) == server_set([0, 1])
-  expect watch.silent_to_most(5.1s) == server_set([0, 1, 2])
-  expect watch.silent_to_most(5.201s) == server_set([1])
+  expect watch.unheard(5.099s) == server_set([0])
+  expect watch.unheard_by_most(5.099s) == server_set([0, 1])
+  expect watch.unheard_by_most(5.1s) == server_set([0, 1, 2])
+  expect watch.unheard_by_most(5.201s) == server_set([1])
 
   // A later vote replaces what its voter said before.
   watch.note_down_vote(3, first_reign, Frozen.of(server_set([0])), 5.3s)
-  expect watch.silent_to_most(5.3s) == server_set([0])
+  expect watch.unheard_by_most(5.3s) == server_set([0])
 }
