@@ -5,7 +5,7 @@ part proofs/authorship, proofs/durability, proofs/leadership, proofs/steps
 import ./events { Event }
 import ./failover { Failover }
 import ./layout { Layout, MonitorId, Reign, ServerId, first_reign }
-import ./messages { Message, ToMonitor, ToServer }
+import ./messages { DownVote, Message, ToMonitor, ToServer }
 import ./monitor { Monitor }
 import ./server { Server }
 import ./succession { Plan, Report }
@@ -172,7 +172,7 @@ pub fn Cluster.apply(edit self, step: Step, now: Duration, edit log: List<Event>
   // A monitor only votes while it suspects the primary.
   claim every ticket, message in @in_flight {
     if (old @in_flight).get(ticket) != message
-        and message is :to_monitor(_, :down_vote(voter, _, _, _, _) | :support(voter, _)) {
+        and message is :to_monitor(_, :down_vote(DownVote { voter, .. }) | :support(voter, _)) {
       voter < @monitors.size and @monitors[voter].watch.suspicion(now) is not none
     }
   }

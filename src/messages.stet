@@ -27,24 +27,25 @@ pub type ToMonitor =
   | status(server: ServerId, reign: Reign, barrier: Epoch, probed_at: Duration)
   | barred(server: ServerId, epoch: Epoch, report: Report)
   | supplied(donor: ServerId, transactions: TransactionSet)
-  // `latest_epoch` tells the others which epochs are used up, and `unheard` which servers the voter
-  // hasn't heard from lately.
-  | down_vote(
-    voter: MonitorId,
-    reign: Reign,
-    latest_epoch: Epoch,
-    postmark: Postmark,
-    unheard: Frozen<Set<ServerId>>,
-  )
+  | down_vote(DownVote)
   // Elect me to replace this reign's primary.
   | canvass(candidate: MonitorId, epoch: Epoch, reign: Reign)
   | support(voter: MonitorId, epoch: Epoch)
+
+// A monitor's vote that this reign's primary is down. It's sent again at every tick.
+pub data DownVote {
+  voter: MonitorId,
+  reign: Reign,
+  latest_epoch: Epoch,  // This tells the others which epochs are used up.
+  postmark: Postmark,
+  unheard: Frozen<Set<ServerId>>,  // The servers that the voter hasn't heard from lately.
+}
 
 // The server that sent it, unless a monitor did.
 pub fn ToMonitor.server(self) -> ServerId? {
   match self {
     :status(server, _, _, _) | :barred(server, _, _) | :supplied(server, _) => server
-    :down_vote(_, _, _, _, _) | :canvass(_, _, _) | :support(_, _) => none
+    :down_vote(_) | :canvass(_, _, _) | :support(_, _) => none
   }
 }
 

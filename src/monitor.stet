@@ -4,7 +4,7 @@ import ./election { Election }
 import ./events { Event }
 import ./failover { Failover }
 import ./layout { Layout, MonitorId, Reign, ServerId, first_reign }
-import ./messages { Message, ToMonitor }
+import ./messages { DownVote, Message, ToMonitor }
 import ./pace { Pace, shortest_timers }
 import ./transactions { Epoch, Transaction }
 import ./watch { Watch }
@@ -88,7 +88,7 @@ pub spec fn Monitor.has_reports_from(self, before: Monitor, cause: ToMonitor?) -
 // The reign that it watches is the same as before, or the one that this message told it of.
 pub spec fn Monitor.has_reign_from(self, before: Monitor, cause: ToMonitor?) -> Bool {
   @watch.reign == before.watch.reign
-    or (cause is some(:status(_, reign, _, _) | :down_vote(_, reign, _, _, _))
+    or (cause is some(:status(_, reign, _, _) | :down_vote(DownVote { reign, .. }))
       and @watch.reign == reign)
 }
 
@@ -97,17 +97,13 @@ pub spec fn Monitor.has_reign_from(self, before: Monitor, cause: ToMonitor?) -> 
 pub spec fn Monitor.has_down_votes_from(self, before: Monitor, cause: ToMonitor?) -> Bool {
   every voter, vote in @watch.down_votes {
     (before.watch.reign == @watch.reign and before.watch.down_votes.get(voter) == vote)
-      or (cause is some(:down_vote(sender, reign, _, _, _))
-        and sender == voter
-        and reign == @watch.reign)
+      or (cause is some(:down_vote(sent)) and sent.voter == voter and sent.reign == @watch.reign)
   }
 }
 
 // If this is a vote, that the primary is down or in an election, it suspects the primary.
 pub spec fn Monitor.may_vote(self, message: Message, now: Duration) -> Bool {
-  if message is :to_monitor(_, :down_vote(_, _, _, _, _) | :support(_, _)) {
-    @watch.suspicion(now) is not none
-  }
+  if message is :to_monitor(_, :down_vote(_) | :support(_, _)) { @watch.suspicion(now) is not none }
 }
 
 // It has fetched this write, to pass on to the successor.
@@ -134,8 +130,8 @@ spec fn Monitor.may_say(self, message: Message) -> Bool {
       @task is :leading(failover) and failover.may_send(message)
     :to_monitor(candidate, :support(voter, epoch)) =>
       voter == @election.id and @election.votes.get(epoch) == candidate
-    :to_monitor(to, :down_vote(voter, reign, _, _, _)) =>
-      voter == @election.id and to != voter and reign == @watch.reign
+    :to_monitor(to, :down_vote(vote)) =>
+      vote.voter == @election.id and to != vote.voter and vote.reign == @watch.reign
     :to_server(_, :follow(reign)) => reign == @watch.reign
     :to_server(_, :stored(_, _) | :welcome(_, _)) => false
     :to_monitor(_, :status(_, _, _, _) | :barred(_, _, _)) => false
@@ -245,10 +241,10 @@ pub fn Monitor.receive(
       // Any monitor rewires a server that's behind, so that this outlasts the failover's leader.
       if reign.epoch < @watch.reign.epoch { return [:to_server(server, :follow(@watch.reign))] }
     }
-    :down_vote(voter, reign, latest_epoch, postmark, unheard) => {
-      @pace.note_postmark(voter, postmark, now)
-      @note_epoch(latest_epoch, now)
-      @watch.note_down_vote(voter, reign, unheard, now)
+    :down_vote(vote) => {
+      @pace.note_postmark(vote.voter, vote.postmark, now)
+      @note_epoch(vote.latest_epoch, now)
+      @watch.note_down_vote(vote.voter, vote.reign, vote.unheard, now)
     }
     :canvass(candidate, epoch, reign) => {
       @note_epoch(epoch, now)
@@ -309,9 +305,10 @@ fn Monitor.vote_on_primary(edit self, now: Duration, edit log: List<Event>) -> L
   if @suspected != reign { log.push(:suspected(reign.primary, suspicion)) }
   @suspected = reign
   unheard = Frozen.of(@watch.unheard(now))
-  @tell_others(
-    other => :down_vote(@id(), reign, @latest_epoch, @pace.postmark(other, now), unheard)
-  )
+  @tell_others(other => {
+    postmark = @pace.postmark(other, now)
+    :down_vote(DownVote { voter: @id(), reign, latest_epoch: @latest_epoch, postmark, unheard })
+  })
 }
 
 fn Monitor.end_task_if_over(edit self, now: Duration, edit log: List<Event>) {

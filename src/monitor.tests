@@ -3,7 +3,8 @@ import ./pace { Postmark }
 
 // A vote from a monitor that hears every server, which doesn't time the network.
 fn vote_from(voter: MonitorId, latest_epoch: Epoch = 0, reign: Reign = first_reign) -> ToMonitor {
-  :down_vote(voter, reign, latest_epoch, Postmark { sent_at: 0s, lag: none }, Frozen.of(Set()))
+  postmark = Postmark { sent_at: 0s, lag: none }
+  :down_vote(DownVote { voter, reign, latest_epoch, postmark, unheard: Frozen.of(Set()) })
 }
 
 fn Monitor.tell(edit self, message: ToMonitor, now: Duration) -> ignorable List<Message> {
@@ -67,7 +68,7 @@ test "a monitor on its own never stands, and takes its vote back if the primary 
 
 fn Monitor.down_votes_at(edit self, now: Duration) -> List<Message> {
   var log = List<Event>()
-  @tick(now, edit log).filter(message => message is :to_monitor(_, :down_vote(_, _, _, _, _)))
+  @tick(now, edit log).filter(message => message is :to_monitor(_, :down_vote(_)))
 }
 
 test "a monitor votes the primary down from 1s after its last answer, until its next" {
@@ -79,8 +80,10 @@ test "a monitor votes the primary down from 1s after its last answer, until its 
   monitor.tell(:supplied(2, set_of([])), 5.5s)
   unheard = Frozen.of(server_set([0, 1]))
   for now in [6s, 6.1s] {
-    vote = ToMonitor.down_vote(1, first_reign, 0, Postmark { sent_at: now, lag: none }, unheard)
-    expect monitor.down_votes_at(now) == [:to_monitor(0, vote), :to_monitor(2, vote)]
+    postmark = Postmark { sent_at: now, lag: none }
+    vote = DownVote { voter: 1, reign: first_reign, latest_epoch: 0, postmark, unheard }
+    expect monitor.down_votes_at(now)
+      == [:to_monitor(0, :down_vote(vote)), :to_monitor(2, :down_vote(vote))]
   }
 
   monitor.tell(:status(0, first_reign, 0, 6.15s), 6.15s)

@@ -197,7 +197,7 @@ spec fn Server.may_say(self, message: Message) -> Bool {
     :to_server(_, :welcome(reign, history)) => reign == @reign and history == @inherited
     :to_server(_, :bar(_, _) | :promote(_, _, _) | :follow(_)) => false
     :to_monitor(_, :status(_, reign, _, _)) => reign == @reign
-    :to_monitor(_, :down_vote(_, _, _, _, _) | :support(_, _)) => false
+    :to_monitor(_, :down_vote(_) | :support(_, _)) => false
     :to_monitor(_, :barred(sender, epoch, report)) => {
       sender == @id
         and epoch == @barrier

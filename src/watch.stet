@@ -11,7 +11,8 @@ pub table Suspicion   | reason: Str {
   unfinished_failover | "a failover has barred servers from it, and hasn't finished"
 }
 
-pub data DownVote {
+// What it keeps of another monitor's vote against the primary.
+pub data HeardVote {
   heard_at: Duration,
   unheard: Frozen<Set<ServerId>>,  // The servers that the voter hadn't heard from lately.
 }
@@ -22,7 +23,7 @@ pub type Watch {
   highest_barrier: Epoch = 0,
   last_healthy: Duration = 0s,
   pub readonly last_answers: List<Duration?>,  // When it last heard from each server.
-  pub readonly down_votes: Map<MonitorId, DownVote> = Map(),  // Each other monitor's last.
+  pub readonly down_votes: Map<MonitorId, HeardVote> = Map(),  // Each other monitor's last.
 }
   claim @last_answers.size == @layout.server_count()
 
@@ -54,7 +55,7 @@ pub fn Watch.note_down_vote(
   now: Duration,
 ) {
   @note_reign(reign, now)
-  if reign == @reign { @down_votes[voter] = DownVote { heard_at: now, unheard } }
+  if reign == @reign { @down_votes[voter] = HeardVote { heard_at: now, unheard } }
 }
 
 pub fn Watch.suspicion(self, now: Duration) -> Suspicion? {
@@ -103,7 +104,7 @@ fn Watch.servers_where(self, matches: fn(ServerId) -> Bool) -> Set<ServerId> {
   servers
 }
 
-fn DownVote.is_live(self, now: Duration) -> Bool { now - @heard_at <= vote_lifetime }
+fn HeardVote.is_live(self, now: Duration) -> Bool { now - @heard_at <= vote_lifetime }
 
 fn is_recent(answer: Duration?, now: Duration) -> Bool {
   answer is some(at) and now - at < down_after

@@ -42,8 +42,7 @@ spec fn is_lawful_monitor(monitor: Monitor, monitors: [Monitor]) -> Bool {
 spec fn is_lawful_message(message: Message, monitors: [Monitor]) -> Bool {
   match message {
     :to_monitor(candidate, :support(voter, epoch)) => has_voted(voter, candidate, epoch, monitors)
-    :to_monitor(to, :down_vote(voter, reign, _, _, _)) =>
-      to != voter and is_appointed(reign, monitors)
+    :to_monitor(to, :down_vote(vote)) => to != vote.voter and is_appointed(vote.reign, monitors)
     :to_monitor(_, :status(_, reign, _, _)) => is_appointed(reign, monitors)
     :to_server(_, :bar(_, epoch)) => has_leader(epoch, monitors)
     :to_server(_, :promote(reign, _, _) | :follow(reign) | :welcome(reign, _)) =>
