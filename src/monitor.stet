@@ -7,8 +7,9 @@ import ./events { Event }
 import ./failover { Failover }
 import ./layout { Layout, MonitorId, Reign, ServerId, first_reign }
 import ./messages { DownVote, Message, ToMonitor }
-import ./pace { Pace, shortest_timers }
+import ./pace { Pace }
 import ./transactions { Epoch, Transaction }
+import ./turns { Turns }
 import ./watch { Watch }
 
 pub type Task = watching | campaigning | leading(Failover)
@@ -18,11 +19,8 @@ pub type Monitor {
   pub readonly task: Task = :watching,
   pub readonly watch: Watch,
   pace: Pace = Pace(),
-  latest_epoch: Epoch = 0,       // The latest that it has heard of.
-  turn_began: Duration? = none,  // When it heard of that epoch.
-  verdict_since: Duration? = none,
-  ready_since: Duration? = none,  // Since when it has had both a verdict and enough answers.
-  suspected: Reign? = none,       // What it last voted down, so that the log only shows changes.
+  turns: Turns = Turns(),
+  suspected: Reign? = none,  // What it last voted down, so that the log only shows changes.
   // The successor that it chose in each epoch.
   pub readonly appointed: ProofOnly<SpecMap<Epoch, ServerId>> = proof_only(SpecMap()),
 }
@@ -57,8 +55,7 @@ pub fn Monitor.restart(edit self, now: Duration) {
 
   @task = :watching
   @watch.start_over(now)
-  @verdict_since = none
-  @ready_since = none
+  @turns.forget_verdict()
   @suspected = none
 }
 
@@ -117,7 +114,7 @@ pub fn Monitor.receive(
   match message {
     :status(server, reign, barrier, probed_at) => {
       @pace.note_round_trip(now - probed_at)
-      @note_epoch(barrier, now)
+      @turns.note_epoch(barrier, now)
       @watch.note_status(server, reign, barrier, now)
 
       // Any monitor rewires a server that's behind, so that this outlasts the failover's leader.
@@ -125,11 +122,11 @@ pub fn Monitor.receive(
     }
     :down_vote(vote) => {
       @pace.note_postmark(vote.voter, vote.postmark, now)
-      @note_epoch(vote.latest_epoch, now)
+      @turns.note_epoch(vote.latest_epoch, now)
       @watch.note_down_vote(vote.voter, vote.reign, vote.unheard, now)
     }
     :canvass(candidate, epoch, reign) => {
-      @note_epoch(epoch, now)
+      @turns.note_epoch(epoch, now)
       agrees = reign == @watch.reign and @watch.suspicion(now) is not none
       if agrees and @election.vote_for(candidate, epoch) {
         if @task is :campaigning { @task = :watching }
@@ -146,17 +143,6 @@ pub fn Monitor.receive(
   }
 
   []
-}
-
-fn Monitor.note_epoch(edit self, epoch: Epoch, now: Duration) {
-  if epoch <= @latest_epoch { return }
-  @latest_epoch = epoch
-  @turn_began = now
-}
-
-// When the latest epoch's candidate runs out of time, if a turn is this long.
-fn Monitor.turn_ends(self, length: Duration) -> Duration {
-  if @turn_began is some(began) { began + length } else { 0s }
 }
 
 fn Monitor.probes(self, now: Duration) -> List<Message> {
@@ -189,12 +175,18 @@ fn Monitor.vote_on_primary(edit self, now: Duration, edit log: List<Event>) -> L
   unheard = Frozen.of(@watch.unheard(now))
   @tell_others(other => {
     postmark = @pace.postmark(other, now)
-    :down_vote(DownVote { voter: @id(), reign, latest_epoch: @latest_epoch, postmark, unheard })
+    :down_vote(DownVote {
+      voter: @id(),
+      reign,
+      latest_epoch: @turns.latest_epoch,
+      postmark,
+      unheard,
+    })
   })
 }
 
 fn Monitor.end_task_if_over(edit self, now: Duration, edit log: List<Event>) {
-  has_time = now < @turn_ends(@pace.timers().turn)
+  has_time = @turns.has_time(@pace, now)
   match @task {
     :watching => return
     :campaigning => {
@@ -203,7 +195,7 @@ fn Monitor.end_task_if_over(edit self, now: Duration, edit log: List<Event>) {
     }
     // A leader goes on even if the old primary comes back, since it may have barred some servers.
     :leading(failover) => if @watch.reign.epoch < failover.epoch {
-      if has_time and @latest_epoch == failover.epoch { return }
+      if has_time and @turns.latest_epoch == failover.epoch { return }
       log.push(:gave_up(failover.epoch, failover.final_holdup()))
     }
   }
@@ -213,50 +205,19 @@ fn Monitor.end_task_if_over(edit self, now: Duration, edit log: List<Event>) {
 
 fn Monitor.stand_if_due(edit self, now: Duration, edit log: List<Event>) {
   down_votes = @watch.verdict(now) else {
-    @verdict_since = none
-    @ready_since = none
+    @turns.forget_verdict()
     return
   }
 
-  verdict_since = @verdict_since else now
-  @verdict_since = verdict_since
+  // It isn't due until enough servers answer. A failover that can't finish would use up a turn, and
+  // may bar servers that are still working.
+  @turns.note_verdict(@watch.hears_enough(now), now)
+  if @task is not :watching or not @turns.is_due(@election, @watch, @pace, now) { return }
 
-  // A failover that can't finish would use up a turn, and may bar servers that are still working.
-  if not @watch.hears_enough(now) {
-    @ready_since = none
-    return
-  }
-
-  ready_since = @ready_since else now
-  @ready_since = ready_since
-
-  // A first attempt starts promptly on any network, even if an earlier failover had a long turn.
-  timers = if @is_retrying(verdict_since) { @pace.timers() } else { shortest_timers }
-  due = max(ready_since, @turn_ends(timers.turn)) + timers.stagger * @place()
-  if @task is not :watching or now < due { return }
-
-  @election.stand(@latest_epoch)
-  @note_epoch(@election.epoch, now)
+  @election.stand(@turns.latest_epoch)
+  @turns.note_epoch(@election.epoch, now)
   @task = :campaigning
   log.push(:stood(@election.epoch, @watch.reign.primary, down_votes))
-}
-
-// Whether its verdict is on the same trouble that the latest turn was meant to end.
-fn Monitor.is_retrying(self, verdict_since: Duration) -> Bool {
-  began = @turn_began else return false
-  verdict_since <= began + @pace.timers().turn and not @watch.has_settled_since(began)
-}
-
-// How many staggers it waits before it stands. The order rotates with each epoch, so a monitor that
-// can't finish a failover doesn't always lead.
-fn Monitor.place(self) -> Int {
-  count = @election.layout.monitor_count
-  place = (@id() - @latest_epoch).floor_mod(count)
-
-  // A candidate times its turn from when it stood, and the others from when they heard of that. So
-  // once it has gone to the back, it leaves time for a round trip, or it would split the next vote.
-  has_gone_to_back = count > 1 and place == count - 1 and @election.stood_in(@latest_epoch)
-  if has_gone_to_back { place + 1 } else { place }
 }
 
 fn Monitor.lead_if_elected(edit self, now: Duration, edit log: List<Event>) {
@@ -265,13 +226,8 @@ fn Monitor.lead_if_elected(edit self, now: Duration, edit log: List<Event>) {
   log.push(:elected(@election.epoch, @election.support()))
 }
 
-// A failover that can finish within the shortest turn isn't held up for slow servers.
-fn Monitor.grace(self, now: Duration) -> Duration {
-  if now < @turn_ends(shortest_timers.turn) { shortest_timers.grace } else { @pace.timers().grace }
-}
-
 fn Monitor.work(edit self, now: Duration, edit log: List<Event>) -> List<Message> {
-  grace = @grace(now)
+  grace = @turns.grace(@pace, now)
   match edit @task {
     :watching => []
     :campaigning => @tell_others(_ => :canvass(@id(), @election.epoch, @watch.reign))

@@ -169,7 +169,7 @@ test "a restarted monitor suspects the primary afresh, and waits for its place a
   expect monitor.next_bid(2.2s) == (2.4s, 1)
 }
 
-test "a monitor's gap starts once it has enough answers, and again if they lapse" {
+test "a monitor's stagger starts once it has enough answers, and again if they lapse" {
   var monitor = Monitor(2, layout_of(3))
   if each(false, true) { monitor.hear_replicas(500ms) }
   for tenths in 10..50 {
@@ -259,7 +259,7 @@ test "a bid from long ago doesn't make a retry, even for a monitor that never he
   expect monitor.next_bid(60s) == (60.3s, 2)
 }
 
-test "a retry that had to wait for answers still has a retry's gap" {
+test "a retry that had to wait for answers still has a retry's stagger" {
   var monitor = Monitor(2, layout_of(3))
   monitor.slow_down(1s)
   for tenths in 10..100 {

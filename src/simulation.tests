@@ -430,7 +430,7 @@ test "while too few servers run for a failover, no fault of the monitors stops t
   }
 }
 
-test "a monitor that can't reach the servers only holds up a failover by its gap" {
+test "a monitor that can't reach the servers only holds up a failover by its stagger" {
   count = each(2..=7)
   able = each(0..count)
   var text = cluster_with(count) + "at 0s delay 5ms 5ms\nat 1s crash a\n"
