@@ -120,9 +120,10 @@ pub fn Failover.tick(
     succession.decide(@layout, @reports, unheard_by_most) == :promote(plan)
   }
 
-  if @plan is none { @unheard_by_most = unheard_by_most }
-  has_waited = now - @started >= grace or @has_every_report()
-  if @plan is none and (has_waited or @can_choose_favorite()) { @choose(edit log) }
+  if @plan is none {
+    @unheard_by_most = unheard_by_most
+    if @is_wait_over(now, grace) { @choose(edit log) }
+  }
 
   plan = @plan else return @bars()
   if not @missing.is_empty() { return @fetches() }
@@ -130,7 +131,31 @@ pub fn Failover.tick(
   [:to_server(plan.successor, :promote(reign, plan.history, @fill))]
 }
 
-pub fn Failover.holdup(self) -> Holdup {
+// A leader waits until every server has answered, or its grace is up, as a slow server may be the
+// best successor.
+//
+// The one exception is that it doesn't wait to choose the first preferred server, if no slow one
+// could take its place. One only could if most monitors haven't heard from the preferred server,
+// and the slow one is promotable and they may have heard from it.
+fn Failover.is_wait_over(self, now: Duration, grace: Duration) -> Bool {
+  if @has_every_report() or now - @started >= grace { return true }
+
+  first_preferred = @layout.preferred.first() else return false
+  :promote(plan) = @decision() else return false
+  if plan.successor != first_preferred { return false }
+  if not @unheard_by_most.has(first_preferred) { return true }
+
+  for server, report in @reports {
+    if report is none and @layout.is_promotable[server] and not @unheard_by_most.has(server) {
+      return false
+    }
+  }
+
+  true
+}
+
+// Why it hasn't finished.
+pub fn Failover.holdup(self, is_giving_up: Bool = false) -> Holdup {
   // It only blames slow servers if one of them hasn't answered.
   claim if result is :still_collecting { @reports.any(report => report is none) }
 
@@ -145,37 +170,13 @@ pub fn Failover.holdup(self) -> Holdup {
   match @decision() {
     :too_few_barred => :too_few_barred(succession.barred_count(@reports))
     :nobody_fit => :nobody_fit(@standings())
-    :promote(_) => if @has_every_report() { :about_to_choose } else { :still_collecting }
+    :promote(_) if is_giving_up => :turn_ended
+    :promote(_) if @has_every_report() => :about_to_choose
+    :promote(_) => :still_collecting
   }
-}
-
-// Why it didn't finish, for a leader that's giving up.
-pub fn Failover.final_holdup(self) -> Holdup {
-  holdup = @holdup()
-  if holdup is :still_collecting | :about_to_choose { :turn_ended } else { holdup }
 }
 
 fn Failover.has_every_report(self) -> Bool { @reports.all(report => report is not none) }
-
-// Whether the first preferred server would be chosen now. An answer from it isn't enough: if it's
-// passed over, a slow server may still be the best successor.
-fn Failover.can_choose_favorite(self) -> Bool {
-  favorite = @layout.preferred.first() else return false
-  @decision() is :promote(plan)
-    and plan.successor == favorite
-    and not (@unheard_by_most.has(favorite) and @awaits_better())
-}
-
-// Whether a slow server could still be chosen over one that most monitors haven't heard from.
-fn Failover.awaits_better(self) -> Bool {
-  for server, report in @reports {
-    if report is none and @layout.is_promotable[server] and not @unheard_by_most.has(server) {
-      return true
-    }
-  }
-
-  false
-}
 
 fn Failover.decision(self) -> Decision { succession.decide(@layout, @reports, @unheard_by_most) }
 

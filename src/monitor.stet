@@ -196,7 +196,7 @@ fn Monitor.end_task_if_over(edit self, now: Duration, edit log: List<Event>) {
     // A leader goes on even if the old primary comes back, since it may have barred some servers.
     :leading(failover) => if @watch.reign.epoch < failover.epoch {
       if has_time and @turns.latest_epoch == failover.epoch { return }
-      log.push(:gave_up(failover.epoch, failover.final_holdup()))
+      log.push(:gave_up(failover.epoch, failover.holdup(is_giving_up: true)))
     }
   }
 
