@@ -1,55 +1,92 @@
 # Database Failover Jury
 
-Simulated monitors vote that a database primary is down and elect one of themselves to run the
-failover. It bars the replicas from following the old primary, compares their transaction sets, picks
-a successor and fills its gaps. The other replicas are rewired beneath it, or set aside if they hold
-strays, until they're rebuilt. The command plays a list of faults, and prints what happened, the new
-topology and why.
+When a database's primary server fails, somebody has to choose a replica to take over, without losing a
+write that a client was told is safe. This program simulates a jury of monitors that does that by itself.
+You describe a cluster and the faults that befall it, and the program prints what the monitors did, which
+server ended up as the primary, and why. It doesn't connect to any real database.
 
-    stet build
-    tmp/main run scenarios/three-in-the-morning.txt
-    tmp/main run scenarios/split-brain.txt --seed 2    # other message delays
-    tmp/main chaos --seed 7 | tmp/main run -           # random faults
+## How a failover works
+The primary takes writes and sends them to its replicas. It *acknowledges* a write, telling the client that
+it's safe, once enough replicas have stored it. The monitors watch the primary. When most of them say that
+it's down, they elect one of themselves as the *leader* of a failover, which has four steps.
 
-The first of those prints a timeline, and then:
+1. **The leader bars the servers.** A *barred* server has promised to take nothing more from the old primary,
+   and has told the leader which writes it holds. The leader goes on only when so many are barred that the
+   old primary can't get another write acknowledged.
+2. **It chooses a successor.** A server's *gaps* are the writes that the successor has to hold, and that
+   this server lacks. Its *strays* are writes that it holds and the successor won't: any *local writes*,
+   which someone made straight on a replica, and any of an old primary's unacknowledged writes that the
+   failover leaves out. A server is *fit* if its answer shows no strays, and it isn't marked never
+   promotable. The leader normally chooses the fit server with the fewest gaps.
+3. **It fills the successor's gaps** from the other servers, and then promotes it.
+4. **The other servers are rewired** to follow the new primary. One that has strays is *set aside* instead,
+   and can be *rebuilt* later, which moves its strays to a *quarantine* for a person to look at.
 
-    Topology at 5.000s
-    db3     e0:1-27 e1:1-39  primary in epoch 1
-    ├─ db2  e0:1-27 e1:1-39  replica
-    └─ db5  e0:1-27 e1:1-39  replica; never promotable
-    db1     e0:1-27          former primary, which hasn't heard of the failover; down
-    db4     e0:1-27          set aside, as it holds 1 stray local write
+Each attempt at a failover has a number, called its *epoch*, and the first primary has epoch 0.
 
-    m1 chose db3 in epoch 1, as the first fit server with the fewest gaps:
-      db1: didn't answer in time
-      db2: fit, lacking e0:20-27
-      db3: fit, lacking e0:22-23
-      db4: passed over, as it holds 1 stray local write
-      db5: passed over, as it's marked never promotable
+## Running a scenario
+In this scenario, the primary `a` loses its link to `c`, and then crashes. `b` has every write, but may
+never be promoted. These commands build the program and play the scenario:
 
-    Acknowledged: 66 writes (e0:1-27 e1:1-39). db3 holds them all.
-    The last was at 4.958s, and the longest pause before then was 1.795s.
+```sh
+stet build
+tmp/main run - <<END
+servers a b c
+monitors x y z
+never-promote b
+at 500ms cut a c
+at 1s crash a
+end 4s
+END
+```
 
-Each attempt at a failover has its own *epoch*, and `e1:1-39` means writes 1 to 39 of epoch 1's
-primary. The same scenario and seed always print the same. It exits with 0 however the cluster fares,
-1 for a mistake in the scenario, 2 for a wrong option or an unreadable file, and 3 if a report or a
-scenario couldn't be written.
+The program prints a timeline, and then a report. In both, `e0:1-19` means writes 1 to 19 of epoch 0's primary.
 
-If the primary is running and isn't barred, but has too few replicas or nothing has been acknowledged for
-1s, the report ends by saying that writes are stalled.
+```text
+0.500s  *  the link between a and c is cut
+1.000s  *  a crashes
+2.000s  x  votes that a is down: it hasn't answered for 1s
+2.000s  y  votes that a is down: it hasn't answered for 1s
+2.000s  z  votes that a is down: it hasn't answered for 1s
+2.100s  x  stands for epoch 1: 3 of 3 monitors say a is down
+2.200s  x  is elected to lead epoch 1, by 3 of 3
+2.208s  x  has barred c, which holds e0:1-9
+2.211s  x  has barred b, which holds e0:1-19
+2.500s  x  chooses c, with 2 barred and 2 needed
+             a: didn't answer in time
+             b: passed over, as it's marked never promotable
+             c: fit, lacking e0:10-19
+2.516s  x  fetches e0:10-19 from b
+2.606s  c  is promoted in epoch 1, holding e0:1-19
+2.638s  b  is rewired beneath c
 
-## When a failover starts
-A monitor stands for election once a majority says that the primary is down, and enough servers to finish
-a failover have answered it within the last 1s. If the primary is down, barred or cut off from most running
-monitors, and none of them is leading, the report says what a failover needs. For
-scenarios/too-few-barred.txt, that's:
+Topology at 4.000s
+c     e0:1-19 e1:1-27  primary in epoch 1
+└─ b  e0:1-19 e1:1-27  replica; never promotable
+a     e0:1-19          former primary, which hasn't heard of the failover; down
 
-    db1 is cut off from most running monitors, and no monitor is leading a failover. That has to bar 2 servers, and would reach at most 1.
+x chose c in epoch 1, as the first fit server with the fewest gaps:
+  a: didn't answer in time
+  b: passed over, as it's marked never promotable
+  c: fit, lacking e0:10-19
 
-A leader passes over a fit server that a majority of the monitors haven't heard from for 1s, as they would
-vote it down in turn. But if that would leave no fit server, it chooses as if they had heard them all.
+Acknowledged: 46 writes (e0:1-19 e1:1-27). c holds them all.
+The last was at 3.958s, and the longest pause before then was 1.706s.
+```
 
-## Scenarios
+The same scenario and seed always print the same. You can also play a file, such as one of the samples in
+scenarios/, or have the program make up some faults:
+
+```sh
+tmp/main run scenarios/three-in-the-morning.txt
+tmp/main run scenarios/split-brain.txt --seed 2    # other message delays
+tmp/main chaos --seed 7 | tmp/main run -           # random faults
+```
+
+The program exits with 0 however the cluster fares. It exits with 1 for a mistake in the scenario, 2 for a
+wrong option or an unreadable file, and 3 if it couldn't write a report or a scenario.
+
+## Writing a scenario
 Lines may come in any order, and `#` starts a comment. A node is a server or a monitor.
 
 | Line | Meaning |
@@ -69,71 +106,63 @@ Lines may come in any order, and `#` starts a comment. A node is a server or a m
 | `at 0s delay 1ms 80ms` | How long messages take. The default is 1ms to 10ms. |
 | `end 10s` | When to stop. The default is 10s after the last action. |
 
-## Preferring a successor
-A leader normally chooses the fit server with the fewest gaps. With `prefer c b`, it chooses the earliest
-on that line that has answered and is fit, however many gaps it has to fetch:
+## When a failover starts
+A monitor stands for election once a majority says that the primary is down, and enough servers to finish
+a failover have answered it within the last 1s.
 
-    x chose c in epoch 1, as it's preferred:
-      a: didn't answer in time
-      b: fit, lacking nothing
-      c: fit, lacking e0:10-19
+If the run ends in trouble, the report says what's wrong. It names a failover that's unfinished, with the
+reason. If no monitor is leading one, and the primary is down, barred or cut off from most running monitors,
+it says what a failover needs. If the primary is running and isn't barred, but has too few replicas or
+nothing has been acknowledged for 1s, it says that writes are stalled.
 
-A preferred server is still passed over if it's never promotable, has strays, or most monitors haven't
-heard from it. Once the first on the line has answered and is fit, and enough servers are barred, the
-leader doesn't wait for slow ones. If that one is passed over, it sits out the usual wait.
+## Choosing a successor
+With `prefer c b`, the leader chooses the earliest server on that line that has answered and is fit, however
+many gaps it has. The line applies to every failover, and may name the first primary. It never starts a
+failover, so a preferred server that comes back is a replica like any other.
 
-The line applies to every failover, and may name the first primary. It never starts a failover, so a
-preferred server that comes back is a replica like any other.
+The leader passes over a fit server, preferred or not, that a majority of the monitors haven't heard from
+for 1s, as they would vote it down in turn. But if that would leave no fit server, it chooses as if they had
+heard them all.
+
+The leader usually waits a moment for slow servers before it chooses. It can skip that wait to choose the
+first server on the `prefer` line, but sits it out if that server is passed over.
 
 ## Rebuilding a server
-A rebuild makes a server a replica again, and moves its strays to a *quarantine* for a person to look
-at. In scenarios/rebuild.txt, the primary `a` is cut off for a while, and then comes `at 6s rebuild a`:
-
-    4.025s  a  is set aside: it holds writes that were never acknowledged and were left behind (e0:20-80)
-    6.000s  *  an operator asks to rebuild a
-    6.025s  a  is rebuilt beneath b, and quarantines e0:20-80
-
-The report lists all that each server has quarantined:
+A rebuild makes a server a replica again. In scenarios/rebuild.txt, the primary `a` is cut off for a while,
+and is set aside when it returns. Then `at 6s rebuild a` moves its strays to the quarantine, and the report
+lists them:
 
     Quarantined:
       a: e0:20-80
 
 A rebuild copies from a primary over the network. Until it can, the server keeps all that it holds, and
-its row says `waiting to be rebuilt`. The request outlasts crashes and failovers, but a server that's
-down never hears it. With `auto-rebuild`, only a server with local writes needs an operator.
+its row says `waiting to be rebuilt`. The request outlasts crashes, restarts and failovers, but a server
+that's down never hears it. With `auto-rebuild`, only a server with local writes needs an operator.
 
 ## Limits
-- **Failovers finish while messages take up to 1s each way.** Monitors time the network, and give each
-  attempt from 2s on a quick one to 12s at that limit, however long the outage has lasted. On a slower
-  network, a failover may bar a healthy primary, and not finish until messages are quicker.
-- **A failover that can't finish may still stop a working cluster.** A monitor goes by answers that are up
-  to 1s old, and doesn't know which servers are fit. So it may bar some, and then find that the rest have
-  just failed or that none is fit, or it may fail itself. Writes can then stop until a later failover finishes.
-- A monitor that reaches too few servers never stands, but keeps its place in the order, which costs 300ms
-  on a quick network. One that reaches enough, but no fit one, still takes turns. Each turn lasts 2s, or 12s
-  at the limit, and it may take several in a row if those ahead of it are down or can't stand.
-- When most messages are lost, a monitor's answers keep lapsing, so a failover takes longer to start.
-- A quick failover doesn't wait longer for slow servers. So when delays vary widely, as with
-  `delay 1ms 1s`, a running primary is often set aside, which stalls a cluster that has no server to
-  spare. As `prefer` can cut the wait to 100ms, with it that happens even at `delay 1ms 80ms`. The remedy
-  is `auto-rebuild`.
-- **A server that most monitors can't reach may still be chosen.** That happens if every fit server that
-  answers the leader is like that, if the links were cut less than 1s before, or if the leader lacks those
-  monitors' votes, which are how it learns what they hear. The server is then replaced in turn, if one of
-  them reaches enough servers to stand. While the leaders have no better choice, or still lack those votes,
-  failovers can repeat for as long as the links are cut.
-- A leader doesn't know which servers reach each other. A successor that no replica can reach stays the
-  primary, and writes stall.
+- Failovers finish while messages take up to 1s each way. Each attempt gets from 2s on a quick network to
+  12s at that limit, however long the outage has lasted. On a slower network, a failover may bar a healthy
+  primary, and not finish until messages are quicker.
+- With only one monitor, `delay 400ms 800ms` alone can depose a healthy primary.
+- A failover that can't finish may still stop a working cluster. Its leader may bar some servers, and then
+  find that the rest have just failed or that none is fit, or it may fail itself.
+- A failover starts later when most messages are lost, or when the monitors that are first in line reach too
+  few servers. One that reaches enough, but no fit one, may use up several attempts in a row.
+- Uneven delays, such as `delay 1ms 1s`, often get a running primary set aside, which stalls a cluster that
+  has no server to spare. With `prefer`, `delay 1ms 80ms` is enough, and lost messages can do it too. The
+  remedy is `auto-rebuild`.
+- A server that most monitors can't reach may still be chosen, if no other is fit, the links were cut less
+  than 1s before, or the leader lacks those monitors' votes. Failovers can then repeat while the cuts last.
+- A successor that no replica can reach stays the primary, and writes stall.
 - A rebuild needs a primary, so it can't help a cluster in which no server is fit to be one.
-- Runs with thousands of failovers are slow, and print a lot, as each transaction set lists every epoch.
+- The quarantine may list writes that a later failover brought back, so check before replaying them.
+- Times have no limit, and a run takes as long as its scenario needs. One with thousands of failovers is
+  slow, and prints a lot.
 
 ## What's proved
 These hold for the nodes that the command runs, in a cluster of any size, whatever order they act in,
 whenever they restart, and however messages are lost, delayed or repeated. They take it that a server's
-disk and a monitor's votes survive a crash. A transaction is only its id, with no rows.
-
-A server's *strays* are its local writes, and any old primary's writes that a failover leaves out. It's
-*fit* if its answer to the leader shows no strays, and it isn't marked never promotable.
+disk and a monitor's votes survive a crash. A write is only its id, with no rows.
 
 - **No acknowledged write is lost.** The server that's shown as the primary holds it, and so does each
   later primary and each replica that has joined one. No step or fault takes an acknowledgment back.
@@ -169,31 +198,37 @@ A server's *strays* are its local writes, and any old primary's writes that a fa
   answered. If most monitors haven't heard from that one, it waits for any promotable server that they may
   have heard from. How long it waits otherwise is only tested.
 
-Those last two go by the answers that the leader has recorded. That it records each answer that comes in
+The last two rules go by the answers that the leader has recorded. That it records each answer that comes in
 time, and acts on them at its next tick, is only tested.
 
 The proofs rule out harm, and don't show that a failover ever finishes. They stop at the nodes and their
 messages: who is down or cut off is up to the simulation.
 
 ## What's only tested
-- That once the faults end, the cluster gets a primary if any server is fit, and writes get acknowledged
-  unless too many servers were set aside. That's tried on hand-written faults, on 200 random scenarios
-  and after 300 runs with messages in a hostile order, which also audit the servers as they go.
-- That failovers finish on a slow network, and while cuts last if one monitor reaches the replicas and a
-  majority. That's tried on 200 random scenarios, with delays of up to 1s.
-- That a rebuild happens when it's due, and that the server then catches up. That's tried on hand-written
-  faults, 100 random scenarios and 300 more runs in a hostile order.
-- That the cluster recovers with a preference too. That's tried on hand-written faults, 160 random scenarios
-  and 300 more runs in a hostile order. On 50 scenarios, it changes nothing until a leader chooses.
-- That monitors which reach too few servers leave a working cluster alone, and that a successor which most
-  monitors reach is promoted just once. That's tried on 60 and 200 random scenarios.
-- The timers, and the order in which monitors stand.
-- The simulated network, and that a node which is down does nothing.
-- Reading a scenario, and all that's printed.
+The tests try these rules on hand-written faults and on hundreds of random scenarios. Recovery and rebuilds
+are also tried with messages in a hostile order.
 
-Indexes and sums that the compiler can't prove safe are checked at run time.
+- **The cluster recovers.** Once the faults end, it gets a primary if any server is fit, and writes get
+  acknowledged unless too many servers were set aside. That holds with or without a preference.
+- **A failover finishes** at any delay up to 1s, and while cuts last if one monitor reaches the replicas and
+  a majority.
+- **A working cluster is left alone** by monitors that reach too few servers. A preference changes nothing
+  until a leader chooses.
+- **A successor that most monitors reach is promoted just once,** whichever other replicas they can't reach.
+- **A rebuild happens when it's due,** and the server then catches up.
+- **The report gives the true reason** for an unfinished failover, a missing leader and stalled writes.
 
-## The code
-In src/, a server's rules are in server.stet. A monitor's are in monitor.stet, which uses watch, pace,
-election, failover and succession. cluster.stet joins the nodes and states the main claims, whose
-proofs are in src/proofs/. simulation.stet and network.stet drive it.
+The timers, the order in which monitors stand, the simulated network, reading a scenario and the rest of
+what's printed are only tested too, mostly on hand-written cases. So is the rule that a node which is down
+does nothing. Indexes and sums that the compiler can't prove safe are checked at run time.
+
+## Working on the code
+The code is in src/. A server's rules are in server.stet. A monitor's are in monitor.stet, which uses watch,
+pace, turns, election, failover and succession. cluster.stet joins the nodes and states the main claims,
+whose proofs are in src/proofs/. simulation.stet and network.stet drive the cluster. diagnosis.stet works
+out what's wrong when a run ends, and narration.stet and topology.stet print the timeline and the report.
+NOTES.md lists the rules that a change has to keep.
+
+`stet prove --thorough` checks the proofs, and `stet test --thorough --scripts` runs the tests. They play
+the example above, and each NAME.txt in scenarios/ and in the folders of cases/, which has to print exactly
+the NAME.out beside it. To add a case, put such a pair in one of those folders.

@@ -78,3 +78,17 @@ test "the cases of rebuilding a server" with scenarios { expect_outputs(rebuildi
 test "the cases of an unfinished failover" with scenarios { expect_outputs(unfinished) }
 test "the cases of an outage with no leader" with scenarios { expect_outputs(leaderless) }
 test "the cases of stalled writes" with scenarios { expect_outputs(stalled) }
+
+const readme: Str = embed "../README.md"
+
+fn between(text: Str, start: Str, end: Str) -> Str {
+  rest = text.cut_text(start).1 else panic("{start} is missing")
+  rest.cut_text(end).0
+}
+
+test "the README's example runs as shown" with scenarios {
+  with_tool(() => {
+    expect run_command("run -", input: between(readme, "run - <<END\n", "END\n"))
+      == CommandResult { exit_code: 0, stdout: between(readme, "```text\n", "```") }
+  })
+}
