@@ -53,10 +53,10 @@
   One of over 2s counts as 2s.
 - The answers that a monitor needs to stand are any messages from servers, fit or not, that are less than
   1s old. It needs none to vote, or to go on with a bid or a failover that it has begun.
-- Monitors stand one stagger apart, in an order that rotates with each epoch. A candidate that this moves
-  to the back waits one stagger more. The stagger is 300ms, or for a retry 1.5 round trips and 150ms if
-  that's longer. A monitor's wait starts once it has both its answers and a majority against the primary,
-  and again if either lapses.
+- Monitors stand one stagger apart, in an order that rotates with each epoch, and one that can't stand keeps
+  its place. A candidate that the rotation moves to the back waits one stagger more. The stagger is 300ms, or
+  for a retry 1.5 round trips and 150ms if that's longer. A monitor's wait starts once it has both its answers
+  and a majority against the primary, and again if either lapses.
 - A candidate's turn, for its election and its failover, is 2s, or six round trips if that's longer, and
   then another may try. If the primary has since answered or been replaced, and no failover is unfinished,
   the next attempt isn't a retry, and only waits out the 2s.

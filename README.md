@@ -40,7 +40,8 @@ end 4s
 END
 ```
 
-The program prints a timeline, and then a report. In both, `e0:1-19` means writes 1 to 19 of epoch 0's primary.
+The program prints a timeline, and then a report. In both, `e0:1-19` means writes 1 to 19 of
+epoch 0's primary.
 
 ```text
 0.500s  *  the link between a and c is cut
@@ -149,10 +150,11 @@ that's down never hears it. With `auto-rebuild`, only a server with local writes
 - A failover starts later when most messages are lost, or when the monitors that are first in line reach too
   few servers. One that reaches enough, but no fit one, may use up several attempts in a row.
 - Uneven delays, such as `delay 1ms 1s`, often get a running primary set aside, which stalls a cluster that
-  has no server to spare. With `prefer`, `delay 1ms 80ms` is enough, and lost messages can do it too. The
-  remedy is `auto-rebuild`.
-- A server that most monitors can't reach may still be chosen, if no other is fit, the links were cut less
-  than 1s before, or the leader lacks those monitors' votes. Failovers can then repeat while the cuts last.
+  has no server to spare. With `prefer`, `delay 1ms 80ms` is enough, and lost messages can also get it set
+  aside. The remedy is `auto-rebuild`.
+- A server that most monitors can't reach may still be chosen, if every fit server is like that, the links
+  were cut less than 1s before, or the leader lacks those monitors' votes. Failovers can then repeat for as
+  long as the cuts last.
 - A successor that no replica can reach stays the primary, and writes stall.
 - A rebuild needs a primary, so it can't help a cluster in which no server is fit to be one.
 - The quarantine may list writes that a later failover brought back, so check before replaying them.
